@@ -1,0 +1,22 @@
+// What the player can leave on the stump.
+import json { Json }
+
+// `jay_chance` is how often a jay follows one of these, and `range` is the furthest that the
+// squirrel likes to carry it from the stump.
+pub table NutKind | label: Str | tree: Str | jay_chance: F64 | range: Int {
+  acorn           | "acorn"    | "oak"     | 0.65            | 480
+  hazelnut        | "hazelnut" | "hazel"   | 0.35            | 330
+  pine_nut        | "pine nut" | "pine"    | 0.2             | 700
+}
+
+pub NutKind is Json
+
+pub type Food = nut(NutKind) | mushroom
+pub Food is Json
+
+pub fn Food.label(self) -> Str {
+  match self {
+    :nut(kind) => kind.label
+    :mushroom => "mushroom"
+  }
+}

@@ -1,0 +1,40 @@
+// Places on the floor of the glade, as seen from above.
+import json { Json }
+
+pub const ground_width = 1000
+pub const ground_depth = 640
+
+// A squirrel measures in hops, and one hop is this long.
+const hop = 20.0
+
+// x runs from left to right, and y from the back of the glade to the front.
+pub data Spot { x: Int, y: Int } where 0 <= x <= ground_width and 0 <= y <= ground_depth
+pub Spot is Json
+
+// The spot nearest to a point, or none if the point is outside the glade.
+pub fn Spot.at(x: F64, y: F64) -> Spot? {
+  Spot { x: try x.round().to_int(0, ground_width), y: try y.round().to_int(0, ground_depth) }
+}
+
+// The rules compare squared distances, which are whole numbers and so are exact.
+pub fn Spot.squared_distance(self, other: Spot) -> Int {
+  (@x - other.x) * (@x - other.x) + (@y - other.y) * (@y - other.y)
+}
+
+pub fn Spot.distance(self, other: Spot) -> F64 { F64(@squared_distance(other)).sqrt() }
+
+pub fn Spot.is_within(self, limit: Int, other: Spot) -> Bool {
+  @squared_distance(other) <= limit * limit
+}
+
+// This stops at the edge of the glade.
+pub fn Spot.moved(self, right: Int, forward: Int) -> Spot {
+  Spot { x: (@x + right).clamp(0, ground_width), y: (@y + forward).clamp(0, ground_depth) }
+}
+
+pub fn hops(distance: F64) -> Int { (distance / hop).round().to_int_clamped(1, 999) }
+
+expect Spot { x: 10, y: 10 }.distance(Spot { x: 40, y: 50 }) == 50.0
+expect Spot.at(3.6, 640.4) == Spot { x: 4, y: 640 }
+expect Spot.at(-1.0, 5.0) is none
+expect hops(131.0) == 7
