@@ -1,0 +1,133 @@
+// The landmarks, and what snow, wind and time do to them.
+import json { Json }
+import random
+import ./food { NutKind }
+import ./memory { Sighting }
+import ./spot { Spot }
+
+pub const home = Spot { x: 135, y: 215 }
+pub const stump = Spot { x: 520, y: 545 }
+
+// The middle of a fallen trunk is this far from its roots.
+pub const half_a_log = 60
+
+// A tree of this age is tall enough for a gale to fell.
+pub const grown_age = 2
+
+pub data Tree { kind: NutKind, age: Int }
+pub Tree is Json
+
+// A stone's height is in paws, as the snow's depth is. A log's `reach` is negative if it fell to
+// the left.
+pub type Form = home_oak | stone(height: Int) | cairn | tree(Tree) | log(kind: NutKind, reach: Int)
+pub Form is Json
+
+pub data Landmark { id: Int, name: Text, spot: Spot, form: Form }
+pub Landmark is Json
+
+pub data Glade {
+  landmarks: List<Landmark>,
+  next_id: Int,
+  snow: Int = 0,
+  // The landmark that the player has brushed clear since the last snowfall.
+  swept: Int? = none,
+}
+
+pub Glade is Json
+
+const first_landmarks: List<(Text, Int, Int, Form)> = [
+  ("the Toad", 345, 395, :stone(1)),
+  ("the Loaf", 700, 440, :stone(2)),
+  ("the Egg", 500, 255, :stone(2)),
+  ("the Hedgehog", 150, 520, :stone(3)),
+  ("the Tooth", 880, 330, :stone(3)),
+  ("the Button", 850, 565, :stone(1)),
+  ("the Pillow", 610, 85, :stone(1)),
+  ("the lone pine", 905, 95, :tree(Tree { kind: :pine_nut, age: 5 })),
+  ("the crooked oak", 715, 190, :tree(Tree { kind: :acorn, age: 4 })),
+  ("the wild hazel", 440, 70, :tree(Tree { kind: :hazelnut, age: 4 })),
+]
+
+pub fn Glade.new(edit rng: random.Rng) -> Glade {
+  var glade = Glade { landmarks: [], next_id: 0 }
+  glade.add("the home oak", home, :home_oak)
+  for (name, x, y, form) in first_landmarks {
+    glade.add(name, Spot { x, y }.moved(rng.between(-25, 25), rng.between(-25, 25)), form)
+  }
+
+  glade
+}
+
+pub fn Glade.add(edit self, name: Str, spot: Spot, form: Form) {
+  @landmarks.push(Landmark { id: @next_id, name, spot, form })
+  @next_id += 1
+}
+
+pub fn Glade.find(self, id: Int) -> Landmark? { @landmarks.first_where(it => it.id == id) }
+
+pub fn Glade.hides(self, landmark: Landmark) -> Bool {
+  is_low = match landmark.form {
+    :stone(height) => height <= @snow
+    :tree(tree) => tree.age == 0 and @snow >= 2
+    :home_oak | :cairn | :log(_, _) => false
+  }
+
+  is_low and @swept != landmark.id
+}
+
+// She still knows a trunk once it has fallen, but she paces from its middle, which misleads her.
+pub fn Landmark.seen_at(self) -> Spot {
+  if @form is :log(_, reach) { @spot.moved(reach, 0) } else { @spot }
+}
+
+pub fn Glade.sightings(self) -> List<Sighting> {
+  @landmarks
+    .filter(landmark => not @hides(landmark))
+    .map(landmark => Sighting { landmark: landmark.id, spot: landmark.seen_at() })
+}
+
+pub fn Glade.trees(self) -> List<Landmark> { @landmarks.filter(it => it.form is :tree(_)) }
+
+pub fn Glade.snow_on(edit self, depth: Int) {
+  @snow = depth
+  @swept = none
+}
+
+// The player may uncover one landmark after each snowfall.
+pub fn Glade.sweep(edit self, id: Int) -> Bool {
+  landmark = @find(id) else return false
+  if @swept is not none or not @hides(landmark) { return false }
+  @swept = id
+  true
+}
+
+pub fn Glade.has_room_at(self, spot: Spot) -> Bool {
+  not spot.is_within(70, stump) and not @landmarks.any(it => it.spot.is_within(40, spot))
+}
+
+pub fn Glade.has_cairn(self) -> Bool { @landmarks.any(it => it.form == :cairn) }
+
+// A gale fells more trees in a crowded glade, which keeps the forest from choking. It spares the
+// last two grown trees, and returns the names of those that fell.
+pub fn Glade.blow(edit self, edit rng: random.Rng) -> List<Text> {
+  grown = @landmarks.filter(it => it.form is :tree(tree) and tree.age >= grown_age)
+  count = if grown.size <= 2 { 0 } else { 1 + max(grown.size - 10, 0) / 2 }
+  doomed = rng.sample(grown, count)
+  for edit landmark in @landmarks {
+    if landmark.form is :tree(tree) and doomed.has(landmark) {
+      reach = if landmark.spot.x > stump.x { -half_a_log } else { half_a_log }
+      landmark.form = :log(tree.kind, reach)
+    }
+  }
+
+  doomed.map(landmark => landmark.name)
+}
+
+// The snow melts, the frost has tumbled the cairn, the logs rot away and each tree is a year older.
+pub fn Glade.thaw(edit self) {
+  @snow_on(0)
+  @landmarks.retain(it => it.form is not :cairn | :log(_, _))
+  for edit landmark in @landmarks {
+    if edit landmark.form is :tree(tree) { tree.age += 1 }
+  }
+}
