@@ -20,3 +20,7 @@ pub fn Food.label(self) -> Str {
     :mushroom => "mushroom"
   }
 }
+
+pub fn nuts_in(foods: [Food]) -> List<NutKind> {
+  foods.filter_map(food => if food is :nut(kind) { some(kind) } else { none })
+}

@@ -1,0 +1,155 @@
+// What the player can do in autumn, and how the squirrel and the jays answer.
+import random { Rng }
+import ./food { Food, NutKind }
+import ./glade
+import ./hiding
+import ./memory
+import ./pantry
+import ./spot { Spot }
+import ./wood { Wood, porch }
+
+pub const stump_room = 5
+
+// How often she notices a jay without the player's help.
+const alertness = 0.4
+
+pub fn can_leave(wood: Wood, offering: [Food]) -> Bool {
+  wood.awaits_player(:autumn)
+    and offering.size <= stump_room
+    and offering.count(food => food == :mushroom) <= wood.twigs.count(:bare)
+}
+
+// Puts food on the stump, and starts her off.
+pub fn leave(edit wood: Wood, offering: [Food]) -> Bool {
+  claim result == can_leave(old wood, offering)
+  claim if not result { identical(wood, old wood) }
+  claim if result {
+    wood.pantry.nuts
+      == old wood.pantry.nuts
+        + food.nuts_in(offering).map(kind => pantry.Nut { kind, year: wood.year, fate: :carried })
+  }
+
+  if not can_leave(wood, offering) { return false }
+  kinds = food.nuts_in(offering)
+  for kind in kinds { wood.pantry.receive(kind, wood.year) }
+  wood.fresh_mushrooms = offering.size - kinds.size
+  wood.journal.push(:left_food(kinds.size, wood.fresh_mushrooms))
+  fetch_next(edit wood)
+  true
+}
+
+// A cairn is a landmark that no snow can hide. The player has stones for one a year.
+pub fn can_build_cairn(wood: Wood, spot: Spot) -> Bool {
+  wood.awaits_player(:autumn)
+    and not wood.glade.has_cairn()
+    and wood.glade.has_room_at(spot)
+    and not spot.is_within(40, porch)
+    and not wood.pantry.holes.any(hole => hole.spot.is_within(30, spot))
+}
+
+pub fn build_cairn(edit wood: Wood, spot: Spot) -> Bool {
+  if not can_build_cairn(wood, spot) { return false }
+  wood.glade.add("your cairn", spot, :cairn)
+  wood.journal.push(:built_cairn)
+  true
+}
+
+// Warns her of a jay, if its hole is still open.
+pub fn whistle(edit wood: Wood) {
+  claim wood.sees_jay() == (old wood.jay is :watching(_, _))
+  claim identical(wood.pantry, old wood.pantry)
+
+  if wood.jay is :watching(perch, false) {
+    wood.jay = :watching(perch, true)
+    wood.journal.push(:whistled)
+  }
+}
+
+fn fetch_next(edit wood: Wood) {
+  wood.move = if wood.pantry.carried().is_empty() and wood.fresh_mushrooms == 0 {
+    wood.move.then(:going_home, to: porch)
+  } else {
+    wood.move.then(:fetching, to: glade.stump)
+  }
+}
+
+// She takes the nuts first, and then the mushrooms.
+pub fn pick_up(edit wood: Wood, edit rng: Rng) {
+  if wood.pantry.carried().first() is some(kind) {
+    carry_off(edit wood, kind, edit rng)
+    if wood.jay == :away and rng.chance(kind.jay_chance) { land_jay(edit wood) }
+  } else {
+    twig = wood.twigs.breeziest_bare() else panic("a mushroom was left with no twig for it")
+    wood.move = wood.move.then(:taking_up(twig), to: glade.home)
+  }
+}
+
+fn carry_off(edit wood: Wood, kind: NutKind, edit rng: Rng) {
+  spot = hiding.choose_spot(kind, wood.memories + wood.decoys, wood.glade.sightings(), edit rng)
+  wood.move = wood.move.then(:carrying, to: spot)
+}
+
+// A jay takes the nearest perch that isn't right on top of her.
+fn land_jay(edit wood: Wood) {
+  hole = wood.move.to
+  perch = wood.glade.landmarks
+      .filter(landmark => not landmark.spot.is_within(110, hole))
+      .min_by(landmark => landmark.spot.squared_distance(hole))
+    else return
+  wood.jay = :watching(perch.id, false)
+  wood.journal.push(:jay_landed(perch.name))
+}
+
+pub fn start_digging(edit wood: Wood, edit rng: Rng) {
+  if wood.jay is :watching(perch, false) and rng.chance(alertness) {
+    wood.jay = :watching(perch, true)
+    wood.journal.push(:spotted_jay)
+  }
+
+  wood.move = wood.move.then(:digging)
+}
+
+pub fn finish_hole(edit wood: Wood) {
+  kind = wood.pantry.carried().first() else panic("she dug a hole with nothing to put in it")
+  place = memory.memorize(kind, wood.move.to, wood.glade.sightings())
+  hole = wood.pantry.dig_hole(wood.move.to, wood.sees_jay())
+  if wood.sees_jay() {
+    wood.decoys.push(place)
+    wood.journal.push(:faked(kind))
+  } else {
+    wood.memories.push(place)
+    wood.journal.push(:buried(place))
+  }
+
+  if wood.jay is :watching(perch, _) { wood.jay = :lurking(perch, hole) }
+  wood.move = wood.move.then(:covering(hole))
+}
+
+// After a decoy she still has the nut, and takes it somewhere else.
+pub fn leave_hole(edit wood: Wood, hole: Int, edit rng: Rng) {
+  if wood.pantry.holes[hole].is_decoy and wood.pantry.carried().first() is some(kind) {
+    carry_off(edit wood, kind, edit rng)
+  } else {
+    fetch_next(edit wood)
+  }
+}
+
+pub fn hang(edit wood: Wood, twig: Int) {
+  wood.fresh_mushrooms -= 1
+  wood.twigs.hang(twig)
+  wood.journal.push(:hung(twig))
+  fetch_next(edit wood)
+}
+
+pub fn move_jay(edit wood: Wood) {
+  match wood.jay {
+    :away | :watching(_, _) => {}
+    :lurking(perch, hole) => wood.jay = :raiding(perch, hole)
+    :raiding(_, hole) => {
+      loot = wood.pantry.rob(hole)
+      wood.journal.push(if loot is some(kind) { :robbed(kind) } else { :jay_fooled })
+      wood.jay = :leaving(hole, loot)
+    }
+    :leaving(_, _) => wood.jay = :away
+  }
+}

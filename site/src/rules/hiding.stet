@@ -1,0 +1,39 @@
+// Where she buries a nut. As in winter, she has only her memories and what she can see to go on.
+import random { Rng }
+import ./food { NutKind }
+import ./glade { home, stump }
+import ./memory { Memory, Sighting }
+import ./spot { Spot, ground_depth, ground_width }
+import ./wood { porch }
+
+const places_considered = 40
+
+// Any spot with this much space round it is as good as another.
+const ample_room = 75.0
+
+// She keeps the ground clear round the stump and the home oak.
+const kept_clear = [
+  stump.moved(-50, 0), stump.moved(50, 0), stump.moved(0, 60), stump.moved(0, -40), porch,
+  home.moved(90, 20), home.moved(-70, 40), home.moved(0, 90), home.moved(60, -90),
+]
+
+pub fn choose_spot(kind: NutKind, used: [Memory], seen: [Sighting], edit rng: Rng) -> Spot {
+  taken = seen.map(it => it.spot) + used.flat_map(it => it.dig_sites(seen)) + kept_clear
+  var best = anywhere(edit rng)
+  for _ in 1..places_considered {
+    spot = anywhere(edit rng)
+    if appeal(spot, kind, taken) > appeal(best, kind, taken) { best = spot }
+  }
+
+  best
+}
+
+fn anywhere(edit rng: Rng) -> Spot {
+  Spot { x: rng.between(55, ground_width - 55), y: rng.between(30, ground_depth - 25) }
+}
+
+// Room matters most, so in a crowded glade she goes further than she'd like.
+fn appeal(spot: Spot, kind: NutKind, taken: [Spot]) -> F64 {
+  room = min(taken.map(other => other.distance(spot)).min() else ample_room, ample_room)
+  if spot.is_within(kind.range, stump) { room } else { room - 15.0 }
+}

@@ -1,0 +1,97 @@
+// Everything that there is to know about one game. year.stet moves it along.
+import json { Json }
+import random
+import ./calendar { Month, Year }
+import ./food { Food, NutKind }
+import ./glade { Glade }
+import ./memory { Memory }
+import ./pantry { Pantry }
+import ./spot { Spot }
+import ./twigs { Twigs }
+
+// Where she sits between errands, at the foot of the home oak.
+pub const porch = Spot { x: 235, y: 320 }
+
+// What the squirrel is doing. An activity takes effect when it ends.
+pub type Activity =
+  | settling  // The month has just begun.
+  | waiting   // It's the player's turn.
+  | fetching
+  | carrying
+  | digging
+  | covering(hole: Int)
+  | taking_up(twig: Int)
+  | hanging(twig: Int)
+  | going_home
+  | resting  // The visit is over.
+
+pub Activity is Json
+
+pub data Move { activity: Activity, from: Spot, to: Spot }
+pub Move is Json
+
+pub fn Move.then(self, activity: Activity, to: Spot? = none) -> Move {
+  Move { activity, from: @to, to: to else @to }
+}
+
+// A perch is a landmark's id. A jay watches her dig, lurks until she has gone, and then raids.
+pub type Jay =
+  | away
+  | watching(perch: Int, is_noticed: Bool)
+  | lurking(perch: Int, hole: Int)
+  | raiding(perch: Int, hole: Int)
+  | leaving(hole: Int, loot: NutKind?)
+
+pub Jay is Json
+
+pub type Event =
+  | month_began(Month)
+  | left_food(nuts: Int, mushrooms: Int)
+  | built_cairn
+  | jay_landed(perch: Text)
+  | spotted_jay
+  | whistled
+  | buried(Memory)
+  | faked(NutKind)
+  | robbed(NutKind)
+  | jay_fooled
+  | hung(twig: Int)
+  | went_home
+
+pub Event is Json
+
+pub data Wood {
+  seed: Int,
+  // How many activities have ended. With the seed, it decides each roll of the dice.
+  steps: Int = 0,
+  year: Year = 1,
+  month: Month = :september,
+  glade: Glade,
+  pantry: Pantry = Pantry(),
+  twigs: Twigs = Twigs(),
+  fresh_mushrooms: Int = 0,
+  memories: List<Memory> = [],
+  // She remembers her decoys until winter, so as not to use the same places again.
+  decoys: List<Memory> = [],
+  move: Move = Move { activity: :waiting, from: porch, to: porch },
+  jay: Jay = :away,
+  // What has happened this year.
+  journal: List<Event> = [:month_began(:september)],
+}
+
+pub Wood is Json
+
+pub fn Wood.new(seed: Int) -> Wood {
+  var rng = random.new(seed)
+  Wood { seed, glade: Glade(edit rng) }
+}
+
+pub fn Wood.squirrel(self) -> Text { calendar.squirrel_name(@year) }
+
+pub fn Wood.sees_jay(self) -> Bool { @jay is :watching(_, true) }
+
+pub fn Wood.is_spied_on(self) -> Bool { @jay is :watching(_, false) }
+
+pub fn Wood.awaits_player(self, season: calendar.Season) -> Bool {
+  @move.activity == :waiting and @month.season == season
+}
