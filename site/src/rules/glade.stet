@@ -38,9 +38,9 @@ pub Glade is Json
 const first_landmarks: List<(Text, Int, Int, Form)> = [
   ("the Toad", 345, 395, :stone(1)),
   ("the Loaf", 700, 440, :stone(2)),
-  ("the Egg", 500, 255, :stone(2)),
-  ("the Hedgehog", 150, 520, :stone(3)),
-  ("the Tooth", 880, 330, :stone(3)),
+  ("the Egg", 500, 255, :stone(3)),
+  ("the Hedgehog", 150, 520, :stone(2)),
+  ("the Tooth", 880, 330, :stone(4)),
   ("the Button", 850, 565, :stone(1)),
   ("the Pillow", 610, 85, :stone(1)),
   ("the lone pine", 905, 95, :tree(Tree { kind: :pine_nut, age: 5 })),

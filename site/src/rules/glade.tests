@@ -17,9 +17,9 @@ test "snow hides the stones that are no taller than it, and new seedlings" {
   expect hidden(glade) == ["the Toad", "the Button", "the Pillow"]
   glade.snow_on(2)
   expect hidden(glade)
-    == ["the Toad", "the Loaf", "the Egg", "the Button", "the Pillow", "seedling"]
+    == ["the Toad", "the Loaf", "the Hedgehog", "the Button", "the Pillow", "seedling"]
   glade.snow_on(3)
-  expect hidden(glade).size == 8 and not hidden(glade).has("cairn")
+  expect hidden(glade).size == 7 and not hidden(glade).has("cairn")
 }
 
 test "one hidden landmark can be swept, until it snows again" {

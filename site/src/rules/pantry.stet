@@ -14,7 +14,7 @@ pub data Nut { kind: NutKind, year: Int, fate: Fate }
 pub Nut is Json
 
 // A decoy is a hole that she dug while she knew that a jay was watching.
-pub data Hole { spot: Spot, is_decoy: Bool }
+pub data Hole { spot: Spot, is_decoy: Bool, is_robbed: Bool = false }
 pub Hole is Json
 
 // A buried nut, and where it lies.
@@ -88,7 +88,12 @@ pub fn Pantry.rob(edit self, hole: Int) -> NutKind? {
 
   found = try @nuts.find_where(nut => nut.fate == :buried(hole))
   @nuts[found].fate = :stolen
+  @holes[hole].is_robbed = true
   @nuts[found].kind
+}
+
+pub fn Pantry.was_robbed_near(self, spot: Spot) -> Bool {
+  @holes.any(hole => hole.is_robbed and hole.spot.is_within(sniff_range, spot))
 }
 
 pub fn Pantry.lies_near(self, nut: Nut, spot: Spot) -> Bool {

@@ -5,7 +5,7 @@ import ./calendar { Month, Year }
 import ./food { Food, NutKind }
 import ./glade { Glade }
 import ./memory { Memory }
-import ./pantry { Pantry }
+import ./pantry { Nut, Pantry }
 import ./spot { Spot }
 import ./twigs { Twigs }
 
@@ -22,6 +22,13 @@ pub type Activity =
   | covering(hole: Int)
   | taking_up(twig: Int)
   | hanging(twig: Int)
+  | recalling
+  | seeking(attempt: Int)
+  | probing(attempt: Int)
+  | eating
+  | puzzled
+  | heading_for(twig: Int)
+  | nibbling(twig: Int)
   | going_home
   | resting  // The visit is over.
 
@@ -56,9 +63,23 @@ pub type Event =
   | robbed(NutKind)
   | jay_fooled
   | hung(twig: Int)
+  | molded(count: Int)
+  | snowed(hidden: Int)
+  | felled(name: Text)
+  | swept(name: Text)
+  | recalled(kind: NutKind, clues_left: Int)
+  | found(NutKind)
+  | found_robbed(NutKind)
+  | gave_up(NutKind)
+  | ate_mushroom
   | went_home
+  | spring_came(seedlings: Int, kits: Int)
 
 pub Event is Json
+
+// How a year ended. What became of its nuts is in the pantry.
+pub data Generation { mushrooms: Int, kits: Int }
+pub Generation is Json
 
 pub data Wood {
   seed: Int,
@@ -73,10 +94,15 @@ pub data Wood {
   memories: List<Memory> = [],
   // She remembers her decoys until winter, so as not to use the same places again.
   decoys: List<Memory> = [],
+  // What she still means to look for on this winter visit, and where she has dug so far.
+  searches_due: Int = 0,
+  mushrooms_due: Int = 0,
+  pits: List<Spot> = [],
   move: Move = Move { activity: :waiting, from: porch, to: porch },
   jay: Jay = :away,
   // What has happened this year.
   journal: List<Event> = [:month_began(:september)],
+  family: List<Generation> = [],
 }
 
 pub Wood is Json
@@ -87,6 +113,18 @@ pub fn Wood.new(seed: Int) -> Wood {
 }
 
 pub fn Wood.squirrel(self) -> Text { calendar.squirrel_name(@year) }
+
+// The places that her oldest memory leads to.
+pub fn Wood.dig_sites(self) -> List<Spot> {
+  memory = @memories.first() else return []
+  memory.dig_sites(@glade.sightings())
+}
+
+pub fn Wood.nuts_of(self, year: Int) -> List<Nut> { @pantry.nuts.filter(nut => nut.year == year) }
+
+pub fn Wood.mushrooms_eaten(self) -> Int { @journal.count(event => event == :ate_mushroom) }
+
+pub fn Wood.meals(self) -> Int { pantry.tally(@nuts_of(@year)).eaten + @mushrooms_eaten() }
 
 pub fn Wood.sees_jay(self) -> Bool { @jay is :watching(_, true) }
 

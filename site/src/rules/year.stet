@@ -2,6 +2,8 @@
 import random
 import ./autumn
 import ./pantry { accounts_for }
+import ./spring
+import ./winter
 import ./wood { Wood }
 
 pub fn is_busy(wood: Wood) -> Bool { wood.move.activity is not :waiting | :resting }
@@ -19,19 +21,41 @@ pub fn advance(edit wood: Wood) {
         or wood.pantry.holes.last() == pantry.Hole { spot: old wood.move.to, is_decoy: true })
   }
 
+  // In winter she runs only to a place that her memory and the landmarks give, she digs only where
+  // she has run to, and she gets a nut only by digging beside it.
+  claim if wood.move.activity is :seeking(attempt) {
+    (old wood).dig_sites().get(attempt) == wood.move.to
+  }
+
+  claim if wood.move.activity is :probing(attempt) {
+    old wood.move.activity == :seeking(attempt) and wood.move.to == old wood.move.to
+  }
+
+  claim every i, nut in old wood.pantry.nuts {
+    if nut.fate is :buried(_) and wood.pantry.nuts[i].fate == :carried {
+      old wood.move.activity is :probing(_) and (old wood).pantry.lies_near(nut, old wood.move.to)
+    }
+  }
+
   if not is_busy(wood) { return }
   wood.steps += 1
   var rng = random.stream(wood.seed, wood.steps)
   autumn.move_jay(edit wood)
   match wood.move.activity {
     :waiting | :resting => {}
-    :settling => wood.move = wood.move.then(:waiting)
+    :settling => wood.move = wood.move.then(if wood.month == :april { :resting } else { :waiting })
     :fetching => autumn.pick_up(edit wood, edit rng)
     :carrying => autumn.start_digging(edit wood, edit rng)
     :digging => autumn.finish_hole(edit wood)
     :covering(hole) => autumn.leave_hole(edit wood, hole, edit rng)
     :taking_up(twig) => wood.move = wood.move.then(:hanging(twig))
     :hanging(twig) => autumn.hang(edit wood, twig)
+    :recalling => winter.seek(edit wood, 0)
+    :seeking(attempt) => wood.move = wood.move.then(:probing(attempt))
+    :probing(attempt) => winter.finish_probe(edit wood, attempt)
+    :eating | :puzzled => winter.end_search(edit wood)
+    :heading_for(twig) => wood.move = wood.move.then(:nibbling(twig))
+    :nibbling(twig) => winter.eat_mushroom(edit wood, twig)
     :going_home => {
       wood.journal.push(:went_home)
       wood.move = wood.move.then(:resting)
@@ -42,4 +66,23 @@ pub fn advance(edit wood: Wood) {
 // Plays the rest of the visit at once.
 pub fn finish_visit(edit wood: Wood) {
   while is_busy(wood) { advance(edit wood) }
+}
+
+// Turns the calendar to the next visit, once this one is over.
+pub fn next_month(edit wood: Wood) {
+  claim accounts_for(wood.pantry.nuts, old wood.pantry.nuts)
+
+  if wood.move.activity != :resting { return }
+  wood.steps += 1
+  var rng = random.stream(wood.seed, wood.steps)
+  if wood.month.season == :autumn { wood.twigs.air_for_a_month() }
+  wood.month = wood.month.next()
+  wood.move = wood.move.then(:settling)
+  wood.jay = :away
+  wood.pits.clear()
+  if wood.month == :september { spring.hand_down(edit wood) }
+  wood.journal.push(:month_began(wood.month))
+  if wood.month == :april { spring.begin(edit wood) }
+  if wood.month == :december { winter.begin(edit wood) }
+  if wood.month.season == :winter { winter.begin_month(edit wood, edit rng) }
 }

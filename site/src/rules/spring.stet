@@ -1,0 +1,45 @@
+// What she forgot sprouts, her kits are born, and a daughter takes over.
+import ./calendar { ordinal }
+import ./food { NutKind }
+import ./glade { Tree }
+import ./pantry
+import ./twigs { Twigs }
+import ./wood { Generation, Wood }
+
+// She always has one kit, and another for each of these numbers of meals that she reaches.
+pub const meals_for_a_kit = [4, 8, 11]
+
+pub fn kits_after(meals: Int) -> Int { 1 + meals_for_a_kit.count(needed => meals >= needed) }
+
+pub fn begin(edit wood: Wood) {
+  claim pantry.accounts_for(wood.pantry.nuts, old wood.pantry.nuts)
+  claim not wood.pantry.nuts.any(nut => nut.fate is :buried(_))
+
+  forgotten = wood.pantry.caches()
+  wood.pantry.sprout()
+  wood.glade.thaw()
+  for i, cache in forgotten {
+    nth = 1 + forgotten[..i].count(other => other.kind == cache.kind)
+    name = tree_name(wood.squirrel(), cache.kind, nth)
+    wood.glade.add(name, cache.spot, :tree(Tree { kind: cache.kind, age: 0 }))
+  }
+
+  kits = kits_after(wood.meals())
+  wood.family.push(Generation { mushrooms: wood.mushrooms_eaten(), kits })
+  wood.twigs = Twigs()
+  wood.journal.push(:spring_came(forgotten.size, kits))
+}
+
+// A tree is named for the squirrel who forgot it.
+fn tree_name(squirrel: Str, kind: NutKind, nth: Int) -> Text {
+  if nth == 1 { "{squirrel}’s {kind.tree}" } else { "{squirrel}’s {ordinal(nth)} {kind.tree}" }
+}
+
+// The daughter inherits the glade, but none of her mother's memories.
+pub fn hand_down(edit wood: Wood) {
+  wood.year += 1
+  wood.memories.clear()
+  wood.journal.clear()
+}
+
+expect [0, 3, 4, 7, 8, 10, 11, 15].map(kits_after) == [1, 1, 2, 2, 3, 3, 4, 4]

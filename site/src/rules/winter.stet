@@ -1,0 +1,94 @@
+// The snow, the gale, and her search for what she put by.
+import random { Rng }
+import ./calendar { Month }
+import ./glade
+import ./wood { Wood, porch }
+
+pub fn begin(edit wood: Wood) {
+  wood.decoys.clear()
+  wood.twigs.spoil_damp()
+  moldy = wood.twigs.count(:moldy)
+  if moldy > 0 { wood.journal.push(:molded(moldy)) }
+}
+
+// The snow is deepest in January, which also brings the gale.
+pub fn begin_month(edit wood: Wood, edit rng: Rng) {
+  depth = match wood.month {
+    :december => 1
+    :january => rng.between(2, 3)
+    else => 2
+  }
+
+  wood.glade.snow_on(depth)
+  wood.journal.push(:snowed(wood.glade.landmarks.count(it => wood.glade.hides(it))))
+  if wood.month == :january {
+    for name in wood.glade.blow(edit rng) { wood.journal.push(:felled(name)) }
+  }
+
+  // She spreads her stores evenly over the months that are left.
+  months_left = Int(Month.april) - Int(wood.month)
+  wood.searches_due = wood.memories.size.ceil_div(months_left)
+  wood.mushrooms_due = wood.twigs.count(:dried).ceil_div(months_left)
+}
+
+pub fn sweep(edit wood: Wood, id: Int) -> Bool {
+  landmark = wood.glade.find(id) else return false
+  if not wood.awaits_player(:winter) or not wood.glade.sweep(id) { return false }
+  wood.journal.push(:swept(landmark.name))
+  true
+}
+
+pub fn watch(edit wood: Wood) {
+  if wood.awaits_player(:winter) { look_for_food(edit wood) }
+}
+
+// She looks for her oldest memory first, and leaves the mushrooms until last.
+pub fn look_for_food(edit wood: Wood) {
+  if wood.searches_due > 0 and wood.memories.first() is some(memory) {
+    wood.searches_due -= 1
+    wood.journal.push(:recalled(memory.kind, memory.rings(wood.glade.sightings()).size))
+    wood.move = wood.move.then(:recalling)
+  } else if wood.mushrooms_due > 0 and wood.twigs.all.find(:dried) is some(twig) {
+    wood.mushrooms_due -= 1
+    wood.move = wood.move.then(:heading_for(twig), to: glade.home)
+  } else {
+    wood.move = wood.move.then(:going_home, to: porch)
+  }
+}
+
+// Runs to the next place that her memory suggests, or gives up if there's none.
+pub fn seek(edit wood: Wood, attempt: Int) {
+  if wood.dig_sites().get(attempt) is some(site) {
+    wood.move = wood.move.then(:seeking(attempt), to: site)
+  } else {
+    wood.journal.push(:gave_up(wood.memories[0].kind))
+    wood.move = wood.move.then(:puzzled)
+  }
+}
+
+pub fn finish_probe(edit wood: Wood, attempt: Int) {
+  site = wood.move.to
+  wood.pits.push(site)
+  if wood.pantry.unearth(site) is some(kind) {
+    wood.journal.push(:found(kind))
+    wood.move = wood.move.then(:eating)
+  } else if wood.pantry.was_robbed_near(site) {
+    wood.journal.push(:found_robbed(wood.memories[0].kind))
+    wood.move = wood.move.then(:puzzled)
+  } else {
+    seek(edit wood, attempt + 1)
+  }
+}
+
+// Found or not, she doesn't look for the same nut again.
+pub fn end_search(edit wood: Wood) {
+  if wood.move.activity == :eating { wood.pantry.eat() }
+  _ = wood.memories.remove(0)
+  look_for_food(edit wood)
+}
+
+pub fn eat_mushroom(edit wood: Wood, twig: Int) {
+  wood.twigs.pick(twig)
+  wood.journal.push(:ate_mushroom)
+  look_for_food(edit wood)
+}

@@ -1,0 +1,108 @@
+import json
+import ./food { Food }
+import ./glade
+import ./pantry { Tally, tally }
+import ./spot { Spot }
+
+const handful: List<Food> = [
+  :nut(:acorn), :nut(:hazelnut), :nut(:pine_nut), :nut(:acorn), :mushroom,
+]
+
+// Plays a visit as someone would who leaves a handful, and otherwise only watches.
+fn visit(edit wood: Wood) {
+  finish_visit(edit wood)
+  _ = autumn.leave(edit wood, handful)
+  winter.watch(edit wood)
+  finish_visit(edit wood)
+}
+
+fn play_until_spring(edit wood: Wood) {
+  loop {
+    next_month(edit wood)
+    visit(edit wood)
+    if wood.month == :april { return }
+  }
+}
+
+test "each forgotten nut comes up where it lay, as its own kind of tree" (seed: Int) {
+  var wood = Wood(seed)
+  while wood.month != :february {
+    next_month(edit wood)
+    visit(edit wood)
+  }
+
+  forgotten = wood.pantry.caches()
+  next_month(edit wood)
+  seedlings = wood.glade.landmarks.filter_map(it => match it.form {
+    :tree(tree) if tree.age == 0 => some(pantry.Cache { kind: tree.kind, spot: it.spot })
+    else => none
+  })
+
+  expect seedlings == forgotten
+  expect tally(wood.pantry.nuts).sprouted == forgotten.size
+}
+
+test "her daughter steers by the seedlings" {
+  var wood = Wood(3)
+  play_until_spring(edit wood)
+  for _ in 0..3 {
+    next_month(edit wood)
+    visit(edit wood)
+  }
+
+  used = wood.memories.flat_map(it => it.clues).filter_map(clue => wood.glade.find(clue.landmark))
+  expect wood.squirrel() == "Sorrel" and used.any(it => it.name.starts_with("Bramble’s"))
+}
+
+test "over thirty years the forest grows but never chokes, and no two holes are in one place" {
+  set_time_limit(120s)
+  var wood = Wood(each(1, 2, 3))
+  while wood.family.size < 30 {
+    next_month(edit wood)
+    visit(edit wood)
+    holes = wood.pantry.holes
+    for i, hole in holes {
+      expect not holes[..i].any(it => it.spot.is_within(30, hole.spot))
+    }
+
+    expect wood.glade.trees().size <= 35
+  }
+
+  counts = tally(wood.pantry.nuts)
+  expect counts.eaten + counts.stolen + counts.sprouted == 30 * 12
+  expect counts.eaten > counts.stolen > 0 and counts.sprouted >= 30
+  expect wood.glade.trees().size >= 10
+}
+
+type Input = give(List<Food>) | cairn(Spot) | whistle | sweep(u8) | watch | step(u8) | skip | turn
+
+test "whatever the player does, and whenever, the books balance and the wood can be saved" (
+  seed: Int,
+  inputs: List<Input>,
+) {
+  var wood = Wood(seed), given = 0
+  for _ in 0..seed.floor_mod(7) {
+    given += if wood.month.season == :autumn { 4 } else { 0 }
+    visit(edit wood)
+    next_month(edit wood)
+  }
+
+  for input in inputs {
+    match input {
+      :give(foods) => if autumn.leave(edit wood, foods) {
+        given += foods.count(food => food != :mushroom)
+      }
+      :cairn(spot) => _ = autumn.build_cairn(edit wood, spot)
+      :whistle => autumn.whistle(edit wood)
+      :sweep(id) => _ = winter.sweep(edit wood, id)
+      :watch => winter.watch(edit wood)
+      :step(count) => for _ in 0..count % 8 { advance(edit wood) }
+      :skip => finish_visit(edit wood)
+      :turn => next_month(edit wood)
+    }
+
+    expect wood.pantry.nuts.size == given
+    expect is_busy(wood) or wood.pantry.carried().is_empty()
+    expect json.try_decode<Wood>(json.encode(wood)) == wood
+  }
+}
