@@ -1,16 +1,44 @@
-// Puts one frame of the picture together.
+// Puts one frame of the picture together, from the back to the front.
 import ../rules/glade
-import ../rules/wood { Wood }
+import ./frame { Frame }
+import ./home_oak
 import ./pen { Pen }
 import ./scenery { Scenery }
-import ./stage { point_of }
-import ./stones
+import ./stage { Point, point_of }
+import ./stance
+import ./stores
 
-pub fn draw(pen: Pen, edit scenery: Scenery, wood: Wood, clock: F64) {
+// Whatever stands up from the ground, and so can be in front of something else.
+type Figure = landmark(index: Int) | stump | mushrooms | squirrel
+
+pub fn draw(pen: Pen, edit scenery: Scenery, frame: Frame) {
   pen.stamp(scenery.backdrop)
-  for landmark in wood.glade.landmarks.sorted_by(it => it.spot.y) {
-    scenery.draw(pen, landmark, wood, clock)
+  stores.mounds(pen, frame)
+  stores.buried_nuts(pen, frame)
+  stores.diggings(pen, frame)
+  her = stance.of(frame)
+  for (_, figure) in figures(frame, her.ground).sorted_by(it => it.0) {
+    match figure {
+      :landmark(i) => scenery.draw(pen, frame.wood.glade.landmarks[i], frame)
+      :stump => stores.stump(pen, frame)
+      :mushrooms => stores.mushrooms(pen, frame)
+      :squirrel => her.draw(pen, frame)
+    }
+  }
+}
+
+// Each figure comes with how far forward it stands.
+fn figures(frame: Frame, squirrel: Point) -> List<(F64, Figure)> {
+  var found: List<(F64, Figure)> = [
+    // The stump counts from its back edge, so that she's in front of it while she's on top.
+    (point_of(glade.stump).y - 60.0, :stump),
+    (home_oak.foot.y + 1.0, :mushrooms),
+    (squirrel.y + 2.0, :squirrel),
+  ]
+
+  for i, landmark in frame.wood.glade.landmarks {
+    found.push((point_of(landmark.spot).y, :landmark(i)))
   }
 
-  pen.place(point_of(glade.stump), () => stones.stump(pen, wood.glade.snow > 0))
+  found
 }

@@ -2,8 +2,8 @@
 import ../rules/calendar { Month }
 import ../rules/food { NutKind }
 import ../rules/glade { Landmark }
-import ../rules/wood { Wood }
 import ./backdrop
+import ./frame { Frame }
 import ./home_oak
 import ./pen { Pen, Sprite }
 import ./stage { at, point_of, scale_at }
@@ -28,11 +28,12 @@ fn Scenery.tree(edit self, kind: NutKind, id: Int) -> Sprite {
   sprite
 }
 
-pub fn Scenery.draw(edit self, pen: Pen, landmark: Landmark, wood: Wood, clock: F64) {
+pub fn Scenery.draw(edit self, pen: Pen, landmark: Landmark, frame: Frame) {
+  wood = frame.wood
   foot = point_of(landmark.spot)
   if landmark.form == :home_oak { return pen.place(foot, () => pen.stamp(@oak)) }
   is_snowy = wood.glade.snow > 0
-  sway = 0.012 * (clock * 0.9 + foot.x * 0.02).sin()
+  sway = 0.012 * (frame.clock * 0.9 + foot.x * 0.02).sin()
   pen.place(foot, scale: scale_at(foot), () => match landmark.form {
     _ if wood.glade.hides(landmark) => stones.hump(pen)
     :stone(paws) => stones.stone(pen, paws, landmark.id, is_snowy)

@@ -34,11 +34,17 @@ pub type Activity =
 
 pub Activity is Json
 
-pub data Move { activity: Activity, from: Spot, to: Spot }
+pub data Move { activity: Activity, from: Spot, to: Spot, faces_left: Bool = false }
 pub Move is Json
 
 pub fn Move.then(self, activity: Activity, to: Spot? = none) -> Move {
-  Move { activity, from: @to, to: to else @to }
+  end = to else @to
+  Move {
+    activity,
+    from: @to,
+    to: end,
+    faces_left: if end == @to { @faces_left } else { end.x < @to.x },
+  }
 }
 
 // A perch is a landmark's id. A jay watches her dig, lurks until she has gone, and then raids.

@@ -1,6 +1,5 @@
 import json
 import ./food { Food }
-import ./glade
 import ./pantry { Tally, tally }
 import ./spot { Spot }
 

@@ -1,0 +1,107 @@
+// Where the squirrel is in the picture, and what she looks like, partway through an activity.
+import math { pi }
+import ../rules/food { Food }
+import ../rules/glade
+import ./frame { Frame }
+import ./home_oak
+import ./pen { Pen }
+import ./squirrel { Pose, bounding, digging, nibbling, sitting }
+import ./stage { Point, at, ease, phase, point_of, scale_at }
+import ./stones
+
+const size = 1.2
+const bound_length = 62.0
+
+// `ground` is the point of the floor that's under her, and `feet` may be above it.
+pub data Stance { ground: Point, feet: Point, pose: Pose, faces_left: Bool, tilt: F64 = 0.0 }
+
+pub fn of(frame: Frame) -> Stance {
+  move = frame.wood.move
+  here = point_of(move.to)
+  still = Stance {
+    ground: here,
+    feet: here,
+    pose: sitting(frame.clock),
+    faces_left: move.faces_left,
+  }
+
+  // She gets into a pose at the start of an activity, and out of it at the end.
+  engaged = min(phase(frame.progress, 0, 0.12), phase(frame.progress, 1, 0.88))
+  match move.activity {
+    :settling | :waiting | :resting => Stance { ..still, faces_left: false }
+    :fetching | :carrying | :taking_up(_) | :seeking(_) | :heading_for(_) | :going_home =>
+      running(frame)
+    :digging | :probing(_) => Stance {
+      ..still,
+      pose: still.pose.toward(digging(frame.clock), engaged),
+    }
+    :covering(_) => {
+      patting = min(engaged, phase(frame.progress, 0.45, 0.35))
+      Stance { ..still, pose: still.pose.toward(digging(frame.clock * 0.5), patting) }
+    }
+    :eating => Stance { ..still, pose: nibbling(frame.clock) }
+    :recalling => Stance { ..still, pose: Pose { ..still.pose, nod: -0.35 * engaged } }
+    :puzzled => Stance { ..still, faces_left: move.faces_left != (0.3 < frame.progress < 0.65) }
+    :hanging(twig) | :nibbling(twig) => climbing(frame, twig)
+  }
+}
+
+fn running(frame: Frame) -> Stance {
+  move = frame.wood.move
+  (from, to) = (point_of(move.from), point_of(move.to))
+  part = phase(frame.progress, 0.04, 0.94)
+  ground = from.toward(to, (part + ease(part)) / 2.0)
+  bounds = max(((to - from).length() / bound_length).round(), 1.0)
+  speed = min(phase(frame.progress, 0, 0.1), phase(frame.progress, 1, 0.9))
+
+  // She hops up onto the stump whenever her way leads over it.
+  on_stump = ease(phase((ground - point_of(glade.stump)).length(), 90, 45))
+  Stance {
+    ground,
+    feet: ground + stones.stump_top * on_stump,
+    pose: sitting(frame.clock).toward(bounding(part * bounds), speed),
+    faces_left: move.faces_left,
+  }
+}
+
+// She goes up the trunk and along the twig, pauses, and comes back the same way.
+fn climbing(frame: Frame, twig: Int) -> Stance {
+  (fork, hook) = (home_oak.fork_of(twig), home_oak.hook_of(twig))
+  is_returning = frame.progress > 0.66
+  part = if is_returning { phase(frame.progress, 1, 0.66) } else { phase(frame.progress, 0, 0.34) }
+  stance = Stance {
+    ground: home_oak.foot,
+    feet: fork.toward(hook, phase(part, 0.55, 1)),
+    pose: if part < 1.0 { bounding(part * 4.0) } else { nibbling(frame.clock) },
+    faces_left: (hook.x < fork.x) != is_returning,
+  }
+
+  if part >= 0.55 { return stance }
+  feet = home_oak.foot.toward(fork, part / 0.55)
+  Stance { ..stance, feet, tilt: if is_returning { pi / 2.0 } else { -pi / 2.0 } }
+}
+
+// What's in her mouth.
+pub fn held(frame: Frame) -> Food? {
+  nut = frame.wood.pantry.carried().first().map(kind => Food.nut(kind))
+  match frame.wood.move.activity {
+    :carrying | :digging => nut
+    :covering(hole) if frame.wood.pantry.holes[hole].is_decoy => nut
+    :eating if frame.progress < 0.85 => nut
+    :taking_up(_) => :mushroom
+    :hanging(_) if frame.progress < 0.55 => :mushroom
+    :nibbling(_) if 0.34 < frame.progress < 0.62 => :mushroom
+    else => none
+  }
+}
+
+pub fn Stance.draw(self, pen: Pen, frame: Frame) {
+  scale = size * scale_at(@ground)
+  if @ground.y - @feet.y < 40.0 and @tilt == 0.0 {
+    pen.shadow(@feet + at(if @faces_left { 16.0 } else { -16.0 }, 0), 20.0 * scale)
+  }
+
+  pen.place(@feet, scale: scale, tilt: @tilt, mirrored: @faces_left, () => {
+    squirrel.draw(pen, @pose, frame.clock, holding: held(frame))
+  })
+}

@@ -1,0 +1,24 @@
+// How long each of the squirrel's activities takes to watch.
+import ./rules/wood { Wood }
+
+const running_speed = 330.0
+
+pub fn seconds(wood: Wood) -> F64 {
+  usual = match wood.move.activity {
+    :fetching | :carrying | :taking_up(_) | :seeking(_) | :heading_for(_) | :going_home =>
+      0.45 + wood.move.from.distance(wood.move.to) / running_speed
+    :settling if wood.month is :january | :april => 3.6
+    :settling | :digging | :probing(_) => 1.1
+    :eating | :puzzled => 1.6
+    :covering(_) | :recalling => 2.2
+    :hanging(_) | :nibbling(_) => 3.0
+    :waiting | :resting => 2.0
+  }
+
+  // The player needs time to whistle, and a jay needs time to raid.
+  match wood.jay {
+    :watching(_, _) if wood.move.activity == :digging => 3.0
+    :raiding(_, _) => max(usual, 2.4)
+    else => usual
+  }
+}
