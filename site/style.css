@@ -10,7 +10,7 @@
   --rule: light-dark(#e2d4ba, #453b30);
 }
 
-body { background: var(--page) }
+html, body { background: var(--page) }
 
 /* The picture is as large as it can be while the buttons under it stay in the window. */
 main {
@@ -54,3 +54,62 @@ h1 { font-size: 1.7rem; letter-spacing: -0.01em }
   font-size: 0.75rem;
   line-height: 1.25rem;
 }
+
+.main[aria-disabled="true"] { opacity: 0.55; cursor: default }
+.controls button:not(.primary, .ghost) { background: var(--page); box-shadow: inset 0 0 0 1px var(--rule) }
+.controls button:not(.primary, .ghost):enabled:hover { background: var(--rule) }
+.controls button[aria-pressed="true"] { box-shadow: inset 0 0 0 2px var(--primary) !important }
+
+.narration { min-height: 4.4rem; padding: 0.65rem 1rem 0.6rem }
+.news { font: 1.2rem / 1.3 var(--font-heading) }
+.hint { color: var(--muted-foreground); font-size: 0.9rem }
+.urgent .hint { color: var(--primary-text); font-weight: 600 }
+
+.calendar { display: flex; flex-wrap: wrap; align-items: center; gap: 0.3rem 0.9rem; margin-inline-start: auto }
+.calendar p { font: 1.1rem var(--font-heading) }
+.calendar ol { display: flex; gap: 3px; margin: 0; padding: 0; list-style: none }
+
+.calendar li {
+  margin: 0;
+  padding: 0.2rem 0.6rem;
+  border-radius: 1rem;
+  background: color-mix(in srgb, var(--tint) 15%, transparent);
+  font-size: 0.8rem;
+}
+
+.calendar li[aria-current] { background: var(--tint); color: white; font-weight: 600 }
+.autumn { --tint: #b34a1a }
+.winter { --tint: #48679e }
+.spring { --tint: #3d7a35 }
+
+/* The side takes its height from the picture, and scrolls inside that. */
+aside { display: flex; flex-direction: column; gap: 0.75rem; contain: size }
+.panel { padding: 0.8rem 0.9rem; border-radius: 16px; background: var(--paper); box-shadow: 0 0 0 1px var(--rule) }
+.panel h2 { display: flex; justify-content: space-between; align-items: baseline; font-size: 1.1rem }
+.panel h2 small { color: var(--muted-foreground); font: 0.8rem var(--font-sans) }
+
+.ledger dl { display: grid; grid-template-columns: repeat(5, 1fr); gap: 4px; margin: 0.5rem 0 0 }
+
+.ledger dl div {
+  display: flex;
+  flex-direction: column-reverse;
+  padding: 0.3rem 0;
+  border-radius: 8px;
+  background: color-mix(in srgb, var(--tint) 13%, transparent);
+  text-align: center;
+}
+
+.ledger dt { color: inherit; font-size: 0.74rem; font-weight: 400 }
+.ledger dd { margin: 0; color: var(--tint); font: 700 1.5rem / 1.15 var(--font-heading) }
+.ledger .zero dd { opacity: 0.45 }
+.carried { --tint: light-dark(#96660c, #e6b957) }
+.buried { --tint: light-dark(#6f4a2b, #cfa67f) }
+.eaten { --tint: light-dark(#b34a1a, #f39662) }
+.stolen { --tint: light-dark(#2c68b0, #86b6f0) }
+.sprouted { --tint: light-dark(#38772f, #8fd07f) }
+
+@media (prefers-reduced-motion: no-preference) {
+  .ledger :not(.zero) > dd { animation: pop 0.4s ease-out }
+}
+
+@keyframes pop { from { scale: 1.6 } }

@@ -1,12 +1,27 @@
+import widgets/tooltips
+import ./almanac { Calendar, Ledger }
 import ./controls { Controls }
+import ./game
 import ./picture { Picture }
+import ./words
 
 view Page() {
   <main>
-    <header><h1>"The Squirrel’s Pantry"</h1></header>
-    <section class="window" aria-label="The glade">
+    <header>
+      <h1>"The Squirrel’s Pantry"</h1>
+      <Calendar/>
+    </header>
+    <div class="window">
       <Picture/>
+      <div class="narration" class.urgent={game.wood.is_spied_on()}>
+        <p class="news" role="status">{words.news(game.wood)}</p>
+        <p class="hint">{words.hint(game.wood)}</p>
+      </div>
       <Controls/>
-    </section>
+    </div>
+    <aside>
+      <Ledger/>
+    </aside>
+    <tooltips.Tooltips/>
   </main>
 }

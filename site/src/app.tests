@@ -1,24 +1,118 @@
-import test_tabs { BrowserTab, TestColor, css, open_tab, wait }
+import test_tabs { css, open_tab, wait }
+import ./art/stage { at }
+import ./helpers { color_at, ledger, open_on, played, saved, text_of }
+import ./rules/wood { Wood }
 
 with test_tabs
 
-test "the glade is drawn, with the stump at the front" {
+test "the first screen introduces her, and says what to do" {
   tab = open_tab("/")
-  wait(100ms)
-  wood = color_on_stage(tab, 520, 518)
-  expect wood.r > wood.g > wood.b and wood.r > 190
+  expect text_of(tab, ".news") == "This is Bramble. She has a whole winter to get ready for."
+  expect text_of(tab, "[aria-current]") == "Sep" and ledger(tab) == "0 0 0 0 0"
+  expect tab.is_visible("Leave nothing")
 }
 
 test "the stump holds five things, and the last can be taken back" {
-  tab = open_tab("/")
+  tab = open_on(Wood(1))
   for _ in 0..3 { tab.click("Leave acorn") }
   for _ in 0..2 { tab.click("Leave mushroom") }
-  expect tab.texts(css(".food b")) == ["3", "2"] and tab.is_disabled("Leave hazelnut")
+  expect text_of(tab, ".food b") == "3|2" and tab.is_disabled("Leave hazelnut")
   tab.click("Take one back")
-  expect tab.texts(css(".food b")) == ["3", "1"] and not tab.is_disabled("Leave hazelnut")
+  expect text_of(tab, ".food b") == "3|1" and not tab.is_disabled("Leave hazelnut")
 }
 
-fn color_on_stage(tab: BrowserTab, x: F64, y: F64) -> TestColor {
-  scale = tab.bounding_box(css("#glade")).width / 1000.0
-  tab.color_at(css("#glade"), x * scale, y * scale)
+test "a mushroom is drawn on the stump, and then on the highest twig" {
+  tab = open_on(Wood(1))
+  (on_stump, on_twig) = (at(502, 496), at(284, 198))
+  expect color_at(tab, on_stump).g > 120 and color_at(tab, on_twig).g > 120
+  tab.click("Leave mushroom")
+  wait(400ms)
+  expect color_at(tab, on_stump).g < 80
+  tab.click("Step back")
+  wait(10s)
+  expect color_at(tab, on_stump).g > 120 and color_at(tab, on_twig).g < 80
+  expect text_of(tab, ".news") == "Bramble put away 1 mushroom."
+}
+
+// In wood 1, a jay follows one of the first two pine nuts, and she misses it.
+test "the ledger follows the nuts from the stump into the ground" {
+  tab = open_on(Wood(1))
+  for food in ["pine nut", "mushroom", "pine nut"] { tab.click("Leave {food}") }
+  tab.click("Step back")
+  expect text_of(tab, ".news") == "You leave 2 nuts and 1 mushroom, and step back."
+  expect ledger(tab) == "2 0 0 0 0" and text_of(tab, ".ledger small") == "2 left by you"
+  tab.click("Skip ahead")
+  expect ledger(tab) == "0 1 0 1 0"
+  expect text_of(tab, ".news") == "Bramble put away 2 nuts and 1 mushroom. Jays stole 1 nut."
+}
+
+test "a double click on Come back doesn't waste the next visit" {
+  tab = open_on(played(1, it => it.move.activity == :resting))
+  tab.double_click("Come back in October")
+  wait(2s)
+  expect text_of(tab, "[aria-current]") == "Oct" and tab.is_visible("Leave acorn")
+}
+
+test "Pause holds her still, and Hurry speeds her up" {
+  tab = open_on(Wood(1))
+  tab.click("Leave mushroom")
+  tab.click("Step back")
+  tab.click("Pause")
+  wait(5s)
+  expect saved(tab).move.activity == :fetching
+  tab.click("Hurry")
+  tab.click("Pause")
+  wait(4s)
+  expect tab.is_visible("Come back in October")
+}
+
+test "skipping ahead while paused doesn't leave the next month frozen" {
+  tab = open_on(Wood(1))
+  tab.click("Leave nothing")
+  tab.click("Pause")
+  tab.click("Skip ahead")
+  tab.click("Come back in October")
+  wait(2s)
+  expect tab.is_visible("Leave acorn")
+}
+
+test "a reload in the middle of a visit loses no nut" {
+  tab = open_on(Wood(1))
+  for _ in 0..2 { tab.click("Leave pine nut") }
+  tab.click("Step back")
+  wait(2s)
+  tab.reload()
+  expect ledger(tab) == "2 0 0 0 0"
+  tab.click("Skip ahead")
+  expect ledger(tab) == "0 1 0 1 0"
+}
+
+test "two tabs share one wood, and can't both feed her on the same visit" {
+  first = open_on(Wood(1))
+  second = open_tab("/")
+  second.set_frame_rate(5)
+  second.click("Leave acorn")
+  for _ in 0..2 { first.click("Leave pine nut") }
+  first.click("Step back")
+  wait(20s)
+  expect ledger(first) == "0 1 0 1 0" and ledger(second) == "0 1 0 1 0"
+  second.click("Come back in October")
+  wait(2s)
+  expect second.is_visible("Leave acorn") and second.count(css(".food b")) == 0
+}
+
+test "the game goes on when the browser can't save it" {
+  tab = open_on(Wood(1))
+  tab.set_storage_full(true)
+  for _ in 0..2 { tab.click("Leave pine nut") }
+  tab.click("Step back")
+  wait(20s)
+  expect ledger(tab) == "0 1 0 1 0"
+}
+
+test "a damaged save gives a new wood" {
+  tab = open_on(Wood(1))
+  tab.store(:local, "wood", "\{\"seed\":")
+  tab.reload()
+  expect tab.is_visible("Leave acorn")
 }

@@ -9,13 +9,70 @@ import ./rules/food { Food }
 
 const pocket: List<Food> = [:nut(:acorn), :nut(:hazelnut), :nut(:pine_nut), :mushroom]
 
+// What the main button does. It's always the same button, so that it keeps the keyboard's focus.
+type Cue = step_back | leave_nothing | whistle | watch | come_back | wait
+
+live cue: Cue = match (game.wood.move.activity, game.wood.month.season) {
+  (:resting, _) => :come_back
+  (:settling, _) => :wait
+  (:waiting, :autumn) => if game.offering.is_empty() { :leave_nothing } else { :step_back }
+  (:waiting, _) => :watch
+  (_, :autumn) => :whistle
+  else => :wait
+}
+
+live is_cue_ready = if @cue == :whistle { game.wood.is_spied_on() } else { @cue != :wait }
+
+live cue_label: Text = match @cue {
+  :step_back => "Step back"
+  :leave_nothing => "Leave nothing"
+  :whistle => "Whistle"
+  :watch => "Watch her search"
+  :come_back => "Come back in {game.wood.month.next().label}"
+  :wait => "Watching…"
+}
+
+fn follow_cue() {
+  if not @is_cue_ready { return }
+  match @cue {
+    :step_back | :leave_nothing => game.step_back()
+    :whistle => game.whistle()
+    :watch => game.watch()
+    :come_back => game.come_back()
+    :wait => {}
+  }
+}
+
 pub view Controls() {
   <div class="controls">
-    if game.wood.awaits_player(:autumn) {
-      <Pocket/>
-      <button class="primary main" on.click={game.step_back()}>"Step back"</button>
-    }
+    if game.wood.awaits_player(:autumn) { <Pocket/> }
+    if game.is_busy { <Playback/> }
+    <button
+      class="main"
+      class.primary={@is_cue_ready and @cue != :leave_nothing}
+      aria-disabled={not @is_cue_ready}
+      on.click={follow_cue()}
+    >
+      {@cue_label}
+    </button>
   </div>
+}
+
+view Playback() {
+  <button aria-pressed={game.is_paused} on.click={game.toggle_pause()}>
+    <Icon name={icons.pause}/>"Pause"
+  </button>
+  <button aria-pressed={game.is_hurrying} on.click={game.toggle_hurry()}>
+    <Icon name={icons.fast_forward}/>"Hurry"
+  </button>
+  <button on.click={game.skip_ahead()}><Icon name={icons.skip_forward}/>"Skip ahead"</button>
+}
+
+table tip(food: Food) -> Str {
+  :nut(:acorn)    => "Grows into an oak. Jays can’t resist them."
+  :nut(:hazelnut) => "Grows into a hazel. She likes to bury them near the stump."
+  :nut(:pine_nut) => "Grows into a pine. She carries them far, and jays seldom follow."
+  :mushroom       => "A sure meal if it dries by winter. Late ones need the highest twigs."
 }
 
 view Pocket() {
@@ -23,6 +80,7 @@ view Pocket() {
     for food in pocket key food.label() {
       <button
         class="food"
+        data-tip={tip(food)}
         aria-label="Leave {food.label()}"
         disabled={not game.can_offer(food)}
         on.click={game.offer(food)}

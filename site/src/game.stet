@@ -1,14 +1,23 @@
 // The game that's being played, and the clock that moves it along.
+import storage
 import ./pace
 import ./rules/autumn
 import ./rules/food { Food }
+import ./rules/winter
 import ./rules/wood { Wood }
 import ./rules/year
 
-pub var wood = Wood(Random.below(1_000_000))
+const hurried_speed = 3.0
+
+var first_seed = Random.below(1_000_000)
+live saved = storage.slot("wood", Wood(@first_seed), on.outside_change: start_activity())
+pub live wood = @saved.value
 
 // What's been set out on the stump. It joins the ledger once the player leaves it there.
 pub var offering: List<Food> = []
+
+pub var is_paused = false
+pub var is_hurrying = false
 
 // Seconds since the squirrel began her activity, and since the page opened.
 var elapsed = 0.0
@@ -18,6 +27,8 @@ pub live is_busy = year.is_busy(@wood)
 pub live progress = min(@elapsed / pace.seconds(@wood), 1.0)
 
 task keep_time {
+  run while not @is_paused
+
   var last_frame = await Window.next_frame()
   loop {
     now = await Window.next_frame()
@@ -30,14 +41,34 @@ task keep_time {
 
 fn pass(seconds: F64) {
   @clock += seconds
-  @elapsed += seconds
-  if @is_busy and @progress >= 1.0 { step(wood => year.advance(edit wood)) }
+
+  // Even in a hurry, the player gets the usual time to whistle.
+  @elapsed += if @is_hurrying and not @wood.is_spied_on() {
+    seconds * hurried_speed
+  } else {
+    seconds
+  }
+
+  if @is_busy and @progress >= 1.0 {
+    @saved.change(it => year.advance(edit it))
+    start_activity()
+  }
 }
 
-// Makes a change that starts a new activity.
-fn step(change: fn(edit Wood)) {
-  change(edit @wood)
+fn start_activity() {
   @elapsed = 0.0
+  @offering.clear()
+  if not @is_busy { @is_paused = false }
+}
+
+pub fn toggle_pause() { @is_paused = @is_busy and not @is_paused }
+
+pub fn toggle_hurry() { @is_hurrying = not @is_hurrying }
+
+pub fn skip_ahead() {
+  if not @is_busy { return }
+  @saved.change(it => year.finish_visit(edit it))
+  start_activity()
 }
 
 pub fn can_offer(food: Food) -> Bool { autumn.can_leave(@wood, @offering + [food]) }
@@ -49,6 +80,19 @@ pub fn offer(food: Food) {
 pub fn take_back() { _ = @offering.pop() }
 
 pub fn step_back() {
-  foods = replace(edit @offering, [])
-  step(wood => _ = autumn.leave(edit wood, foods))
+  foods = copy @offering
+  _ = @saved.change(it => autumn.leave(edit it, foods))
+  start_activity()
+}
+
+pub fn whistle() { @saved.change(it => autumn.whistle(edit it)) }
+
+pub fn watch() {
+  @saved.change(it => winter.watch(edit it))
+  start_activity()
+}
+
+pub fn come_back() {
+  @saved.change(it => year.next_month(edit it))
+  start_activity()
 }

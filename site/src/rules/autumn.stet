@@ -1,12 +1,12 @@
 // What the player can do in autumn, and how the squirrel and the jays answer.
 import random { Rng }
 import ./food { Food, NutKind }
-import ./glade
+import ./glade { Glade }
 import ./hiding
-import ./memory
+import ./memory { Memory }
 import ./pantry
 import ./spot { Spot }
-import ./wood { Wood, porch }
+import ./wood { Event, Wood, porch }
 
 pub const stump_room = 5
 
@@ -118,11 +118,17 @@ pub fn finish_hole(edit wood: Wood) {
     wood.journal.push(:faked(kind))
   } else {
     wood.memories.push(place)
-    wood.journal.push(:buried(place))
+    wood.journal.push(burial(place, wood.glade))
   }
 
   if wood.jay is :watching(perch, _) { wood.jay = :lurking(perch, hole) }
   wood.move = wood.move.then(:covering(hole))
+}
+
+fn burial(place: Memory, surroundings: Glade) -> Event {
+  clue = place.clues[0]
+  nearest = surroundings.find(clue.landmark) else panic("she measured from nowhere")
+  :buried(place.kind, nearest.name, spot.hops(clue.distance()))
 }
 
 // After a decoy she still has the nut, and takes it somewhere else.

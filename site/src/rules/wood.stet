@@ -64,7 +64,7 @@ pub type Event =
   | jay_landed(perch: Text)
   | spotted_jay
   | whistled
-  | buried(Memory)
+  | buried(kind: NutKind, nearest: Text, hops: Int)
   | faked(NutKind)
   | robbed(NutKind)
   | jay_fooled
@@ -78,7 +78,6 @@ pub type Event =
   | found_robbed(NutKind)
   | gave_up(NutKind)
   | ate_mushroom
-  | went_home
   | spring_came(seedlings: Int, kits: Int)
 
 pub Event is Json

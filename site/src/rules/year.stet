@@ -56,10 +56,7 @@ pub fn advance(edit wood: Wood) {
     :eating | :puzzled => winter.end_search(edit wood)
     :heading_for(twig) => wood.move = wood.move.then(:nibbling(twig))
     :nibbling(twig) => winter.eat_mushroom(edit wood, twig)
-    :going_home => {
-      wood.journal.push(:went_home)
-      wood.move = wood.move.then(:resting)
-    }
+    :going_home => wood.move = wood.move.then(:resting)
   }
 }
 

@@ -1,0 +1,43 @@
+// The calendar at the top of the page, and the ledger beside the picture.
+import ./game
+import ./rules/calendar { Month }
+import ./rules/pantry { tally }
+
+pub view Calendar() {
+  <div class="calendar">
+    <p>"Year {game.wood.year} · {game.wood.squirrel()}"</p>
+    <ol aria-label="Visits">
+      for month in Month.all {
+        <li
+          class={month.season.name}
+          aria-current={if month == game.wood.month { some("step") } else { none }}
+        >
+          {month.label.first_bytes(3)}
+        </li>
+      }
+    </ol>
+  </div>
+}
+
+pub view Ledger() {
+  live nuts = game.wood.nuts_of(game.wood.year)
+  live counts = tally(@nuts)
+
+  <section class="ledger panel">
+    <h2>"This year’s nuts" <small>"{@nuts.size} left by you"</small></h2>
+    <dl>
+      <Fate name="carried" count={@counts.carried}/>
+      <Fate name="buried" count={@counts.buried}/>
+      <Fate name="eaten" count={@counts.eaten}/>
+      <Fate name="stolen" count={@counts.stolen}/>
+      <Fate name="sprouted" count={@counts.sprouted}/>
+    </dl>
+  </section>
+}
+
+view Fate(name: Literal, count: Int) {
+  <div class={name} class.zero={count == 0}>
+    <dt>{name}</dt>
+    <dd key={count}>"{count}"</dd>
+  </div>
+}

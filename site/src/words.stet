@@ -1,0 +1,140 @@
+// Puts what happens in the wood into sentences.
+import ./rules/calendar { squirrel_name }
+import ./rules/food { NutKind }
+import ./rules/twigs
+import ./rules/wood { Event, Wood }
+
+pub fn describe(event: Event, name: Str) -> Text {
+  match event {
+    :month_began(month) => "{month.label} has come."
+    :left_food(0, 0) => "You leave nothing today."
+    :left_food(nuts, mushrooms) =>
+      "You leave {listed(amounts([(nuts, "nut"), (mushrooms, "mushroom")]))}, and step back."
+    :built_cairn => "You pile up a cairn, too tall for any snow to hide."
+    :jay_landed(perch) => "A jay lands on {perch}. {name} hasn’t seen it!"
+    :spotted_jay => "{name} spots the jay, and digs on as if she hadn’t."
+    :whistled => "You whistle. {name} spots the jay, and pretends that she hasn’t."
+    :buried(kind, nearest, hops) =>
+      "She buries the {kind.label}, {hops.with_noun("hop", "hops")} from {nearest}."
+    :faked(kind) => "She pats down an empty hole, with the {kind.label} still in her mouth."
+    :robbed(kind) => "The jay steals the {kind.label} behind her back."
+    :jay_fooled => "The jay digs up nothing at all, and leaves in a huff."
+    :hung(twig) => "She hangs a mushroom on a {breeze_word(twigs.breezes[twig])} twig to dry."
+    :molded(count) =>
+      "{count.with_noun("mushroom", "mushrooms")} didn’t dry in time, and went moldy."
+    :snowed(hidden) => "Snow hides {hidden.with_noun("landmark", "landmarks")}."
+    :felled(tree) => "A gale fells {tree}."
+    :swept(landmark) => "You brush the snow off {landmark}."
+    :recalled(kind, clues) => "{name} remembers {one(kind)}. {what_is_left(clues)}"
+    :found(kind) => "There it is! She eats the {kind.label}."
+    :found_robbed(kind) => "This is the place, but a jay has had the {kind.label}."
+    :gave_up(kind) => "She can’t find the {kind.label}, and forgets it."
+    :ate_mushroom => "She eats a dried mushroom."
+    :spring_came(seedlings, kits) =>
+      "{name} has {kits.with_noun("kit", "kits")}, and {sprouting(seedlings)}."
+  }
+}
+
+fn one(kind: NutKind) -> Text {
+  if kind == :acorn { "an acorn" } else { "a {kind.label}" }
+}
+
+table breeze_word(breeze: Int) -> Str {
+  3    => "windy"
+  2    => "breezy"
+  else => "sheltered"
+}
+
+table what_is_left(clues: Int) -> Str {
+  0    => "The snow has hidden all of its landmarks."
+  1    => "With only one landmark in sight, she’ll have to guess."
+  2    => "She can see two of its landmarks."
+  else => "She can see all three of its landmarks."
+}
+
+fn sprouting(seedlings: Int) -> Text {
+  match seedlings {
+    0 => "no nut was left in the ground to sprout"
+    1 => "the nut that she forgot has sprouted"
+    else => "the {seedlings} nuts that she forgot have sprouted"
+  }
+}
+
+// This leaves out whatever there are none of.
+fn amounts(counts: [(Int, Str)]) -> List<Text> {
+  counts.filter(it => it.0 > 0).map(((count, noun)) => count.with_noun(noun, "{noun}s"))
+}
+
+fn listed(parts: [Text]) -> Text {
+  last = parts.last() else return "nothing"
+  if parts.size == 1 { last } else { "{parts[..parts.size - 1].join(", ")} and {last}" }
+}
+
+fn this_visit(wood: Wood) -> [Event] {
+  began = wood.journal.find_last_where(event => event is :month_began(_)) else return []
+  wood.journal[began + 1..]
+}
+
+// The line under the picture.
+pub fn news(wood: Wood) -> Text {
+  events = this_visit(wood)
+  name = wood.squirrel()
+  if wood.move.activity == :resting and wood.month != :april { return summary(events, wood) }
+  latest = events.last() else return greeting(wood)
+  if wood.move.activity is not :settling | :waiting or latest is :swept(_) {
+    return describe(latest, name)
+  }
+
+  fallen = events.filter_map(event => if event is :felled(tree) { some(tree) } else { none })
+  others = events.filter(event => event is not :felled(_)).map(event => describe(event, name))
+  (if fallen.is_empty() {
+    others
+  } else {
+    others + [describe(:felled(listed(fallen)), name)]
+  }).join(" ")
+}
+
+fn greeting(wood: Wood) -> Text {
+  name = wood.squirrel()
+  match wood.month {
+    :september if wood.year == 1 => "This is {name}. She has a whole winter to get ready for."
+    :september =>
+      "This is {name}, daughter of {squirrel_name(wood.year - 1)}. The glade is hers now."
+    :october => "The leaves are turning, and {name} is waiting for you."
+    else => "There’s frost in the air. It’s your last chance to fill {name}’s pantry."
+  }
+}
+
+fn summary(events: [Event], wood: Wood) -> Text {
+  if wood.month.season == :autumn {
+    nuts = events.count(event => event is :buried(_, _, _))
+    mushrooms = events.count(event => event is :hung(_))
+    stolen = amounts([(events.count(event => event is :robbed(_)), "nut")])
+    theft = if stolen.is_empty() { "" } else { " Jays stole {listed(stolen)}." }
+    "{wood.squirrel()} put away {listed(amounts([(nuts, "nut"), (mushrooms, "mushroom")]))}.{theft}"
+  } else {
+    nuts = events.count(event => event is :found(_))
+    mushrooms = events.count(event => event == :ate_mushroom)
+    missed = amounts([(events.count(event => event is :gave_up(_) | :found_robbed(_)), "nut")])
+    loss = if missed.is_empty() { "" } else { " She looked in vain for {listed(missed)}." }
+    "{wood.squirrel()} ate {listed(amounts([(nuts, "nut"), (mushrooms, "mushroom")]))}.{loss}"
+  }
+}
+
+// What the player might do now.
+pub fn hint(wood: Wood) -> Str {
+  match (wood.move.activity, wood.month.season) {
+    (:waiting, :autumn) => "Put up to five things on the stump, and then step back."
+    (:settling, _) => ""
+    (_, :autumn) if wood.is_spied_on() => "Quick, whistle to warn her!"
+    (:resting, :autumn) => "She remembers each nut only by its distances from three landmarks."
+    (_, :autumn) => "Keep an eye out for jays."
+    (:resting, :winter) => "Whatever is still under the snow in spring will sprout."
+    (_, :winter) => "She digs where her remembered distances cross."
+    (_, :spring) => "Every new tree is a landmark for her young."
+  }
+}
+
+expect listed([]) == "nothing"
+expect listed(amounts([(2, "nut"), (0, "jay"), (1, "kit")])) == "2 nuts and 1 kit"
+expect listed(["a", "b", "c"]) == "a, b and c"
