@@ -113,3 +113,5 @@ aside { display: flex; flex-direction: column; gap: 0.75rem; contain: size }
 }
 
 @keyframes pop { from { scale: 1.6 } }
+
+p { margin: 0 }

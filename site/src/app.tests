@@ -88,13 +88,16 @@ test "a reload in the middle of a visit loses no nut" {
 }
 
 test "two tabs share one wood, and can't both feed her on the same visit" {
+  set_time_limit(2m)
   first = open_on(Wood(1))
   second = open_tab("/")
   second.set_frame_rate(5)
   second.click("Leave acorn")
   for _ in 0..2 { first.click("Leave pine nut") }
   first.click("Step back")
-  wait(20s)
+  wait(2s)
+  expect ledger(second) == "2 0 0 0 0" and not second.is_visible("Leave acorn")
+  first.click("Skip ahead")
   expect ledger(first) == "0 1 0 1 0" and ledger(second) == "0 1 0 1 0"
   second.click("Come back in October")
   wait(2s)

@@ -55,3 +55,14 @@ pub fn color_at(tab: BrowserTab, point: Point) -> TestColor {
   pixel = on_screen(tab, point)
   tab.color_at(css("#glade"), pixel.x, pixel.y)
 }
+
+pub fn point_at(tab: BrowserTab, point: Point) {
+  pixel = on_screen(tab, point)
+  tab.point_at(css("#glade"), pixel.x, pixel.y)
+}
+
+pub fn click_at(tab: BrowserTab, point: Point) {
+  point_at(tab, point)
+  tab.pointer_down()
+  tab.pointer_up()
+}

@@ -1,11 +1,11 @@
 // The canvas.
 import browser
-import ./art/frame { Frame }
 import ./art/pen { Pen }
 import ./art/scene
 import ./art/scenery { Scenery }
-import ./art/stage
+import ./art/stage { Point }
 import ./game
+import ./pointer
 
 pub view Picture() {
   <canvas
@@ -14,8 +14,13 @@ pub view Picture() {
     height="620"
     role="img"
     aria-label="The glade"
+    on.click={pointer.click(on_stage(event))}
     on.mount={await animate(element)}
   ></canvas>
+}
+
+fn on_stage(event: PointerEvent) -> Point {
+  stage.at(event.x, event.y) * (stage.width / event.width)
 }
 
 fn animate(canvas: HTMLCanvasElement) {
@@ -23,12 +28,7 @@ fn animate(canvas: HTMLCanvasElement) {
   var scenery = Scenery(game.wood.month)
   loop {
     scale = fit(canvas)
-    frame = Frame {
-      wood: game.wood,
-      progress: game.progress,
-      clock: game.clock,
-      offering: game.offering,
-    }
+    frame = pointer.this_frame()
 
     pen.place(stage.at(0, 0), scale: scale, () => scene.draw(pen, edit scenery, frame))
     _ = await Window.next_frame()

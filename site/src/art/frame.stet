@@ -3,13 +3,13 @@ import ../rules/wood { Wood }
 
 // All that one frame of the picture depends on.
 pub data Frame {
-  wood: read Wood,
+  wood: Wood,
   // How much of the squirrel's activity is done, from 0 to 1.
   progress: F64,
   // Seconds, for whatever moves by itself.
   clock: F64,
   // What the player has set out, but not yet left.
-  offering: [Food],
+  offering: List<Food>,
 }
 
 // How far the change to a new month has got.

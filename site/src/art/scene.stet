@@ -2,10 +2,12 @@
 import ../rules/glade
 import ./frame { Frame }
 import ./home_oak
+import ./jay { Bird }
 import ./pen { Pen }
 import ./scenery { Scenery }
-import ./stage { Point, point_of }
-import ./stance
+import ./signs
+import ./stage { Point, at, point_of }
+import ./stance { Stance }
 import ./stores
 
 // Whatever stands up from the ground, and so can be in front of something else.
@@ -25,6 +27,21 @@ pub fn draw(pen: Pen, edit scenery: Scenery, frame: Frame) {
       :squirrel => her.draw(pen, frame)
     }
   }
+
+  if jay.of(frame) is some(bird) { spy(pen, bird, her, frame) }
+}
+
+// The jay, and whether she has seen it.
+fn spy(pen: Pen, bird: Bird, her: Stance, frame: Frame) {
+  eye = bird.feet - at(0, 22)
+  if frame.wood.is_spied_on() and not bird.is_flying {
+    signs.dashed(pen, () => pen.line(eye, her.ground, 2.5, "#1f5fb5"))
+    signs.beacon(pen, eye, 36, 36, "#1f5fb5", frame.clock)
+  }
+
+  bird.draw(pen, frame.clock)
+  if frame.wood.sees_jay() { signs.bubble(pen, her.feet - at(0, 48), "!", "#c0341d") }
+  if frame.wood.jay is :leaving(_, none) { signs.bubble(pen, eye - at(0, 22), "?", "#1f5fb5") }
 }
 
 // Each figure comes with how far forward it stands.

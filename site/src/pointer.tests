@@ -1,0 +1,61 @@
+import test_tabs { wait }
+import ./helpers { click_at, color_at, ledger, open_on, played, saved, text_of }
+import ./rules/wood { Wood }
+
+with test_tabs
+
+// She has begun to dig her first hole, and hasn't seen the jay.
+fn spied_on() -> Wood {
+  for seed in 0..100 {
+    wood = played(seed, it => it.move.activity == :digging)
+    if wood.is_spied_on() { return wood }
+  }
+
+  panic("no jay ever went unnoticed")
+}
+
+fn jay_in(wood: Wood) -> Point {
+  bird =
+    jay.of(Frame { wood, progress: 0.5, clock: 0.0, offering: [] }) else panic("there's no jay")
+  bird.feet - at(0, 18)
+}
+
+test "a whistle saves the nut, however often it's pressed" {
+  tab = open_on(spied_on())
+  expect text_of(tab, ".hint") == "Quick, whistle to warn her!"
+  tab.double_click("Whistle")
+  expect text_of(tab, ".news")
+    == "You whistle. Bramble spots the jay, and pretends that she hasn’t."
+  expect saved(tab).journal.count(event => event == :whistled) == 1
+  wait(3s)
+  expect text_of(tab, ".news") == "She pats down an empty hole, with the acorn still in her mouth."
+  expect ledger(tab) == "4 0 0 0 0"
+  wait(5s)
+  expect saved(tab).journal.has(:jay_fooled) and not saved(tab).journal.has(:robbed(:acorn))
+}
+
+test "without a whistle, the nut is buried and then stolen" {
+  tab = open_on(spied_on())
+  wait(3s)
+  expect ledger(tab) == "3 1 0 0 0"
+  expect tab.attribute("Whistle", "aria-disabled") == "true"
+  wait(5s)
+  expect ledger(tab) == "3 0 0 1 0"
+  expect text_of(tab, ".news") == "The jay steals the acorn behind her back."
+}
+
+test "a click on the jay is a whistle, and a click elsewhere isn't" {
+  wood = spied_on()
+  tab = open_on(wood)
+  click_at(tab, at(20, 600))
+  expect saved(tab).is_spied_on()
+  click_at(tab, jay_in(wood))
+  expect saved(tab).sees_jay()
+}
+
+test "Hurry leaves as much time to whistle as usual" {
+  tab = open_on(spied_on())
+  tab.click("Hurry")
+  wait(2s)
+  expect saved(tab).is_spied_on()
+}
