@@ -1,9 +1,9 @@
 // The canvas.
 import browser
-import ./art/pen { Pen }
+import ./art/pen { Pen, Sprite }
 import ./art/scene
 import ./art/scenery { Scenery }
-import ./art/stage { Point }
+import ./art/stage { Point, at }
 import ./game
 import ./pointer
 
@@ -19,20 +19,36 @@ pub view Picture() {
   ></canvas>
 }
 
-fn on_stage(event: PointerEvent) -> Point {
-  stage.at(event.x, event.y) * (stage.width / event.width)
-}
+fn on_stage(event: PointerEvent) -> Point { at(event.x, event.y) * (stage.width / event.width) }
 
 fn animate(canvas: HTMLCanvasElement) {
   pen = Pen { context: canvas.get_context("2d") else return }
   var scenery = Scenery(game.wood.month)
+  var last_month: Sprite? = none
   loop {
-    scale = fit(canvas)
     frame = pointer.this_frame()
+    if scenery.month != frame.wood.month {
+      last_month = snapshot(canvas)
+      scenery = Scenery(frame.wood.month)
+    }
 
-    pen.place(stage.at(0, 0), scale: scale, () => scene.draw(pen, edit scenery, frame))
+    pen.place(at(0, 0), scale: fit(canvas), () => {
+      scene.draw(pen, edit scenery, frame)
+
+      // The last picture of one month dissolves into the next.
+      if last_month is some(before) {
+        pen.faded(stage.phase(frame.settled(), 0.35, 0), () => pen.stamp(before))
+      }
+    })
+
     _ = await Window.next_frame()
   }
+}
+
+fn snapshot(canvas: HTMLCanvasElement) -> Sprite {
+  Sprite(at(0, 0), at(stage.width, stage.height), pen => {
+    pen.context.draw_image(canvas, 0, 0, stage.width, stage.height)
+  })
 }
 
 // Gives the canvas a pixel for each of the screen's, and returns how many make one of the stage's.

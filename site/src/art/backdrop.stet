@@ -80,7 +80,7 @@ fn turf(pen: Pen, month: Month, edit rng: Rng) {
 
   if month == :april { flowers(pen, edit rng) } else { fallen_leaves(pen, month, edit rng) }
   for x in [10.0, 70.0, 135.0, 925.0, 990.0] {
-    fern(pen, at(x, height + 12.0), if month == :april { "#3c7d42" } else { "#8a5526" }, edit rng)
+    fern(pen, at(x, height + 26.0), if month == :april { "#3c7d42" } else { "#8a5526" }, edit rng)
   }
 }
 

@@ -79,7 +79,7 @@ pub fn Pen.glow(self, center: Point, radius: F64, rgb: Str, strength: F64) {
 }
 
 pub fn Pen.shadow(self, center: Point, wide: F64) {
-  @oval(center, wide, wide * 0.3, "rgb(40 35 60 / 0.16)")
+  @oval(center, wide, wide * 0.3, "rgb(30 40 95 / 0.13)")
 }
 
 // Draws with the origin moved to a point. `mirrored` swaps left and right.
@@ -95,6 +95,13 @@ pub fn Pen.place(
   @context.translate(origin.x, origin.y)
   @context.scale(if mirrored { -scale } else { scale }, scale)
   @context.rotate(tilt)
+  draw()
+  @context.restore()
+}
+
+pub fn Pen.flattened(self, squash: F64, draw: fn()) {
+  @context.save()
+  @context.scale(1, squash)
   draw()
   @context.restore()
 }

@@ -9,19 +9,23 @@ import ./signs
 import ./stage { Point, at, point_of }
 import ./stance { Stance }
 import ./stores
+import ./tracks
+import ./weather
 
 // Whatever stands up from the ground, and so can be in front of something else.
 type Figure = landmark(index: Int) | stump | mushrooms | squirrel
 
 pub fn draw(pen: Pen, edit scenery: Scenery, frame: Frame) {
+  her = stance.of(frame)
   pen.stamp(scenery.backdrop)
   stores.mounds(pen, frame)
+  tracks.draw(pen, frame, her.ground)
   stores.buried_nuts(pen, frame)
   stores.diggings(pen, frame)
-  her = stance.of(frame)
+  kept_in_view = [her.feet - at(0, 12), point_of(glade.stump) - at(0, 35)]
   for (_, figure) in figures(frame, her.ground).sorted_by(it => it.0) {
     match figure {
-      :landmark(i) => scenery.draw(pen, frame.wood.glade.landmarks[i], frame)
+      :landmark(i) => scenery.draw(pen, frame.wood.glade.landmarks[i], frame, kept_in_view)
       :stump => stores.stump(pen, frame)
       :mushrooms => stores.mushrooms(pen, frame)
       :squirrel => her.draw(pen, frame)
@@ -29,6 +33,7 @@ pub fn draw(pen: Pen, edit scenery: Scenery, frame: Frame) {
   }
 
   if jay.of(frame) is some(bird) { spy(pen, bird, her, frame) }
+  weather.draw(pen, frame)
 }
 
 // The jay, and whether she has seen it.

@@ -1,52 +1,83 @@
 // Draws any landmark, and keeps the sprites that this month needs.
 import ../rules/calendar { Month }
 import ../rules/food { NutKind }
-import ../rules/glade { Landmark }
+import ../rules/glade { Landmark, Tree }
 import ./backdrop
 import ./frame { Frame }
 import ./home_oak
+import ./palette { earth, snow }
 import ./pen { Pen, Sprite }
-import ./stage { at, point_of, scale_at }
+import ./stage { Point, at, ease, phase, point_of, scale_at }
 import ./stones
 import ./trees
+import ./weather
 
 pub type Scenery {
-  month: Month,
+  pub readonly month: Month,
   pub readonly backdrop: Sprite,
   oak: Sprite,
-  trees: Map<Int, Sprite> = Map(),
+  trees: Map<(NutKind, Int), Sprite> = Map(),
 }
 
 pub fn Scenery.new(month: Month) -> Scenery {
   Scenery { month, backdrop: backdrop.paint(month), oak: home_oak.paint(month) }
 }
 
-fn Scenery.tree(edit self, kind: NutKind, id: Int) -> Sprite {
-  if @trees.get(id) is some(sprite) { return sprite }
+fn Scenery.sprite(edit self, kind: NutKind, id: Int) -> Sprite {
+  if @trees.get((kind, id)) is some(sprite) { return sprite }
   sprite = trees.paint(kind, id, @month)
-  @trees[id] = sprite
+  @trees[(kind, id)] = sprite
   sprite
 }
 
-pub fn Scenery.draw(edit self, pen: Pen, landmark: Landmark, frame: Frame) {
-  wood = frame.wood
+// A tree turns see-through while it's in front of any of the points that are `kept_in_view`.
+pub fn Scenery.draw(edit self, pen: Pen, landmark: Landmark, frame: Frame, kept_in_view: [Point]) {
   foot = point_of(landmark.spot)
-  if landmark.form == :home_oak { return pen.place(foot, () => pen.stamp(@oak)) }
-  is_snowy = wood.glade.snow > 0
-  sway = 0.012 * (frame.clock * 0.9 + foot.x * 0.02).sin()
-  pen.place(foot, scale: scale_at(foot), () => match landmark.form {
-    _ if wood.glade.hides(landmark) => stones.hump(pen)
+  is_snowy = frame.wood.glade.snow > 0
+  scale = if landmark.form == :home_oak { 1.0 } else { scale_at(foot) }
+  pen.place(foot, scale: scale, () => match landmark.form {
+    _ if frame.wood.glade.hides(landmark) => stones.hump(pen)
+    :home_oak => pen.stamp(@oak)
     :stone(paws) => stones.stone(pen, paws, landmark.id, is_snowy)
     :cairn => stones.cairn(pen, is_snowy)
-    :tree(tree) if tree.age == 0 => {
-      pen.shadow(at(-2, 1), 12)
-      pen.place(at(0, 0), tilt: sway * 5.0, () => trees.seedling(pen, tree.kind, @month))
-    }
     :tree(tree) => {
-      size = trees.growth(tree.age)
-      pen.shadow(at(-10.0 * size, 2), 52.0 * size)
-      pen.place(at(0, 0), scale: size, tilt: sway, () => pen.stamp(@tree(tree.kind, landmark.id)))
+      size = trees.growth(tree.age) * scale
+      cover = kept_in_view.map(point => covering((point - foot) / size)).max() else 0.0
+      pen.faded(1.0 - 0.6 * cover, () => @standing(pen, tree, landmark, frame))
     }
-    :home_oak | :log(_, _) => {}
+    :log(kind, reach) => @fallen(pen, kind, landmark.id, F64(reach).sign(), frame)
+  })
+}
+
+// How well a full-grown crown hides a point, which is measured from the tree's foot.
+fn covering(point: Point) -> F64 { phase((point - at(0, -95)).length(), 95, 65) }
+
+fn Scenery.standing(edit self, pen: Pen, tree: Tree, landmark: Landmark, frame: Frame) {
+  offset = F64(landmark.spot.x) * 0.02
+  sway = 0.012 * (frame.clock * 0.9 + offset).sin()
+    + weather.gale(frame) * (0.08 + 0.05 * (frame.clock * 7.0 + offset).sin())
+  if tree.age == 0 {
+    pen.shadow(at(-2, 1), 12)
+    pen.place(at(0, 0), tilt: sway * 4.0, () => trees.seedling(pen, tree.kind, @month))
+  } else {
+    size = trees.growth(tree.age)
+    pen.shadow(at(-10.0 * size, 2), 52.0 * size)
+    pen.place(at(0, 0), scale: size, tilt: sway, () => pen.stamp(@sprite(tree.kind, landmark.id)))
+  }
+}
+
+// It topples as January begins, and then lies flattened where it fell. `side` is 1 or -1.
+fn Scenery.fallen(edit self, pen: Pen, kind: NutKind, id: Int, side: F64, frame: Frame) {
+  down = if @month == :january { phase(frame.settled(), 0.35, 0.7).powi(2) } else { 1.0 }
+  pen.faded(down, () => pen.oval(at(side * 62.0, 2), 74, 12, "rgb(70 80 130 / 0.18)"))
+  pen.flattened(1.0 - 0.55 * down, () => {
+    pen.place(at(0, -10.0 * down), scale: 0.85, tilt: side * 1.54 * down, () => pen.stamp(@sprite(kind, id)))
+  })
+
+  pen.faded(phase(down, 0.85, 1), () => {
+    pen.line(at(0, -5), at(side * 52.0, -5), 10, palette.bark)
+    pen.line(at(side * 6.0, -10), at(side * 52.0, -9), 4, snow)
+    for root in -3..=3 { pen.line(at(0, -6), at(-side * 11.0, F64(root) * 5.5 - 8.0), 2, earth) }
+    pen.oval(at(0, -7), 7, 14, earth)
   })
 }

@@ -1,0 +1,48 @@
+import test_tabs { wait }
+import ./art/stage { at, point_of }
+import ./helpers { color_at, ledger, open_on, played, text_of }
+import ./rules/glade { Landmark }
+import ./rules/wood { Wood }
+
+with test_tabs
+
+fn landmark(wood: Wood, name: Str) -> Landmark {
+  wood.glade.landmarks.first_where(it => it.name == name) else panic("it isn't in the glade")
+}
+
+test "December's snow covers the ground and the low stones, and not the tall ones" {
+  wood = played(1, it => it.month == :november and it.move.activity == :resting)
+  low = point_of(landmark(wood, "the Toad").spot) + at(6, -6)
+  tall = point_of(landmark(wood, "the Tooth").spot) + at(6, -12)
+  tab = open_on(wood)
+  expect color_at(tab, low).b < 190 and color_at(tab, at(300, 610)).b < 120
+  tab.click("Come back in December")
+  wait(2s)
+  expect color_at(tab, low).b > 240 and color_at(tab, at(300, 610)).b > 200
+  expect color_at(tab, tall).b < 190
+  expect text_of(tab, ".news")
+    == "1 mushroom didn’t dry in time, and went moldy. Snow hides 3 landmarks."
+}
+
+test "January's gale lays a tree on the ground, where she will see it" {
+  wood = played(1, it => it.month == :january and it.move.activity == :waiting)
+  log = wood.glade.landmarks.first_where(it => it.form is :log(_, _)) else panic("none fell")
+  tab = open_on(wood)
+  expect text_of(tab, ".news").ends_with("A gale fells {log.name}.")
+  expect color_at(tab, point_of(log.spot).toward(point_of(log.seen_at()), 0.5) - at(0, 3)).b < 100
+}
+
+test "each place that she digs leaves a pit, and the summary agrees with the ledger" {
+  wood = played(1, it => it.month == :december and it.move.activity == :waiting)
+  tab = open_on(wood)
+  expect ledger(tab) == "0 7 0 5 0"
+  tab.click("Watch her search")
+  tab.click("Skip ahead")
+  wait(400ms)
+
+  // She looks for a third of her twelve nuts, and jays have had two of September's four.
+  expect text_of(tab, ".news")
+    == "Bramble ate 2 nuts and 1 mushroom. She looked in vain for 2 nuts."
+  expect ledger(tab) == "0 5 2 5 0"
+  for pit in helpers.saved(tab).pits { expect color_at(tab, point_of(pit) + at(0, 1)).b < 150 }
+}
