@@ -115,3 +115,27 @@ aside { display: flex; flex-direction: column; gap: 0.75rem; contain: size }
 @keyframes pop { from { scale: 1.6 } }
 
 p { margin: 0 }
+
+.notebook { display: flex; flex: 1; flex-direction: column; min-height: 0; padding: 0.3rem 0.5rem 0.5rem }
+.notebook [role="tabpanel"] { flex: 1; min-height: 0; overflow-y: auto; margin: 0; padding: 0.4rem 0 0 }
+.nothing-yet { padding: 1.5rem 1rem; color: var(--muted-foreground); font: italic 1.05rem / 1.45 var(--font-heading) }
+
+.memories, .memories ul { margin: 0; padding: 0; list-style: none }
+.memories > li { display: flex; align-items: center; gap: 0.4rem; margin: 0 0 3px; padding: 0.35rem 0.4rem; border-radius: 10px; outline-offset: -2px }
+.memories > li.due { background: color-mix(in srgb, #48679e 10%, transparent) }
+.memories > li:is(:hover, :focus) { background: var(--page) }
+.memories .nut { display: grid; justify-items: center; width: 2.3rem }
+.memories small { color: var(--muted-foreground); font-size: 0.72rem }
+.memories ul { flex: 1; min-width: 0 }
+.memories ul li { display: flex; align-items: center; gap: 0.4rem; margin: 0; font-size: 0.84rem; line-height: 1.4 }
+.memories i { flex: none; width: 0.55rem; height: 0.55rem; border-radius: 50% }
+.memories span { flex: 1 }
+.memories button { gap: 0.15rem; min-height: 0; font-size: 0.78rem }
+.spoiled span { color: var(--muted-foreground); text-decoration: line-through }
+.spoiled i { opacity: 0.3 }
+#glade.pointing { cursor: pointer }
+
+.notes { padding: 0 0.5rem; font-size: 0.86rem }
+.notes h3 { margin: 0.5rem 0 0.2rem; font: 700 1rem var(--font-heading) }
+.notes ul { margin: 0; padding-inline-start: 1rem }
+.notes li { margin: 0.15rem 0 }

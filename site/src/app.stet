@@ -2,6 +2,7 @@ import widgets/tooltips
 import ./almanac { Calendar, Ledger }
 import ./controls { Controls }
 import ./game
+import ./notebook { Notebook }
 import ./picture { Picture }
 import ./words
 
@@ -21,6 +22,7 @@ view Page() {
     </div>
     <aside>
       <Ledger/>
+      <Notebook/>
     </aside>
     <tooltips.Tooltips/>
   </main>

@@ -119,3 +119,18 @@ test "a damaged save gives a new wood" {
   tab.reload()
   expect tab.is_visible("Leave acorn")
 }
+
+test "the field notes tell what was skipped, with the latest month first" {
+  tab = open_on(Wood(1))
+  tab.click("Field notes")
+  tab.click("Leave mushroom")
+  tab.click("Step back")
+  tab.click("Skip ahead")
+  tab.click("Come back in October")
+  expect text_of(tab, ".notes h3") == "October|September"
+  expect tab.texts(css(".notes li")) == [
+    "Nothing has happened yet.",
+    "You leave 1 mushroom, and step back.",
+    "She hangs a mushroom on a windy twig to dry.",
+  ]
+}

@@ -87,6 +87,8 @@ pub fn step_back() {
 
 pub fn whistle() { @saved.change(it => autumn.whistle(edit it)) }
 
+pub fn sweep(id: Int) { _ = @saved.change(it => winter.sweep(edit it, id)) }
+
 pub fn watch() {
   @saved.change(it => winter.watch(edit it))
   start_activity()

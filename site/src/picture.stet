@@ -14,6 +14,9 @@ pub view Picture() {
     height="620"
     role="img"
     aria-label="The glade"
+    class.pointing={pointer.is_over_a_control}
+    on.pointermove={pointer.move_to(on_stage(event))}
+    on.pointerleave={pointer.move_to(none)}
     on.click={pointer.click(on_stage(event))}
     on.mount={await animate(element)}
   ></canvas>

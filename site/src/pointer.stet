@@ -1,15 +1,73 @@
 // What the player is pointing at in the picture, and what a click there does.
 import ./art/frame { Frame }
 import ./art/jay
-import ./art/stage { Point, at }
+import ./art/stage { Point, at, point_of }
 import ./game
+import ./rules/glade { Landmark }
+import ./rules/memory { Memory }
+import ./rules/winter
 
-pub fn this_frame() -> Frame {
-  Frame { wood: game.wood, progress: game.progress, clock: game.clock, offering: game.offering }
+// A finger is wide, and on a phone the picture is small.
+const landmark_reach = 46.0
+const nut_reach = 24.0
+const jay_reach = 60.0
+
+var position: Point? = none
+
+// The memory that's being pointed at in the list.
+var chosen: Memory? = none
+
+live landmark: Landmark? = landmark_at(@position)
+
+live studied: Memory? = if @chosen is some(chosen) and game.wood.memories.has(chosen) {
+  chosen
+} else {
+  memory_at(@position)
 }
 
-pub fn click(point: Point) {
-  if jay.of(this_frame()) is some(bird) and (bird.feet - at(0, 20) - point).length() < 60.0 {
-    game.whistle()
+pub live is_over_a_control = @landmark is some(it) and winter.can_sweep(game.wood, it)
+
+pub fn this_frame() -> Frame {
+  Frame {
+    wood: game.wood,
+    progress: game.progress,
+    clock: game.clock,
+    offering: game.offering,
+    studied: @studied,
+    named: if @studied is none { @landmark } else { none },
   }
+}
+
+pub fn move_to(point: Point?) { @position = point }
+
+pub fn study(memory: Memory?) { @chosen = memory }
+
+pub fn click(point: Point) {
+  @position = point
+  if jay.of(this_frame()) is some(bird) and (bird.feet - at(0, 20) - point).length() < jay_reach {
+    game.whistle()
+  } else if @landmark is some(landmark) and @is_over_a_control {
+    game.sweep(landmark.id)
+  }
+}
+
+fn landmark_at(pointed: Point?) -> Landmark? {
+  point = try pointed
+  nearest = try game.wood.glade.landmarks.min_by(it => gap(it, point).to_int_clamped())
+  if gap(nearest, point) <= landmark_reach { nearest } else { none }
+}
+
+fn gap(place: Landmark, point: Point) -> F64 {
+  (point_of(place.seen_at()) - at(0, 12) - point).length()
+}
+
+// The memory of the hole that's under the pointer, if she still has one.
+fn memory_at(pointed: Point?) -> Memory? {
+  point = try pointed
+  hole =
+    try game.wood.pantry.holes.first_where(it => (point_of(it.spot) - point).length() <= nut_reach)
+  game.wood.memories.first_where(memory => memory.clues.all(clue => {
+    game.wood.glade.find(clue.landmark) is some(from)
+      and from.spot.squared_distance(hole.spot) == clue.squared_distance
+  }))
 }

@@ -1,7 +1,8 @@
 // Puts what happens in the wood into sentences.
-import ./rules/calendar { squirrel_name }
+import ./rules/calendar { Month, squirrel_name }
 import ./rules/food { NutKind }
 import ./rules/twigs
+import ./rules/winter
 import ./rules/wood { Event, Wood }
 
 pub fn describe(event: Event, name: Str) -> Text {
@@ -70,6 +71,21 @@ fn listed(parts: [Text]) -> Text {
   if parts.size == 1 { last } else { "{parts[..parts.size - 1].join(", ")} and {last}" }
 }
 
+pub data Visit { month: Month, lines: List<Text> = [] }
+
+pub fn diary(wood: Wood) -> List<Visit> {
+  var visits = List<Visit>()
+  for event in wood.journal {
+    if event is :month_began(month) {
+      visits.push(Visit { month })
+    } else if edit visits.last() is some(visit) {
+      visit.lines.push(describe(event, wood.squirrel()))
+    }
+  }
+
+  visits
+}
+
 fn this_visit(wood: Wood) -> [Event] {
   began = wood.journal.find_last_where(event => event is :month_began(_)) else return []
   wood.journal[began + 1..]
@@ -129,6 +145,8 @@ pub fn hint(wood: Wood) -> Str {
     (_, :autumn) if wood.is_spied_on() => "Quick, whistle to warn her!"
     (:resting, :autumn) => "She remembers each nut only by its distances from three landmarks."
     (_, :autumn) => "Keep an eye out for jays."
+    (:waiting, :winter) if wood.glade.landmarks.any(it => winter.can_sweep(wood, it)) =>
+      "You may brush the snow off one landmark, or leave her to it and hope for trees."
     (:resting, :winter) => "Whatever is still under the snow in spring will sprout."
     (_, :winter) => "She digs where her remembered distances cross."
     (_, :spring) => "Every new tree is a landmark for her young."

@@ -1,4 +1,6 @@
 import ../rules/food { Food }
+import ../rules/glade { Landmark }
+import ../rules/memory { Memory }
 import ../rules/wood { Wood }
 
 // All that one frame of the picture depends on.
@@ -10,6 +12,9 @@ pub data Frame {
   clock: F64,
   // What the player has set out, but not yet left.
   offering: List<Food>,
+  // The memory or the landmark that the player is pointing at.
+  studied: Memory? = none,
+  named: Landmark? = none,
 }
 
 // How far the change to a new month has got.

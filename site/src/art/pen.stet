@@ -106,6 +106,16 @@ pub fn Pen.flattened(self, squash: F64, draw: fn()) {
   @context.restore()
 }
 
+// Draws only what's lower in the picture than `top`.
+pub fn Pen.below(self, top: F64, draw: fn()) {
+  @context.save()
+  @context.begin_path()
+  @context.rect(0, top, stage.width, stage.height)
+  @context.clip()
+  draw()
+  @context.restore()
+}
+
 pub fn Pen.faded(self, opacity: F64, draw: fn()) {
   if opacity <= 0.0 { return }
   @context.save()

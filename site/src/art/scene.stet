@@ -1,5 +1,7 @@
 // Puts one frame of the picture together, from the back to the front.
 import ../rules/glade
+import ../rules/winter
+import ./clues
 import ./frame { Frame }
 import ./home_oak
 import ./jay { Bird }
@@ -17,9 +19,11 @@ type Figure = landmark(index: Int) | stump | mushrooms | squirrel
 
 pub fn draw(pen: Pen, edit scenery: Scenery, frame: Frame) {
   her = stance.of(frame)
+  thought = clues.of(frame)
   pen.stamp(scenery.backdrop)
   stores.mounds(pen, frame)
   tracks.draw(pen, frame, her.ground)
+  if thought is some(shown) { shown.draw_rings(pen, frame.wood.glade) }
   stores.buried_nuts(pen, frame)
   stores.diggings(pen, frame)
   kept_in_view = [her.feet - at(0, 12), point_of(glade.stump) - at(0, 35)]
@@ -34,6 +38,26 @@ pub fn draw(pen: Pen, edit scenery: Scenery, frame: Frame) {
 
   if jay.of(frame) is some(bird) { spy(pen, bird, her, frame) }
   weather.draw(pen, frame)
+  if thought is some(shown) { shown.draw_tags(pen, frame.wood.glade) }
+  if frame.wood.move.activity == :puzzled {
+    signs.bubble(pen, her.feet - at(0, 56), "?", signs.ink)
+  }
+
+  invitations(pen, frame)
+}
+
+// Shows what can be brushed, and names what's under the pointer.
+fn invitations(pen: Pen, frame: Frame) {
+  for landmark in frame.wood.glade.landmarks {
+    if winter.can_sweep(frame.wood, landmark) {
+      signs.beacon(pen, point_of(landmark.spot) - at(0, 3), 44, 18, "#5f7fc0", frame.clock)
+    }
+  }
+
+  if frame.named is some(landmark) {
+    verb = if winter.can_sweep(frame.wood, landmark) { "Brush " } else { "" }
+    signs.tag(pen, point_of(landmark.seen_at()) + at(0, 22), "{verb}{landmark.name}")
+  }
 }
 
 // The jay, and whether she has seen it.

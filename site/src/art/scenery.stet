@@ -71,13 +71,21 @@ fn Scenery.fallen(edit self, pen: Pen, kind: NutKind, id: Int, side: F64, frame:
   down = if @month == :january { phase(frame.settled(), 0.35, 0.7).powi(2) } else { 1.0 }
   pen.faded(down, () => pen.oval(at(side * 62.0, 2), 74, 12, "rgb(70 80 130 / 0.18)"))
   pen.flattened(1.0 - 0.55 * down, () => {
-    pen.place(at(0, -10.0 * down), scale: 0.85, tilt: side * 1.54 * down, () => pen.stamp(@sprite(kind, id)))
+    pen.place(
+      at(0, -10.0 * down),
+      scale: 0.85,
+      tilt: side * 1.54 * down,
+      () => pen.stamp(@sprite(kind, id)),
+    )
   })
 
   pen.faded(phase(down, 0.85, 1), () => {
     pen.line(at(0, -5), at(side * 52.0, -5), 10, palette.bark)
     pen.line(at(side * 6.0, -10), at(side * 52.0, -9), 4, snow)
-    for root in -3..=3 { pen.line(at(0, -6), at(-side * 11.0, F64(root) * 5.5 - 8.0), 2, earth) }
+    for root in -3..=3 {
+      pen.line(at(0, -6), at(-side * 11.0, F64(root) * 5.5 - 8.0), 2, earth)
+    }
+
     pen.oval(at(0, -7), 7, 14, earth)
   })
 }

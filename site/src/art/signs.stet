@@ -48,3 +48,9 @@ pub fn dashed(pen: Pen, draw: fn()) {
   draw()
   pen.context.set_line_dash(List<F64>())
 }
+
+pub fn cross(pen: Pen, center: Point) {
+  for (thickness, color) in [(7.0, paper), (3.2, ink)] {
+    for arm in [at(8, 5.5), at(8, -5.5)] { pen.line(center - arm, center + arm, thickness, color) }
+  }
+}

@@ -29,7 +29,9 @@ pub fn draw(pen: Pen, frame: Frame) {
     nearness = roll(edit rng, 0.5, 1.3)
     flutter = (frame.clock * 1.3 + F64(i)).sin()
     place = at(
-      (roll(edit rng, 0, width) + frame.clock * 22.0 * nearness + 16.0 * flutter).floor_mod(width + 20.0) - 10.0,
+      (roll(edit rng, 0, width) + frame.clock * 22.0 * nearness + 16.0 * flutter).floor_mod(
+        width + 20.0
+      ) - 10.0,
       (roll(edit rng, 0, height) + frame.clock * 34.0 * nearness).floor_mod(height + 20.0) - 10.0,
     )
 

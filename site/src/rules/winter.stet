@@ -1,7 +1,7 @@
 // The snow, the gale, and her search for what she put by.
 import random { Rng }
 import ./calendar { Month }
-import ./glade
+import ./glade { Landmark }
 import ./wood { Wood, porch }
 
 pub fn begin(edit wood: Wood) {
@@ -31,9 +31,24 @@ pub fn begin_month(edit wood: Wood, edit rng: Rng) {
   wood.mushrooms_due = wood.twigs.count(:dried).ceil_div(months_left)
 }
 
+// How many of her memories, counting from the oldest, she has yet to finish with on this visit.
+pub fn memories_due(wood: Wood) -> Int {
+  is_searching = wood.move.activity is :recalling | :seeking(_) | :probing(_) | :eating | :puzzled
+  wood.searches_due + (if is_searching { 1 } else { 0 })
+}
+
+// Brushing lasts for one visit, so it's offered only for a landmark that she'll need today.
+pub fn can_sweep(wood: Wood, landmark: Landmark) -> Bool {
+  today = wood.memories[..min(wood.searches_due, wood.memories.size)]
+  wood.awaits_player(:winter)
+    and wood.glade.swept is none
+    and wood.glade.hides(landmark)
+    and today.any(memory => memory.clues.any(clue => clue.landmark == landmark.id))
+}
+
 pub fn sweep(edit wood: Wood, id: Int) -> Bool {
   landmark = wood.glade.find(id) else return false
-  if not wood.awaits_player(:winter) or not wood.glade.sweep(id) { return false }
+  if not can_sweep(wood, landmark) or not wood.glade.sweep(id) { return false }
   wood.journal.push(:swept(landmark.name))
   true
 }

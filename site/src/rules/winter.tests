@@ -89,3 +89,9 @@ test "early mushrooms dry and are eaten, and a late one on a still twig goes mol
   expect wood.twigs.all == [:dried, :dried, :dried, :dried, :moldy, :bare]
   expect searched(wood).twigs.all == [:bare, :bare, :dried, :dried, :moldy, :bare]
 }
+
+test "the brush can't be wasted on a landmark that she won't need today" {
+  var wood = with_an_acorn(2)
+  wood.glade.add("unused", Spot { x: 900, y: 600 }, :stone(1))
+  expect not sweep(edit wood, 3) and sweep(edit wood, 1)
+}

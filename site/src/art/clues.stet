@@ -1,0 +1,74 @@
+// A memory, drawn as a ring round each of its landmarks.
+import ../rules/glade { Glade }
+import ../rules/memory { Memory }
+import ../rules/spot { hops }
+import ./frame { Frame }
+import ./pen { Pen }
+import ./signs
+import ./stage { at, ease, phase, point_of, slant }
+
+// The list beside the picture gives each clue the same color.
+pub const colors: [Literal; 3] = ["#c2185b", "#00796b", "#5145cd"]
+const lost_color = "#6b7280"
+
+// `spread` is how far the rings have grown, and `opacity` how much they show.
+pub data Thought { memory: Memory, spread: F64 = 1.0, opacity: F64 = 1.0 }
+
+// The memory that the player is studying, or else the one that's on her mind.
+pub fn of(frame: Frame) -> Thought? {
+  if frame.studied is some(memory) { return Thought { memory } }
+  memories = frame.wood.memories
+  match frame.wood.move.activity {
+    :covering(hole) if not frame.wood.pantry.holes[hole].is_decoy => Thought {
+      memory: try memories.last(),
+      spread: ease(phase(frame.progress, 0, 0.4)),
+      opacity: phase(frame.progress, 1, 0.9),
+    }
+    :recalling => Thought {
+      memory: try memories.first(),
+      spread: ease(phase(frame.progress, 0, 0.6)),
+    }
+    :seeking(_) | :probing(_) => Thought { memory: try memories.first() }
+    :eating | :puzzled => Thought {
+      memory: try memories.first(),
+      opacity: phase(frame.progress, 0.9, 0.4),
+    }
+    else => none
+  }
+}
+
+// This part lies on the ground.
+pub fn Thought.draw_rings(self, pen: Pen, glade: Glade) {
+  seen = glade.sightings()
+  pen.faded(@opacity, () => pen.below(stage.horizon, () => {
+    for ring in @memory.rings(seen) {
+      color = colors[@memory.clues.find_where(clue => clue.landmark == ring.landmark) else 0]
+      (center, radius) = (point_of(ring.center), ring.radius * @spread)
+      pen.oval(center, radius, radius * slant, "{color}12")
+      pen.hoop(center, radius, radius * slant, 5.5, "rgb(255 255 255 / 0.6)")
+      pen.hoop(center, radius, radius * slant, 2.5, color)
+    }
+
+    if @spread >= 1.0 and glade.snow > 0 {
+      for site in @memory.dig_sites(seen) { signs.cross(pen, point_of(site)) }
+    }
+  }))
+}
+
+// This part goes over everything.
+pub fn Thought.draw_tags(self, pen: Pen, glade: Glade) {
+  pen.faded(
+    @opacity,
+    () => for i, clue in @memory.clues {
+      landmark = glade.find(clue.landmark) else continue
+      below = point_of(landmark.seen_at()) + at(0, 20)
+      distance = hops(clue.distance()).with_noun("hop", "hops")
+      if glade.hides(landmark) {
+        signs.tag(pen, below, "hidden", color: lost_color)
+      } else {
+        words = if landmark.form is :log(_, _) { "{distance}, but it fell" } else { distance }
+        signs.tag(pen, below, words, color: colors[i])
+      }
+    },
+  )
+}

@@ -1,0 +1,71 @@
+import test_tabs { css, wait }
+import ./art/stage { at, point_of }
+import ./helpers { click_at, color_at, ledger, open_on, point_at, text_of }
+import ./rules/glade { Glade }
+import ./rules/memory
+import ./rules/spot { Spot }
+import ./rules/wood { Wood }
+
+with test_tabs
+
+const hole = Spot { x: 600, y: 300 }
+const low = Spot { x: 500, y: 300 }
+
+// One acorn, which is 100, 140 and 200 from three stones. The snow hides the nearest two.
+fn snowed_in() -> Wood {
+  var place = Glade { landmarks: [], next_id: 0 }
+  place.add("Low", low, :stone(1))
+  place.add("Flat", Spot { x: 600, y: 440 }, :stone(2))
+  place.add("Tall", Spot { x: 720, y: 140 }, :stone(4))
+  var wood = Wood { seed: 0, glade: place, month: :february, searches_due: 1 }
+  wood.pantry.receive(:acorn, 1)
+  _ = wood.pantry.dig_hole(hole, false)
+  wood.memories.push(memory.memorize(:acorn, hole, place.sightings()))
+  wood.glade.snow_on(2)
+  wood
+}
+
+test "the list gives each distance in hops, and says which clues are spoiled" {
+  var wood = snowed_in()
+  wood.glade.landmarks[2].form = :log(:acorn, 60)
+  tab = open_on(wood)
+  expect text_of(tab, ".memories span") == "5 hops from Low|7 hops from Flat|10 hops from Tall"
+  tab.click("Brush Flat")
+  expect text_of(tab, ".memories small") == "today|snow|fallen"
+  expect text_of(tab, ".spoiled span") == "5 hops from Low|10 hops from Tall"
+  expect tab.count(css(".memories button")) == 0
+}
+
+test "left alone, she guesses and the acorn stays buried" {
+  tab = open_on(snowed_in())
+  tab.click("Watch her search")
+  expect text_of(tab, ".news").ends_with("With only one landmark in sight, she’ll have to guess.")
+  tab.click("Skip ahead")
+  expect ledger(tab) == "0 1 0 0 0" and tab.is_visible("She has no nuts left to remember.")
+}
+
+test "a click on a hump brushes it clear, and then she finds the acorn" {
+  tab = open_on(snowed_in())
+  click_at(tab, point_of(low))
+  expect text_of(tab, ".news") == "You brush the snow off Low."
+  click_at(tab, point_of(Spot { x: 600, y: 440 }))
+  tab.click("Watch her search")
+  expect text_of(tab, ".news") == "Bramble remembers an acorn. She can see two of its landmarks."
+  tab.click("Skip ahead")
+  expect ledger(tab) == "0 0 1 0 0"
+}
+
+test "pointing at a memory, or at its nut, draws a ring round each landmark that's in sight" {
+  tab = open_on(snowed_in())
+  (round_tall, round_flat) = (point_of(Spot { x: 920, y: 140 }), point_of(Spot { x: 740, y: 440 }))
+  expect color_at(tab, round_tall).g > 180
+  tab.hover(css(".memories .nut"))
+  wait(400ms)
+  expect color_at(tab, round_tall).g < 130 and color_at(tab, round_flat).r > 180
+  point_at(tab, at(20, 20))
+  wait(400ms)
+  expect color_at(tab, round_tall).g > 180
+  point_at(tab, point_of(hole))
+  wait(400ms)
+  expect color_at(tab, round_tall).g < 130
+}
