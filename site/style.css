@@ -139,3 +139,17 @@ p { margin: 0 }
 .notes h3 { margin: 0.5rem 0 0.2rem; font: 700 1rem var(--font-heading) }
 .notes ul { margin: 0; padding-inline-start: 1rem }
 .notes li { margin: 0.15rem 0 }
+
+.twigs, .meals p { font-size: 0.82rem }
+.twigs { margin-top: 0.55rem }
+.meals p { color: var(--muted-foreground) }
+.meals div { display: flex; gap: 3px; align-items: center; margin: 0.45rem 0 0.2rem }
+.meals i { display: grid; flex: 1; place-items: center; height: 0.5rem; border-radius: 1rem; background: var(--rule); transition: background 0.4s }
+.meals i.kit { flex: none; width: 1.5rem; height: 1.5rem; color: var(--muted-foreground) }
+.meals i.had { background: var(--primary); color: var(--primary-foreground) }
+
+dialog { --background: var(--paper); --card: var(--paper); background: var(--paper) }
+dialog h2 { font: 700 1.5rem var(--font-heading) }
+dialog p { margin: 0.6rem 0 }
+dialog footer { display: flex; justify-content: end; gap: 0.5rem; margin-top: 1rem }
+dialog.family { width: 52rem; max-width: calc(100vw - 2rem) }

@@ -1,16 +1,25 @@
+import icons { Icon }
 import widgets/tooltips
 import ./almanac { Calendar, Ledger }
 import ./controls { Controls }
+import ./family { Family }
 import ./game
 import ./notebook { Notebook }
 import ./picture { Picture }
 import ./words
 
 view Page() {
+  var shows_family = false
+
   <main>
     <header>
       <h1>"The Squirrel’s Pantry"</h1>
       <Calendar/>
+      <nav>
+        <button class="ghost" on.click={@shows_family = true}>
+          <Icon name={icons.trees}/>"Family"
+        </button>
+      </nav>
     </header>
     <div class="window">
       <Picture/>
@@ -24,6 +33,7 @@ view Page() {
       <Ledger/>
       <Notebook/>
     </aside>
+    if @shows_family { <Family on.close={@shows_family = false}/> }
     <tooltips.Tooltips/>
   </main>
 }

@@ -40,7 +40,7 @@ test "the ledger follows the nuts from the stump into the ground" {
   for food in ["pine nut", "mushroom", "pine nut"] { tab.click("Leave {food}") }
   tab.click("Step back")
   expect text_of(tab, ".news") == "You leave 2 nuts and 1 mushroom, and step back."
-  expect ledger(tab) == "2 0 0 0 0" and text_of(tab, ".ledger small") == "2 left by you"
+  expect ledger(tab) == "2 0 0 0 0" and text_of(tab, ".ledger small") == "2 given"
   tab.click("Skip ahead")
   expect ledger(tab) == "0 1 0 1 0"
   expect text_of(tab, ".news") == "Bramble put away 2 nuts and 1 mushroom. Jays stole 1 nut."

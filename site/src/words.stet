@@ -1,7 +1,8 @@
 // Puts what happens in the wood into sentences.
 import ./rules/calendar { Month, squirrel_name }
 import ./rules/food { NutKind }
-import ./rules/twigs
+import ./rules/spring
+import ./rules/twigs { Twigs }
 import ./rules/winter
 import ./rules/wood { Event, Wood }
 
@@ -135,6 +136,23 @@ fn summary(events: [Event], wood: Wood) -> Text {
     loss = if missed.is_empty() { "" } else { " She looked in vain for {listed(missed)}." }
     "{wood.squirrel()} ate {listed(amounts([(nuts, "nut"), (mushrooms, "mushroom")]))}.{loss}"
   }
+}
+
+pub fn on_twigs(hung: Twigs) -> Text {
+  drying = hung.all.count(twig => twig is :drying(_))
+  counts = [(hung.count(:dried), "dried"), (drying, "drying"), (hung.count(:moldy), "moldy")]
+  parts = counts.filter(it => it.0 > 0).map(((count, state)) => "{count} {state}")
+  if parts.is_empty() { "none on the twigs" } else { parts.join(", ") }
+}
+
+pub fn prospects(meals: Int, month: Month) -> Text {
+  if month.season == :autumn {
+    return "The better she eats in winter, the more kits in spring."
+  }
+
+  so_far = "{meals.with_noun("meal", "meals")}, enough for {spring.kits_after(meals).with_noun("kit", "kits")}."
+  next = spring.meals_for_a_kit.first_where(needed => needed > meals) else return so_far
+  if month == :april { so_far } else { "{so_far} {next - meals} more for another." }
 }
 
 // What the player might do now.

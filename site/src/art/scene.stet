@@ -5,6 +5,7 @@ import ./clues
 import ./frame { Frame }
 import ./home_oak
 import ./jay { Bird }
+import ./kits { Kit }
 import ./pen { Pen }
 import ./scenery { Scenery }
 import ./signs
@@ -15,7 +16,7 @@ import ./tracks
 import ./weather
 
 // Whatever stands up from the ground, and so can be in front of something else.
-type Figure = landmark(index: Int) | stump | mushrooms | squirrel
+type Figure = landmark(index: Int) | stump | mushrooms | squirrel | kit(Kit)
 
 pub fn draw(pen: Pen, edit scenery: Scenery, frame: Frame) {
   her = stance.of(frame)
@@ -26,24 +27,43 @@ pub fn draw(pen: Pen, edit scenery: Scenery, frame: Frame) {
   if thought is some(shown) { shown.draw_rings(pen, frame.wood.glade) }
   stores.buried_nuts(pen, frame)
   stores.diggings(pen, frame)
-  kept_in_view = [her.feet - at(0, 12), point_of(glade.stump) - at(0, 35)]
+  kept_in_view =
+    kits.of(frame).map(kit => kit.feet) + [her.feet - at(0, 12), point_of(glade.stump) - at(0, 35)]
   for (_, figure) in figures(frame, her.ground).sorted_by(it => it.0) {
     match figure {
       :landmark(i) => scenery.draw(pen, frame.wood.glade.landmarks[i], frame, kept_in_view)
       :stump => stores.stump(pen, frame)
       :mushrooms => stores.mushrooms(pen, frame)
       :squirrel => her.draw(pen, frame)
+      :kit(kit) => kit.draw(pen, frame)
     }
   }
 
+  if frame.wood.month == :april { show_off_seedlings(pen, edit scenery, frame) }
   if jay.of(frame) is some(bird) { spy(pen, bird, her, frame) }
   weather.draw(pen, frame)
-  if thought is some(shown) { shown.draw_tags(pen, frame.wood.glade) }
+  if thought is some(shown) {
+    // The rings show faintly through the trees, or a thick forest would hide them.
+    pen.faded(0.3, () => shown.draw_rings(pen, frame.wood.glade))
+    shown.draw_tags(pen, frame.wood.glade)
+  }
+
   if frame.wood.move.activity == :puzzled {
     signs.bubble(pen, her.feet - at(0, 56), "?", signs.ink)
   }
 
   invitations(pen, frame)
+}
+
+// The new seedlings are drawn again in a pool of light, since older trees may stand in front.
+fn show_off_seedlings(pen: Pen, edit scenery: Scenery, frame: Frame) {
+  seedlings = frame.wood.glade.trees().filter(it => it.form is :tree(tree) and tree.age == 0)
+  for seedling in seedlings {
+    foot = point_of(seedling.spot)
+    pen.glow(foot - at(0, 18), 52, "255 252 205", 0.95)
+    signs.beacon(pen, foot, 30, 13, "#fffbd0", frame.clock)
+    scenery.draw(pen, seedling, frame, [])
+  }
 }
 
 // Shows what can be brushed, and names what's under the pointer.
@@ -86,5 +106,6 @@ fn figures(frame: Frame, squirrel: Point) -> List<(F64, Figure)> {
     found.push((point_of(landmark.spot).y, :landmark(i)))
   }
 
+  for kit in kits.of(frame) { found.push((kit.feet.y, :kit(kit))) }
   found
 }

@@ -57,8 +57,14 @@ fn Scenery.standing(edit self, pen: Pen, tree: Tree, landmark: Landmark, frame: 
   sway = 0.012 * (frame.clock * 0.9 + offset).sin()
     + weather.gale(frame) * (0.08 + 0.05 * (frame.clock * 7.0 + offset).sin())
   if tree.age == 0 {
-    pen.shadow(at(-2, 1), 12)
-    pen.place(at(0, 0), tilt: sway * 4.0, () => trees.seedling(pen, tree.kind, @month))
+    risen = if @month == :april { ease(phase(frame.settled(), 0.3, 0.8)) } else { 1.0 }
+    pen.oval(at(0, 0), 12, 4.5, "rgb(90 63 40 / 0.5)")
+    pen.place(
+      at(0, 0),
+      scale: 1.15 * risen,
+      tilt: sway * 4.0,
+      () => trees.seedling(pen, tree.kind, @month),
+    )
   } else {
     size = trees.growth(tree.age)
     pen.shadow(at(-10.0 * size, 2), 52.0 * size)

@@ -10,7 +10,7 @@ import ./stage { Point, at, heading }
 pub const full_height = 170.0
 
 pub table growth(age: Int) -> F64 {
-  0    => 0.2
+  0    => 0.23
   1    => 0.48
   2    => 0.7
   3    => 0.87

@@ -11,10 +11,19 @@ const places_considered = 40
 // Any spot with this much space round it is as good as another.
 const ample_room = 75.0
 
-// She keeps the ground clear round the stump and the home oak.
+// She keeps the ground clear round the stump, and round and behind the home oak.
 const kept_clear = [
-  stump.moved(-50, 0), stump.moved(50, 0), stump.moved(0, 60), stump.moved(0, -40), porch,
-  home.moved(90, 20), home.moved(-70, 40), home.moved(0, 90), home.moved(60, -90),
+  stump.moved(-50, 0),
+  stump.moved(50, 0),
+  stump.moved(0, 60),
+  stump.moved(0, -40),
+  porch,
+  home.moved(90, 20),
+  home.moved(-70, 40),
+  home.moved(0, 90),
+  home.moved(60, -90),
+  home.moved(-20, -90),
+  home.moved(0, -170),
 ]
 
 pub fn choose_spot(kind: NutKind, used: [Memory], seen: [Sighting], edit rng: Rng) -> Spot {

@@ -1,0 +1,70 @@
+import test_tabs { css, wait }
+import ./art/stage { at, point_of }
+import ./helpers { color_at, ledger, open_on, point_at, saved, text_of }
+import ./rules/spot { Spot }
+import ./rules/wood { Move, porch }
+
+with test_tabs
+
+const forgotten = Spot { x: 300, y: 560 }
+
+// February is over. Of six nuts, a jay has had one, she has eaten three, and two are still buried.
+// She has also eaten two mushrooms.
+fn end_of_winter() -> Wood {
+  var wood = Wood {
+    ..Wood(1),
+    month: :february,
+    move: Move { activity: :resting, from: porch, to: porch },
+  }
+
+  for _ in 0..6 { wood.pantry.receive(:pine_nut, 1) }
+  for _ in 0..3 { wood.pantry.eat() }
+  for x in [0, 380, 450] { _ = wood.pantry.dig_hole(forgotten.moved(x, 0), false) }
+  _ = wood.pantry.rob(1)
+  wood.journal += [:ate_mushroom, :ate_mushroom]
+  wood
+}
+
+test "in spring the buried nuts sprout where they lay, and five meals make two kits" {
+  tab = open_on(end_of_winter())
+  expect ledger(tab) == "0 2 3 1 0"
+  expect text_of(tab, ".meals p") == "5 meals, enough for 2 kits. 3 more for another."
+  expect tab.count(css(".meals .had")) == 5
+  tab.click("Come back in April")
+  wait(4s)
+  expect ledger(tab) == "0 0 3 1 2"
+  expect text_of(tab, ".news")
+    == "Bramble has 2 kits, and the 2 nuts that she forgot have sprouted."
+  expect color_at(tab, point_of(forgotten) - at(0.5, 4)).g < 120
+  expect saved(tab).glade.trees()[3..].map(it => it.name)
+    == ["Bramble’s pine", "Bramble’s 2nd pine"]
+}
+
+test "her daughter starts a new ledger, and the family's record keeps the old one" {
+  tab = open_on(end_of_winter())
+  tab.click("Family")
+  expect tab.count(css("table")) == 0
+  tab.click("Close")
+  for month in ["April", "September"] {
+    tab.click("Come back in {month}")
+    tab.click("Skip ahead")
+  }
+
+  expect text_of(tab, ".news") == "This is Sorrel, daughter of Bramble. The glade is hers now."
+  expect ledger(tab) == "0 0 0 0 0" and tab.count(css(".meals .had")) == 0
+  tab.click("Leave acorn")
+  tab.click("Step back")
+  tab.click("Family")
+  expect tab.texts(css("tbody :is(td, th)")) == ["Bramble", "1", "6", "3", "1", "2", "2", "2"]
+  expect text_of(tab, ".totals") == "So far they have raised 2 kits and planted 2 trees."
+}
+
+test "the mushrooms on the twigs are counted by how dry they are" {
+  var wood = Wood(1)
+  for twig in 0..5 { wood.twigs.hang(twig) }
+  wood.twigs.air_for_a_month()
+  tab = open_on(wood)
+  expect text_of(tab, ".twigs") == "Mushrooms: 2 dried, 3 drying"
+  tab.click("Leave mushroom")
+  expect tab.is_disabled("Leave mushroom") and not tab.is_disabled("Leave acorn")
+}
