@@ -33,7 +33,7 @@ h1 { font-size: 1.7rem; letter-spacing: -0.01em }
   box-shadow: 0 0 0 1px var(--rule), 0 8px 24px rgb(70 45 15 / 0.12);
 }
 
-#glade { display: block; width: 100%; aspect-ratio: 1000 / 620 }
+#glade { display: block; width: 100%; aspect-ratio: 1000 / 620; outline-offset: -3px }
 
 .controls { display: flex; flex-wrap: wrap; align-items: center; gap: 0.5rem; padding: 0 0.9rem 0.9rem }
 .controls button { min-height: 2.9rem }

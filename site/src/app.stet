@@ -6,6 +6,7 @@ import ./family { Family }
 import ./game
 import ./notebook { Notebook }
 import ./picture { Picture }
+import ./pointer
 import ./words
 
 view Page() {
@@ -25,7 +26,13 @@ view Page() {
       <Picture/>
       <div class="narration" class.urgent={game.wood.is_spied_on()}>
         <p class="news" role="status">{words.news(game.wood)}</p>
-        <p class="hint">{words.hint(game.wood)}</p>
+        <p class="hint">
+          if pointer.is_building {
+            "Click on open ground, or use the arrow keys and Enter."
+          } else {
+            {words.hint(game.wood)}
+          }
+        </p>
       </div>
       <Controls/>
     </div>

@@ -5,6 +5,7 @@ import ./art/foods
 import ./art/pen { Pen }
 import ./art/stage { at }
 import ./game
+import ./pointer
 import ./rules/food { Food }
 
 const pocket: List<Food> = [:nut(:acorn), :nut(:hazelnut), :nut(:pine_nut), :mushroom]
@@ -46,6 +47,15 @@ fn follow_cue() {
 pub view Controls() {
   <div class="controls">
     if game.wood.awaits_player(:autumn) { <Pocket/> }
+    if pointer.has_stones {
+      <button
+        aria-pressed={pointer.is_building}
+        data-tip="A landmark that no snow can hide. You have stones for one a year."
+        on.click={pointer.toggle_building()}
+      >
+        <Icon name={icons.mountain}/>"Build a cairn"
+      </button>
+    }
     if game.is_busy { <Playback/> }
     <button
       class="main"

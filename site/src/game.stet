@@ -3,6 +3,7 @@ import storage
 import ./pace
 import ./rules/autumn
 import ./rules/food { Food }
+import ./rules/spot { Spot }
 import ./rules/winter
 import ./rules/wood { Wood }
 import ./rules/year
@@ -84,6 +85,8 @@ pub fn step_back() {
   _ = @saved.change(it => autumn.leave(edit it, foods))
   start_activity()
 }
+
+pub fn build_cairn(spot: Spot) { _ = @saved.change(it => autumn.build_cairn(edit it, spot)) }
 
 pub fn whistle() { @saved.change(it => autumn.whistle(edit it)) }
 

@@ -12,11 +12,14 @@ pub view Picture() {
     id="glade"
     width="1000"
     height="620"
-    role="img"
-    aria-label="The glade"
+    role="application"
+    tabindex="0"
+    aria-label="The glade. Point with the arrow keys, and click with Enter."
     class.pointing={pointer.is_over_a_control}
     on.pointermove={pointer.move_to(on_stage(event))}
     on.pointerleave={pointer.move_to(none)}
+    on.keydown={pointer.press(event)}
+    on.blur={pointer.move_to(none)}
     on.click={pointer.click(on_stage(event))}
     on.mount={await animate(element)}
   ></canvas>

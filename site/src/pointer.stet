@@ -1,7 +1,7 @@
 // What the player is pointing at in the picture, and what a click there does.
 import ./art/frame { Frame }
 import ./art/jay
-import ./art/stage { Point, at, point_of }
+import ./art/stage { Point, at, point_of, spot_under }
 import ./game
 import ./rules/glade { Landmark }
 import ./rules/memory { Memory }
@@ -12,7 +12,21 @@ const landmark_reach = 46.0
 const nut_reach = 24.0
 const jay_reach = 60.0
 
+const key_step = 20.0
+const first_position = at(400, 460)
+
 var position: Point? = none
+var is_moved_by_keys = false
+
+// Whether the next click builds a cairn.
+pub var is_building = false
+pub live has_stones = game.wood.awaits_player(:autumn) and not game.wood.glade.has_cairn()
+
+task stop_building {
+  run while not @has_stones
+
+  @is_building = false
+}
 
 // The memory that's being pointed at in the list.
 var chosen: Memory? = none
@@ -25,7 +39,8 @@ live studied: Memory? = if @chosen is some(chosen) and game.wood.memories.has(ch
   memory_at(@position)
 }
 
-pub live is_over_a_control = @landmark is some(it) and winter.can_sweep(game.wood, it)
+pub live is_over_a_control =
+  @is_building or (@landmark is some(it) and winter.can_sweep(game.wood, it))
 
 pub fn this_frame() -> Frame {
   Frame {
@@ -35,18 +50,52 @@ pub fn this_frame() -> Frame {
     offering: game.offering,
     studied: @studied,
     named: if @studied is none { @landmark } else { none },
+    cursor: if @is_moved_by_keys { @position } else { none },
+    planned_cairn: if @is_building { spot_under(@position else first_position) } else { none },
   }
 }
 
-pub fn move_to(point: Point?) { @position = point }
+pub fn move_to(point: Point?) {
+  @position = point
+  @is_moved_by_keys = false
+}
+
+// The arrow keys stand in for the pointer, and Enter for a click.
+pub fn press(event: KeyEvent) {
+  here = @position else first_position
+  match event.key {
+    "ArrowLeft" => nudge(here - at(key_step, 0))
+    "ArrowRight" => nudge(here + at(key_step, 0))
+    "ArrowUp" => nudge(here - at(0, key_step))
+    "ArrowDown" => nudge(here + at(0, key_step))
+    "Enter" | " " => click(here)
+    "Escape" => @is_building = false
+    else => return
+  }
+
+  event.prevent_default()
+}
+
+fn nudge(to: Point) {
+  @position = at(to.x.clamp(0, stage.width), to.y.clamp(0, stage.height))
+  @is_moved_by_keys = true
+}
+
+pub fn toggle_building() {
+  @is_building = not @is_building
+  if @is_building { Window.focus("glade") }
+}
 
 pub fn study(memory: Memory?) { @chosen = memory }
 
 pub fn click(point: Point) {
   @position = point
-  if jay.of(this_frame()) is some(bird) and (bird.feet - at(0, 20) - point).length() < jay_reach {
+  if @is_building {
+    game.build_cairn(spot_under(point) else return)
+  } else if jay.of(this_frame()) is some(bird)
+      and (bird.feet - at(0, 20) - point).length() < jay_reach {
     game.whistle()
-  } else if @landmark is some(landmark) and @is_over_a_control {
+  } else if @landmark is some(landmark) and winter.can_sweep(game.wood, landmark) {
     game.sweep(landmark.id)
   }
 }

@@ -1,5 +1,6 @@
-import test_tabs { wait }
+import test_tabs { BrowserTab, wait }
 import ./helpers { click_at, color_at, ledger, open_on, played, saved, text_of }
+import ./rules/spot { Spot }
 import ./rules/wood { Wood }
 
 with test_tabs
@@ -58,4 +59,44 @@ test "Hurry leaves as much time to whistle as usual" {
   tab.click("Hurry")
   wait(2s)
   expect saved(tab).is_spied_on()
+}
+
+fn cairns(tab: BrowserTab) -> List<Spot> {
+  saved(tab).glade.landmarks.filter(it => it.form == :cairn).map(it => it.spot)
+}
+
+test "a cairn goes where the player clicks, but not in the sky or on the stump" {
+  tab = open_on(Wood(1))
+  open_ground = Spot { x: 300, y: 580 }
+  click_at(tab, point_of(open_ground))
+  tab.click("Build a cairn")
+  click_at(tab, at(600, 60))
+  click_at(tab, point_of(glade.stump))
+  expect cairns(tab).is_empty()
+  click_at(tab, point_of(open_ground))
+  [built] = cairns(tab) else panic("there should be one cairn")
+  expect built.is_within(3, open_ground) and not tab.is_visible("Build a cairn")
+  expect text_of(tab, ".hint") == "Put up to five things on the stump, and then step back."
+}
+
+test "a cairn can be built from the keyboard, and Escape calls it off" {
+  tab = open_on(Wood(1))
+  tab.press_in("Build a cairn", "enter")
+  tab.press("escape")
+  tab.press("enter")
+  expect cairns(tab).is_empty()
+  tab.press_in("Build a cairn", "enter")
+  for key in ["left", "down", "down", "down", "down", "down", "enter"] { tab.press(key) }
+  expect cairns(tab) == [Spot { x: 380, y: 565 }]
+}
+
+test "stepping back drops a cairn that was only planned" {
+  tab = open_on(Wood(1))
+  tab.click("Build a cairn")
+  for label in ["Leave nothing", "Skip ahead", "Come back in October", "Skip ahead"] {
+    tab.click(label)
+  }
+
+  click_at(tab, at(300, 570))
+  expect cairns(tab).is_empty() and tab.attribute("Build a cairn", "aria-pressed") == "false"
 }

@@ -1,7 +1,9 @@
 import ../rules/food { Food }
 import ../rules/glade { Landmark }
 import ../rules/memory { Memory }
+import ../rules/spot { Spot }
 import ../rules/wood { Wood }
+import ./stage { Point }
 
 // All that one frame of the picture depends on.
 pub data Frame {
@@ -15,6 +17,9 @@ pub data Frame {
   // The memory or the landmark that the player is pointing at.
   studied: Memory? = none,
   named: Landmark? = none,
+  // Where the arrow keys are pointing.
+  cursor: Point? = none,
+  planned_cairn: Spot? = none,
 }
 
 // How far the change to a new month has got.

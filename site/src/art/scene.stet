@@ -1,5 +1,7 @@
 // Puts one frame of the picture together, from the back to the front.
+import ../rules/autumn
 import ../rules/glade
+import ../rules/spot { Spot }
 import ../rules/winter
 import ./clues
 import ./frame { Frame }
@@ -11,6 +13,7 @@ import ./scenery { Scenery }
 import ./signs
 import ./stage { Point, at, point_of }
 import ./stance { Stance }
+import ./stones
 import ./stores
 import ./tracks
 import ./weather
@@ -53,6 +56,20 @@ pub fn draw(pen: Pen, edit scenery: Scenery, frame: Frame) {
   }
 
   invitations(pen, frame)
+  if frame.planned_cairn is some(spot) { plan_cairn(pen, spot, frame) }
+  if frame.cursor is some(point) { pen.hoop(point, 10, 10, 3, signs.ink) }
+}
+
+fn plan_cairn(pen: Pen, spot: Spot, frame: Frame) {
+  foot = point_of(spot)
+  fits = autumn.can_build_cairn(frame.wood, spot)
+  pen.faded(if fits { 0.85 } else { 0.3 }, () => {
+    pen.place(foot, scale: stage.scale_at(foot), () => stones.cairn(pen, false))
+  })
+
+  if not fits {
+    signs.tag(pen, foot + at(0, 22), "No room here", color: "#a3271a")
+  }
 }
 
 // The new seedlings are drawn again in a pool of light, since older trees may stand in front.
