@@ -22,7 +22,8 @@ main {
 }
 
 main > header { grid-column: 1 / -1; display: flex; flex-wrap: wrap; align-items: center; gap: 0.4rem 1.5rem }
-h1 { font-size: 1.7rem; letter-spacing: -0.01em }
+main > header nav { display: flex }
+h1 { margin: 0; font-size: 1.7rem; letter-spacing: -0.01em }
 
 .window {
   position: relative;
@@ -85,7 +86,8 @@ h1 { font-size: 1.7rem; letter-spacing: -0.01em }
 /* The side takes its height from the picture, and scrolls inside that. */
 aside { display: flex; flex-direction: column; gap: 0.75rem; contain: size }
 .panel { padding: 0.8rem 0.9rem; border-radius: 16px; background: var(--paper); box-shadow: 0 0 0 1px var(--rule) }
-.panel h2 { display: flex; justify-content: space-between; align-items: baseline; font-size: 1.1rem }
+.panel h2 { display: flex; justify-content: space-between; align-items: baseline; font: 700 1.15rem var(--font-heading) }
+.notebook [role="tablist"] { padding-inline: 0.4rem }
 .panel h2 small { color: var(--muted-foreground); font: 0.8rem var(--font-sans) }
 
 .ledger dl { display: grid; grid-template-columns: repeat(5, 1fr); gap: 4px; margin: 0.5rem 0 0 }
@@ -153,3 +155,33 @@ dialog h2 { font: 700 1.5rem var(--font-heading) }
 dialog p { margin: 0.6rem 0 }
 dialog footer { display: flex; justify-content: end; gap: 0.5rem; margin-top: 1rem }
 dialog.family { width: 52rem; max-width: calc(100vw - 2rem) }
+dialog.help { width: 38rem; max-width: calc(100vw - 2rem) }
+.help h2 { outline: none }
+.help p { color: inherit }
+.help b { color: light-dark(var(--tint), color-mix(in srgb, var(--tint) 50%, white)) }
+.help .shortcuts { columns: 2 12rem; column-gap: 2rem; display: block }
+.help footer { justify-content: space-between }
+
+@media (max-width: 62rem) {
+  main { grid-template-columns: minmax(0, 1fr); padding-inline: 0.5rem }
+  aside { contain: none }
+  .notebook { flex: none; max-height: 28rem }
+  main > header nav { margin-inline-start: auto }
+  .calendar { order: 1; width: 100%; justify-content: space-between }
+}
+
+@media (max-width: 40rem) {
+  h1 { font-size: 1.2rem }
+  main > header { gap: 0.2rem 0 }
+  main > header nav button { padding-inline: 0.45rem }
+  main > header nav svg { display: none }
+  .calendar p { font-size: 0.9rem }
+  .calendar { column-gap: 0.3rem }
+  .calendar li { padding: 0.15rem 0.3rem; font-size: 0.7rem }
+  .narration { min-height: 6.6rem; padding-inline: 0.75rem }
+  .news { font-size: 1.05rem }
+  .controls { padding-inline: 0.6rem }
+  .controls > button { flex: 1 }
+  .pocket { width: 100%; gap: 0.3rem }
+  .controls .food { flex: 1; flex-direction: column; gap: 0; height: auto; padding: 0.3rem 0; font-size: 0.75rem }
+}

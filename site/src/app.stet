@@ -1,46 +1,63 @@
 import icons { Icon }
+import widgets/dialog
+import widgets/shortcuts
 import widgets/tooltips
 import ./almanac { Calendar, Ledger }
 import ./controls { Controls }
 import ./family { Family }
 import ./game
+import ./help { Help }
 import ./notebook { Notebook }
 import ./picture { Picture }
 import ./pointer
 import ./words
 
-view Page() {
-  var shows_family = false
+type Reading = family | help
 
-  <main>
+var reading: Reading? = none
+var keys = shortcuts.Listener()
+
+// The wood waits while a dialog is open, so that no jay strikes behind it.
+fn read(what: Reading?) {
+  @reading = what
+  game.hold(what is not none)
+}
+
+view Page() {
+  <main on.keydown={if @keys.press(event, help.commands) is some(shortcut) { help.run(shortcut) }}>
     <header>
       <h1>"The Squirrel’s Pantry"</h1>
       <Calendar/>
       <nav>
-        <button class="ghost" on.click={@shows_family = true}>
-          <Icon name={icons.trees}/>"Family"
-        </button>
+        <button class="ghost" on.click={read(:family)}><Icon name={icons.trees}/>"Family"</button>
+        <button class="ghost" on.click={read(:help)}><Icon name={icons.book_open}/>"Guide"</button>
       </nav>
     </header>
     <div class="window">
       <Picture/>
-      <div class="narration" class.urgent={game.wood.is_spied_on()}>
-        <p class="news" role="status">{words.news(game.wood)}</p>
-        <p class="hint">
-          if pointer.is_building {
-            "Click on open ground, or use the arrow keys and Enter."
-          } else {
-            {words.hint(game.wood)}
-          }
-        </p>
-      </div>
+      <Narration/>
       <Controls/>
     </div>
     <aside>
       <Ledger/>
       <Notebook/>
     </aside>
-    if @shows_family { <Family on.close={@shows_family = false}/> }
+    if @reading == :family { <Family on.close={read(none)}/> }
+    if @reading == :help { <Help on.close={read(none)}/> }
+    <dialog.ConfirmDialog/>
     <tooltips.Tooltips/>
   </main>
+}
+
+view Narration() {
+  <div class="narration" class.urgent={game.wood.is_spied_on()}>
+    <p class="news" role="status">{words.news(game.wood)}</p>
+    <p class="hint">
+      if pointer.is_building {
+        "Click on open ground, or use the arrow keys and Enter."
+      } else {
+        {words.hint(game.wood)}
+      }
+    </p>
+  </div>
 }

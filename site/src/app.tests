@@ -1,7 +1,9 @@
 import test_tabs { css, open_tab, wait }
 import ./art/stage { at }
 import ./helpers { color_at, ledger, open_on, played, saved, text_of }
+import ./rules/calendar { Month }
 import ./rules/wood { Wood }
+import ./rules/year
 
 with test_tabs
 
@@ -133,4 +135,21 @@ test "the field notes tell what was skipped, with the latest month first" {
     "You leave 1 mushroom, and step back.",
     "She hangs a mushroom on a windy twig to dry.",
   ]
+}
+
+test "each season fits a phone" {
+  month = each(Month.september, Month.january, Month.april)
+  tab = open_on(played(1, it => it.month == month and not year.is_busy(it)))
+  tab.resize(360, 740)
+  expect not tab.overflows_horizontally(css("html"))
+  button = tab.bounding_box(css(".main"))
+  expect button.x + button.width <= 360.0 and button.y + button.height <= 740.0
+}
+
+test "clicking about at random breaks nothing" {
+  set_time_limit(2m)
+  tab = open_on(played(2, it => it.month == :november))
+  tab.run_random_steps(60)
+  expect ledger(tab).split(' ').list().sum(it => it.to_int() else 0)
+    == saved(tab).nuts_of(saved(tab).year).size
 }

@@ -9,8 +9,9 @@ import ./rules/wood { Wood }
 import ./rules/year
 
 const hurried_speed = 3.0
+const seeds = 1_000_000
 
-var first_seed = Random.below(1_000_000)
+var first_seed = Random.below(seeds)
 live saved = storage.slot("wood", Wood(@first_seed), on.outside_change: start_activity())
 pub live wood = @saved.value
 
@@ -19,6 +20,7 @@ pub var offering: List<Food> = []
 
 pub var is_paused = false
 pub var is_hurrying = false
+var is_held = false
 
 // Seconds since the squirrel began her activity, and since the page opened.
 var elapsed = 0.0
@@ -28,7 +30,7 @@ pub live is_busy = year.is_busy(@wood)
 pub live progress = min(@elapsed / pace.seconds(@wood), 1.0)
 
 task keep_time {
-  run while not @is_paused
+  run while not @is_paused and not @is_held
 
   var last_frame = await Window.next_frame()
   loop {
@@ -63,6 +65,9 @@ fn start_activity() {
 }
 
 pub fn toggle_pause() { @is_paused = @is_busy and not @is_paused }
+
+// Stops the clock without touching the player's own Pause.
+pub fn hold(is_on: Bool) { @is_held = is_on }
 
 pub fn toggle_hurry() { @is_hurrying = not @is_hurrying }
 
@@ -99,5 +104,10 @@ pub fn watch() {
 
 pub fn come_back() {
   @saved.change(it => year.next_month(edit it))
+  start_activity()
+}
+
+pub fn start_new_wood() {
+  @saved.set(Wood(Random.below(seeds)))
   start_activity()
 }

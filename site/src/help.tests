@@ -1,0 +1,45 @@
+import test_tabs { css, wait }
+import ./helpers { ledger, open_on, played, saved, text_of }
+import ./rules/wood { Wood }
+
+with test_tabs
+
+test "the number keys fill the stump, and no further" {
+  tab = open_on(Wood(1))
+  for key in ["1", "2", "2", "3", "4", "4"] { tab.press(key) }
+  expect text_of(tab, ".food b") == "1|2|1|1"
+}
+
+test "P holds a jay where it is, and W warns her of it" {
+  tab = open_on(played(1, it => it.is_spied_on()))
+  tab.press("p")
+  wait(10s)
+  tab.press("w")
+  expect saved(tab).sees_jay()
+}
+
+test "the wood waits while the guide is open" {
+  tab = open_on(played(1, it => it.move.activity == :fetching))
+  tab.click("Guide")
+  wait(3s)
+  expect saved(tab).move.activity == :fetching
+  tab.press("escape")
+  wait(2s)
+  expect saved(tab).move.activity != :fetching
+}
+
+test "a new wood takes the old one's place only if the player is sure" {
+  tab = open_on(played(1, it => it.year == 2 and it.move.activity == :digging))
+  tab.click("Pause")
+  tab.click("Guide")
+  tab.click("Start a new wood")
+  tab.click("Cancel")
+  expect saved(tab).year == 2
+  tab.click("Start a new wood")
+  tab.click("Start again")
+  expect text_of(tab, ".calendar p") == "Year 1 · Bramble" and ledger(tab) == "0 0 0 0 0"
+  expect saved(tab).family.is_empty() and tab.count(css("dialog[open]")) == 0
+  tab.click("Leave nothing")
+  wait(1s)
+  expect tab.is_visible("Come back in October")
+}
