@@ -50,6 +50,7 @@ pub fn this_frame() -> Frame {
     offering: game.offering,
     studied: @studied,
     named: if @studied is none { @landmark } else { none },
+    is_calm: Window.matches_media("(prefers-reduced-motion: reduce)"),
     cursor: if @is_moved_by_keys { @position } else { none },
     planned_cairn: if @is_building { spot_under(@position else first_position) } else { none },
   }

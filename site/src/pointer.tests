@@ -39,6 +39,7 @@ test "without a whistle, the nut is buried and then stolen" {
   tab = open_on(spied_on())
   wait(3s)
   expect ledger(tab) == "3 1 0 0 0"
+  expect text_of(tab, ".hint") == "It’s too late to whistle. The jay saw where it went."
   expect tab.attribute("Whistle", "aria-disabled") == "true"
   wait(5s)
   expect ledger(tab) == "3 0 0 1 0"
@@ -76,7 +77,7 @@ test "a cairn goes where the player clicks, but not in the sky or on the stump" 
   click_at(tab, point_of(open_ground))
   [built] = cairns(tab) else panic("there should be one cairn")
   expect built.is_within(3, open_ground) and not tab.is_visible("Build a cairn")
-  expect text_of(tab, ".hint") == "Put up to five things on the stump, and then step back."
+  expect text_of(tab, ".hint") == "Choose up to five things for the stump, and then step back."
 }
 
 test "a cairn can be built from the keyboard, and Escape calls it off" {

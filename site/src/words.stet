@@ -158,9 +158,14 @@ pub fn prospects(meals: Int, month: Month) -> Text {
 // What the player might do now.
 pub fn hint(wood: Wood) -> Str {
   match (wood.move.activity, wood.month.season) {
-    (:waiting, :autumn) => "Put up to five things on the stump, and then step back."
+    (:waiting, :autumn) => "Choose up to five things for the stump, and then step back."
     (:settling, _) => ""
     (_, :autumn) if wood.is_spied_on() => "Quick, whistle to warn her!"
+    (:covering(hole), _) if wood.jay is :lurking(_, _) => if wood.pantry.holes[hole].is_decoy {
+      "The jay thinks that it saw a nut go in."
+    } else {
+      "It’s too late to whistle. The jay saw where it went."
+    }
     (:resting, :autumn) => "She remembers each nut only by its distances from three landmarks."
     (_, :autumn) => "Keep an eye out for jays."
     (:waiting, :winter) if wood.glade.landmarks.any(it => winter.can_sweep(wood, it)) =>

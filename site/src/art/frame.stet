@@ -20,6 +20,8 @@ pub data Frame {
   // Where the arrow keys are pointing.
   cursor: Point? = none,
   planned_cairn: Spot? = none,
+  // Whether the player has asked their device for less motion.
+  is_calm: Bool = false,
 }
 
 // How far the change to a new month has got.

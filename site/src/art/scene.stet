@@ -44,7 +44,7 @@ pub fn draw(pen: Pen, edit scenery: Scenery, frame: Frame) {
 
   if frame.wood.month == :april { show_off_seedlings(pen, edit scenery, frame) }
   if jay.of(frame) is some(bird) { spy(pen, bird, her, frame) }
-  weather.draw(pen, frame)
+  if not frame.is_calm { weather.draw(pen, frame) }
   if thought is some(shown) {
     // The rings show faintly through the trees, or a thick forest would hide them.
     pen.faded(0.3, () => shown.draw_rings(pen, frame.wood.glade))

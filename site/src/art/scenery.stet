@@ -42,15 +42,18 @@ pub fn Scenery.draw(edit self, pen: Pen, landmark: Landmark, frame: Frame, kept_
     :cairn => stones.cairn(pen, is_snowy)
     :tree(tree) => {
       size = trees.growth(tree.age) * scale
-      cover = kept_in_view.map(point => covering((point - foot) / size)).max() else 0.0
-      pen.faded(1.0 - 0.6 * cover, () => @standing(pen, tree, landmark, frame))
+      cover = kept_in_view.map(point => covering(point - foot, size)).max() else 0.0
+      pen.faded(1.0 - 0.68 * cover, () => @standing(pen, tree, landmark, frame))
     }
     :log(kind, reach) => @fallen(pen, kind, landmark.id, F64(reach).sign(), frame)
   })
 }
 
-// How well a full-grown crown hides a point, which is measured from the tree's foot.
-fn covering(point: Point) -> F64 { phase((point - at(0, -95)).length(), 95, 65) }
+// How well a crown hides whatever is round a point, which is measured from the tree's foot.
+fn covering(point: Point, size: F64) -> F64 {
+  outside = (point - at(0, -95) * size).length() - 70.0 * size
+  phase(outside, 45, 15)
+}
 
 fn Scenery.standing(edit self, pen: Pen, tree: Tree, landmark: Landmark, frame: Frame) {
   offset = F64(landmark.spot.x) * 0.02

@@ -8,14 +8,18 @@ pub const paper = "#fffaf0"
 
 // A few words in a rounded box, which is nudged so as to stay inside the picture.
 pub fn tag(pen: Pen, center: Point, words: Str, color: Str = ink) {
+  // The words don't shrink as much as the picture does, so that they can be read on a phone.
+  scale = (760.0 / F64(pen.context.canvas.client_width)).clamp(1, 2)
   pen.context.font = "600 14px system-ui, sans-serif"
   half = pen.context.measure_text(words).width / 2.0
-  middle = at(
-    center.x.clamp(half + 16.0, stage.width - half - 16.0),
-    center.y.clamp(16, stage.height - 16.0),
-  )
-  pen.line(middle - at(half - 2.0, 0), middle + at(half - 2.0, 0), 22, color)
-  write(pen, middle, words, paper)
+  margin = at(half + 16.0, 16) * scale
+  middle =
+    at(min(max(center.x, margin.x), stage.width - margin.x), min(center.y, stage.height - margin.y))
+
+  pen.place(middle, scale: scale, () => {
+    pen.line(at(2.0 - half, 0), at(half - 2.0, 0), 22, color)
+    write(pen, at(0, 0), words, paper)
+  })
 }
 
 // A speech bubble with one character in it, whose tip is at `tip`.

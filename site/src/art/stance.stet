@@ -97,6 +97,9 @@ pub fn held(frame: Frame) -> Food? {
 
 pub fn Stance.draw(self, pen: Pen, frame: Frame) {
   scale = size * scale_at(@ground)
+
+  // A little light behind her keeps her from vanishing among leaves of her own color.
+  pen.glow(@feet + at(if @faces_left { 16.0 } else { -16.0 }, -26), 62, "255 250 225", 0.5)
   if @ground.y - @feet.y < 40.0 and @tilt == 0.0 {
     pen.shadow(@feet + at(if @faces_left { 16.0 } else { -16.0 }, 0), 20.0 * scale)
   }
