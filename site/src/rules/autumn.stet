@@ -48,6 +48,8 @@ pub fn can_build_cairn(wood: Wood, spot: Spot) -> Bool {
 }
 
 pub fn build_cairn(edit wood: Wood, spot: Spot) -> Bool {
+  claim identical(wood.pantry, old wood.pantry)
+
   if not can_build_cairn(wood, spot) { return false }
   wood.glade.add("your cairn", spot, :cairn)
   wood.journal.push(:built_cairn)

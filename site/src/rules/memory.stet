@@ -28,7 +28,10 @@ pub fn Clue.distance(self) -> F64 { F64(@squared_distance).sqrt() }
 pub fn memorize(kind: NutKind, hole: Spot, seen: [Sighting]) -> Memory {
   claim result.clues.size == min(clues_kept, seen.size)
   claim every clue in result.clues {
-    any sighting in seen { clue == measure(hole, sighting) }
+    any sighting in seen {
+      clue.landmark == sighting.landmark
+        and clue.squared_distance == hole.squared_distance(sighting.spot)
+    }
   }
 
   nearest = seen.sorted_by(sighting => sighting.spot.squared_distance(hole))

@@ -47,6 +47,8 @@ pub fn can_sweep(wood: Wood, landmark: Landmark) -> Bool {
 }
 
 pub fn sweep(edit wood: Wood, id: Int) -> Bool {
+  claim identical(wood.pantry, old wood.pantry)
+
   landmark = wood.glade.find(id) else return false
   if not can_sweep(wood, landmark) or not wood.glade.sweep(id) { return false }
   wood.journal.push(:swept(landmark.name))
@@ -54,6 +56,8 @@ pub fn sweep(edit wood: Wood, id: Int) -> Bool {
 }
 
 pub fn watch(edit wood: Wood) {
+  claim identical(wood.pantry, old wood.pantry)
+
   if wood.awaits_player(:winter) { look_for_food(edit wood) }
 }
 

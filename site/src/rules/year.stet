@@ -21,6 +21,16 @@ pub fn advance(edit wood: Wood) {
         or wood.pantry.holes.last() == pantry.Hole { spot: old wood.move.to, is_decoy: true })
   }
 
+  // Whatever she's doing, no nut goes into the ground in front of a jay that she has seen. And a
+  // decoy stays a decoy, which the pantry keeps empty.
+  claim if (old wood).sees_jay() {
+    every i, nut in wood.pantry.nuts {
+      nut.fate is not :buried(_) or nut == old wood.pantry.nuts[i]
+    }
+  }
+
+  claim every i, hole in old wood.pantry.holes { wood.pantry.holes[i].is_decoy == hole.is_decoy }
+
   // In winter she runs only to a place that her memory and the landmarks give, she digs only where
   // she has run to, and she gets a nut only by digging beside it.
   claim if wood.move.activity is :seeking(attempt) {
@@ -68,6 +78,11 @@ pub fn finish_visit(edit wood: Wood) {
 // Turns the calendar to the next visit, once this one is over.
 pub fn next_month(edit wood: Wood) {
   claim accounts_for(wood.pantry.nuts, old wood.pantry.nuts)
+  claim if old wood.month == :february and wood.month == :april {
+    every i, nut in old wood.pantry.nuts {
+      nut.fate is not :buried(_) or wood.pantry.nuts[i].fate == :sprouted
+    }
+  }
 
   if wood.move.activity != :resting { return }
   wood.steps += 1
@@ -82,4 +97,9 @@ pub fn next_month(edit wood: Wood) {
   if wood.month == :april { spring.begin(edit wood) }
   if wood.month == :december { winter.begin(edit wood) }
   if wood.month.season == :winter { winter.begin_month(edit wood, edit rng) }
+}
+
+// If two woods differ only in where the nuts really are, she sets off for the same place in both.
+pub proof fn she_cannot_peek(wood: Wood, other: pantry.Pantry) {
+  claim if wood.dig_sites() returns sites { Wood { ..wood, pantry: other }.dig_sites() == sites }
 }
