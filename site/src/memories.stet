@@ -30,9 +30,9 @@ view Remembered(memory: Memory, is_due: Bool) {
     tabindex="0"
     aria-label={memory.kind.label}
     class.due={is_due}
-    on.pointerenter={pointer.study(memory)}
+    on.pointerenter={pointer.study(copy memory)}
     on.pointerleave={pointer.study(none)}
-    on.focus={pointer.study(memory)}
+    on.focus={pointer.study(copy memory)}
     on.blur={pointer.study(none)}
   >
     <div class="nut">

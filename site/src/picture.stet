@@ -12,7 +12,7 @@ pub view Picture() {
     id="glade"
     width="1000"
     height="620"
-    role="application"
+    role="button"
     tabindex="0"
     aria-label="The glade. Point with the arrow keys, and click with Enter."
     class.pointing={pointer.is_over_a_control}

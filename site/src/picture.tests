@@ -46,3 +46,13 @@ test "each place that she digs leaves a pit, and the summary agrees with the led
   expect ledger(tab) == "0 5 2 5 0"
   for pit in helpers.saved(tab).pits { expect color_at(tab, point_of(pit) + at(0, 1)).b < 150 }
 }
+
+test "a thick forest in a snowstorm draws without a hitch" {
+  set_time_limit(2m)
+  tab = open_on(
+    played(0, it => it.year == 12 and it.month == :january and it.move.activity == :recalling)
+  )
+  tab.set_frame_rate(60)
+  wait(2s)
+  expect tab.browser_messages().is_empty() and text_of(tab, ".calendar p") == "Year 12 · Nettle"
+}

@@ -97,6 +97,8 @@ pub fn news(wood: Wood) -> Text {
   events = this_visit(wood)
   name = wood.squirrel()
   if wood.move.activity == :resting and wood.month != :april { return summary(events, wood) }
+  if wood.move.activity is :hanging(_) { return "She carries a mushroom up the home oak." }
+  if wood.move.activity is :nibbling(_) { return "She climbs up for a dried mushroom." }
   latest = events.last() else return greeting(wood)
   if wood.move.activity is not :settling | :waiting or latest is :swept(_) {
     return describe(latest, name)
