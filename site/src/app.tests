@@ -31,7 +31,9 @@ test "a mushroom is drawn on the stump, and then on the highest twig" {
   wait(400ms)
   expect color_at(tab, on_stump).g < 80
   tab.click("Step back")
-  wait(10s)
+  wait(3s)
+  expect saved(tab).twigs.count(:bare) == 6 and color_at(tab, on_stump).g > 120
+  wait(7s)
   expect color_at(tab, on_stump).g > 120 and color_at(tab, on_twig).g < 80
   expect text_of(tab, ".news") == "Bramble put away 1 mushroom."
 }

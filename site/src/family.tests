@@ -1,4 +1,6 @@
 import test_tabs { css, wait }
+import ./art/frame { Frame }
+import ./art/kits
 import ./art/stage { at, point_of }
 import ./helpers { color_at, ledger, open_on, point_at, saved, text_of }
 import ./rules/spot { Spot }
@@ -8,8 +10,8 @@ with test_tabs
 
 const forgotten = Spot { x: 300, y: 560 }
 
-// February is over. Of six nuts, a jay has had one, she has eaten three, and two are still buried.
-// She has also eaten two mushrooms.
+// February is over. Of seven nuts, a jay has had one, she has eaten four, and two are still buried.
+// She has also eaten five mushrooms. No two figures are alike, so a swap would show.
 fn end_of_winter() -> Wood {
   var wood = Wood {
     ..Wood(1),
@@ -17,27 +19,28 @@ fn end_of_winter() -> Wood {
     move: Move { activity: :resting, from: porch, to: porch },
   }
 
-  for _ in 0..6 { wood.pantry.receive(:pine_nut, 1) }
-  for _ in 0..3 { wood.pantry.eat() }
+  for _ in 0..7 { wood.pantry.receive(:pine_nut, 1) }
+  for _ in 0..4 { wood.pantry.eat() }
   for x in [0, 380, 450] { _ = wood.pantry.dig_hole(forgotten.moved(x, 0), false) }
   _ = wood.pantry.rob(1)
-  wood.journal += [:ate_mushroom, :ate_mushroom]
+  for _ in 0..5 { wood.journal.push(:ate_mushroom) }
   wood
 }
 
-test "in spring the buried nuts sprout where they lay, and five meals make two kits" {
+test "in spring the buried nuts sprout where they lay, and nine meals make three kits" {
   tab = open_on(end_of_winter())
-  expect ledger(tab) == "0 2 3 1 0"
-  expect text_of(tab, ".meals p") == "5 meals, enough for 2 kits. 3 more for another."
-  expect tab.count(css(".meals .had")) == 5
+  expect ledger(tab) == "0 2 4 1 0"
+  expect text_of(tab, ".meals p") == "9 meals, enough for 3 kits. 2 more for another."
+  expect tab.count(css(".meals .had")) == 9
   tab.click("Come back in April")
   wait(4s)
-  expect ledger(tab) == "0 0 3 1 2"
+  expect ledger(tab) == "0 0 4 1 2"
   expect text_of(tab, ".news")
-    == "Bramble has 2 kits, and the 2 nuts that she forgot have sprouted."
+    == "Bramble has 3 kits, and the 2 nuts that she forgot have sprouted."
   expect color_at(tab, point_of(forgotten) - at(0.5, 4)).g < 120
   expect saved(tab).glade.trees()[3..].map(it => it.name)
     == ["Bramble’s pine", "Bramble’s 2nd pine"]
+  expect kits.of(Frame { wood: saved(tab), progress: 1.0, clock: 0.0, offering: [] }).size == 3
 }
 
 test "her daughter starts a new ledger, and the family's record keeps the old one" {
@@ -55,8 +58,8 @@ test "her daughter starts a new ledger, and the family's record keeps the old on
   tab.click("Leave acorn")
   tab.click("Step back")
   tab.click("Family")
-  expect tab.texts(css("tbody :is(td, th)")) == ["Bramble", "1", "6", "3", "1", "2", "2", "2"]
-  expect text_of(tab, ".totals") == "So far they have raised 2 kits and planted 2 trees."
+  expect tab.texts(css("tbody :is(td, th)")) == ["Bramble", "1", "7", "4", "1", "2", "5", "3"]
+  expect text_of(tab, ".totals") == "So far they have raised 3 kits and planted 2 trees."
 }
 
 test "the mushrooms on the twigs are counted by how dry they are" {

@@ -69,3 +69,27 @@ test "pointing at a memory, or at its nut, draws a ring round each landmark that
   wait(400ms)
   expect color_at(tab, round_tall).g < 130
 }
+
+test "only the memories that she'll search for today are marked, until she's done with them" {
+  var wood = snowed_in()
+  wood.memories.push(memory.memorize(:hazelnut, Spot { x: 900, y: 100 }, wood.glade.sightings()))
+  tab = open_on(wood)
+  expect tab.count(css(".memories .due")) == 1
+  tab.click("Watch her search")
+  expect tab.count(css(".memories .due")) == 1
+  tab.click("Skip ahead")
+  expect tab.count(css(".memories .due")) == 0 and tab.count(css(".memories > li")) == 1
+}
+
+test "the nut shows through the snow, and a cross marks its mirror image too" {
+  var wood = snowed_in()
+  wood.glade.swept = 0
+  tab = open_on(wood)
+
+  // This is the hole, reflected in the line from Low to Tall.
+  mirror = point_of(Spot { x: 531, y: 205 })
+  expect color_at(tab, point_of(hole) - at(0, 2)).b < 160 and color_at(tab, mirror).b > 200
+  tab.hover(css(".memories .nut"))
+  wait(400ms)
+  expect color_at(tab, mirror).b < 70
+}

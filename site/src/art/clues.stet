@@ -5,7 +5,7 @@ import ../rules/spot { hops }
 import ./frame { Frame }
 import ./pen { Pen }
 import ./signs
-import ./stage { at, ease, phase, point_of, slant }
+import ./stage { Point, at, ease, phase, point_of, slant }
 
 // The list beside the picture gives each clue the same color.
 pub const colors: [Literal; 3] = ["#c2185b", "#00796b", "#5145cd"]
@@ -48,11 +48,15 @@ pub fn Thought.draw_rings(self, pen: Pen, glade: Glade) {
       pen.hoop(center, radius, radius * slant, 5.5, "rgb(255 255 255 / 0.6)")
       pen.hoop(center, radius, radius * slant, 2.5, color)
     }
-
-    if @spread >= 1.0 and glade.snow > 0 {
-      for site in @memory.dig_sites(seen) { signs.cross(pen, point_of(site)) }
-    }
   }))
+}
+
+// A cross marks each place that she'd try in the snow, unless she's standing on it.
+pub fn Thought.draw_sites(self, pen: Pen, glade: Glade, her: Point) {
+  if @spread < 1.0 or glade.snow == 0 { return }
+  for site in @memory.dig_sites(glade.sightings()).map(point_of) {
+    pen.faded(@opacity * phase((site - her).length(), 10, 40), () => signs.cross(pen, site))
+  }
 }
 
 // This part goes over everything.

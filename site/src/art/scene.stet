@@ -48,6 +48,7 @@ pub fn draw(pen: Pen, edit scenery: Scenery, frame: Frame) {
   if thought is some(shown) {
     // The rings show faintly through the trees, or a thick forest would hide them.
     pen.faded(0.3, () => shown.draw_rings(pen, frame.wood.glade))
+    shown.draw_sites(pen, frame.wood.glade, her.ground)
     shown.draw_tags(pen, frame.wood.glade)
   }
 
