@@ -15,7 +15,7 @@ html, body { background: var(--page) }
 /* The picture is as large as it can be while the buttons under it stay in the window. */
 main {
   display: grid;
-  grid-template-columns: minmax(0, max(44rem, (100dvh - 14rem) * 1000 / 620)) 21.5rem;
+  grid-template-columns: minmax(0, max(48.5rem, (100dvh - 14rem) * 1000 / 620)) 21.5rem;
   justify-content: center;
   gap: 0.75rem 1rem;
   padding: 0.75rem 1rem 1rem;
@@ -38,7 +38,7 @@ h1 { margin: 0; font-size: 1.7rem; letter-spacing: -0.01em }
 
 .controls { display: flex; flex-wrap: wrap; align-items: center; gap: 0.5rem; padding: 0 0.9rem 0.9rem }
 .controls button { min-height: 2.9rem }
-.main { margin-inline-start: auto; min-width: 10.5rem; font-size: 1rem }
+.main { margin-inline-start: auto; min-width: 8.5rem; font-size: 1rem }
 
 .pocket { display: flex; align-items: center; gap: 0.4rem }
 .food { position: relative; gap: 0.25rem; padding-inline: 0.45rem 0.7rem }

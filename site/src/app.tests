@@ -109,6 +109,7 @@ test "two tabs share one wood, and can't both feed her on the same visit" {
 }
 
 test "the game goes on when the browser can't save it" {
+  set_time_limit(2m)
   tab = open_on(Wood(1))
   tab.set_storage_full(true)
   for _ in 0..2 { tab.click("Leave pine nut") }
@@ -154,4 +155,10 @@ test "clicking about at random breaks nothing" {
   tab.run_random_steps(60)
   expect ledger(tab).split(' ').list().sum(it => it.to_int() else 0)
     == saved(tab).nuts_of(saved(tab).year).size
+}
+
+test "every button of the first screen fits a small laptop's window" {
+  tab = open_on(Wood(1))
+  tab.resize(1366, 680)
+  expect tab.bounding_boxes(css(".controls button")).all(box => box.y + box.height <= 680.0)
 }

@@ -3,7 +3,7 @@ import ../rules/autumn
 import ../rules/glade
 import ../rules/spot { Spot }
 import ../rules/winter
-import ./clues
+import ./clues { Thought }
 import ./frame { Frame }
 import ./home_oak
 import ./jay { Bird }
@@ -30,6 +30,17 @@ pub fn draw(pen: Pen, edit scenery: Scenery, frame: Frame) {
   if thought is some(shown) { shown.draw_rings(pen, frame.wood.glade) }
   stores.buried_nuts(pen, frame)
   stores.diggings(pen, frame)
+  draw_figures(pen, edit scenery, frame, her)
+  if frame.wood.month == :april { show_off_seedlings(pen, edit scenery, frame) }
+  if jay.of(frame) is some(bird) { spy(pen, bird, her, frame) }
+  if not frame.is_calm { weather.draw(pen, frame) }
+  if thought is some(shown) { explain(pen, shown, her, frame) }
+  invitations(pen, frame)
+  if frame.planned_cairn is some(spot) { plan_cairn(pen, spot, frame) }
+  if frame.cursor is some(point) { pen.hoop(point, 10, 10, 3, signs.ink) }
+}
+
+fn draw_figures(pen: Pen, edit scenery: Scenery, frame: Frame, her: Stance) {
   kept_in_view =
     kits.of(frame).map(kit => kit.feet) + [her.feet - at(0, 12), point_of(glade.stump) - at(0, 35)]
   for (_, figure) in figures(frame, her.ground).sorted_by(it => it.0) {
@@ -41,24 +52,16 @@ pub fn draw(pen: Pen, edit scenery: Scenery, frame: Frame) {
       :kit(kit) => kit.draw(pen, frame)
     }
   }
+}
 
-  if frame.wood.month == :april { show_off_seedlings(pen, edit scenery, frame) }
-  if jay.of(frame) is some(bird) { spy(pen, bird, her, frame) }
-  if not frame.is_calm { weather.draw(pen, frame) }
-  if thought is some(shown) {
-    // The rings show faintly through the trees, or a thick forest would hide them.
-    pen.faded(0.3, () => shown.draw_rings(pen, frame.wood.glade))
-    shown.draw_sites(pen, frame.wood.glade, her.ground)
-    shown.draw_tags(pen, frame.wood.glade)
-  }
-
+fn explain(pen: Pen, thought: Thought, her: Stance, frame: Frame) {
+  // The rings show faintly through the trees, or a thick forest would hide them.
+  pen.faded(0.3, () => thought.draw_rings(pen, frame.wood.glade))
+  thought.draw_sites(pen, frame.wood.glade, her.ground)
+  thought.draw_tags(pen, frame.wood.glade)
   if frame.wood.move.activity == :puzzled {
     signs.bubble(pen, her.feet - at(0, 56), "?", signs.ink)
   }
-
-  invitations(pen, frame)
-  if frame.planned_cairn is some(spot) { plan_cairn(pen, spot, frame) }
-  if frame.cursor is some(point) { pen.hoop(point, 10, 10, 3, signs.ink) }
 }
 
 fn plan_cairn(pen: Pen, spot: Spot, frame: Frame) {
