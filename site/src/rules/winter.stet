@@ -57,6 +57,7 @@ pub fn sweep(edit wood: Wood, id: Int) -> Bool {
 
 pub fn watch(edit wood: Wood) {
   claim identical(wood.pantry, old wood.pantry)
+  claim wood.move == old wood.move or wood.move.activity is not :seeking(_) | :probing(_)
 
   if wood.awaits_player(:winter) { look_for_food(edit wood) }
 }

@@ -72,12 +72,15 @@ pub fn advance(edit wood: Wood) {
 
 // Plays the rest of the visit at once.
 pub fn finish_visit(edit wood: Wood) {
+  claim wood.pantry.nuts.size == old wood.pantry.nuts.size
+
   while is_busy(wood) { advance(edit wood) }
 }
 
 // Turns the calendar to the next visit, once this one is over.
 pub fn next_month(edit wood: Wood) {
   claim accounts_for(wood.pantry.nuts, old wood.pantry.nuts)
+  claim wood.month == :april or identical(wood.pantry, old wood.pantry)
   claim if old wood.month == :february and wood.month == :april {
     every i, nut in old wood.pantry.nuts {
       nut.fate is not :buried(_) or wood.pantry.nuts[i].fate == :sprouted
