@@ -1,6 +1,7 @@
 import test_tabs { css, wait }
 import ./art/stage { at, point_of }
 import ./helpers { click_at, color_at, ledger, open_on, point_at, text_of }
+import ./rules/food { NutKind }
 import ./rules/glade { Glade }
 import ./rules/memory
 import ./rules/spot { Spot }
@@ -18,11 +19,16 @@ fn snowed_in() -> Wood {
   place.add("Flat", Spot { x: 600, y: 440 }, :stone(2))
   place.add("Tall", Spot { x: 720, y: 140 }, :stone(4))
   var wood = Wood { seed: 0, glade: place, month: :february, searches_due: 1 }
-  wood.pantry.receive(:acorn, 1)
-  _ = wood.pantry.dig_hole(hole, false)
-  wood.memories.push(memory.memorize(:acorn, hole, place.sightings()))
+  bury(edit wood, :acorn, hole)
   wood.glade.snow_on(2)
   wood
+}
+
+// She buries it before the snow comes.
+fn bury(edit wood: Wood, kind: NutKind, spot: Spot) {
+  wood.pantry.receive(kind, 1)
+  _ = wood.pantry.dig_hole(spot, false)
+  wood.memories.push(memory.memorize(kind, spot, Glade { ..wood.glade, snow: 0 }.sightings()))
 }
 
 test "the list gives each distance in hops, and says which clues are spoiled" {
@@ -72,7 +78,7 @@ test "pointing at a memory, or at its nut, draws a ring round each landmark that
 
 test "only the memories that she'll search for today are marked, until she's done with them" {
   var wood = snowed_in()
-  wood.memories.push(memory.memorize(:hazelnut, Spot { x: 900, y: 100 }, wood.glade.sightings()))
+  bury(edit wood, :hazelnut, Spot { x: 900, y: 100 })
   tab = open_on(wood)
   expect tab.count(css(".memories .due")) == 1
   tab.click("Watch her search")
@@ -92,4 +98,19 @@ test "the nut shows through the snow, and a cross marks its mirror image too" {
   tab.hover(css(".memories .nut"))
   wait(400ms)
   expect color_at(tab, mirror).b < 70
+}
+
+test "if she turns up another nut on the way to her own, the page says so and counts both" {
+  var wood = snowed_in()
+  wood.glade.swept = 1
+
+  // This is the hole, reflected in the line from Flat to Tall.
+  bury(edit wood, :hazelnut, Spot { x: 697, y: 339 })
+  tab = open_on(wood)
+  tab.click("Watch her search")
+  other = "It isn’t the nut that she’s after, but she eats the hazelnut."
+  expect test_tabs.becomes_true(10s, () => text_of(tab, ".news") == other)
+  expect ledger(tab) == "1 1 0 0 0" and tab.count(css(".memories .due")) == 1
+  tab.click("Skip ahead")
+  expect ledger(tab) == "0 0 2 0 0" and text_of(tab, ".news") == "Bramble ate 2 nuts."
 }

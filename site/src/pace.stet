@@ -9,7 +9,7 @@ pub fn seconds(wood: Wood) -> F64 {
       0.45 + wood.move.from.distance(wood.move.to) / running_speed
     :settling if wood.month is :january | :april => 3.6
     :digging | :probing(_) => 1.1
-    :settling | :eating | :puzzled => 1.6
+    :settling | :eating | :eating_other(_) | :puzzled => 1.6
     :covering(_) | :recalling => 2.2
     :hanging(_) | :nibbling(_) => 3.0
     :waiting | :resting => 2.0

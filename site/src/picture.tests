@@ -56,3 +56,13 @@ test "a thick forest in a snowstorm draws without a hitch" {
   wait(2s)
   expect tab.browser_messages().is_empty() and text_of(tab, ".calendar p") == "Year 12 · Nettle"
 }
+
+test "in a year when jays stole only acorns, they're blamed only for acorns" {
+  tab = open_on(played(30, it => it.month == :april))
+  tab.click("Field notes")
+  notes = tab.texts(test_tabs.css(".notes li"))
+  expect notes.filter(line => line.contains("steals"))
+    == List.filled(2, "The jay steals the acorn behind her back.")
+  expect notes.filter(line => line.contains("a jay has had"))
+    == List.filled(2, "This is the place, but a jay has had the acorn.")
+}

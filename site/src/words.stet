@@ -29,6 +29,7 @@ pub fn describe(event: Event, name: Str) -> Text {
     :swept(landmark) => "You brush the snow off {landmark}."
     :recalled(kind, clues) => "{name} remembers {one(kind)}. {what_is_left(clues)}"
     :found(kind) => "There it is! She eats the {kind.label}."
+    :found_other(kind) => "It isn’t the nut that she’s after, but she eats the {kind.label}."
     :found_robbed(kind) => "This is the place, but a jay has had the {kind.label}."
     :gave_up(kind) => "She can’t find the {kind.label}, and forgets it."
     :ate_mushroom => "She eats a dried mushroom."
@@ -132,7 +133,7 @@ fn summary(events: [Event], wood: Wood) -> Text {
     theft = if stolen.is_empty() { "" } else { " Jays stole {listed(stolen)}." }
     "{wood.squirrel()} put away {listed(amounts([(nuts, "nut"), (mushrooms, "mushroom")]))}.{theft}"
   } else {
-    nuts = events.count(event => event is :found(_))
+    nuts = events.count(event => event is :found(_) | :found_other(_))
     mushrooms = events.count(event => event == :ate_mushroom)
     missed = amounts([(events.count(event => event is :gave_up(_) | :found_robbed(_)), "nut")])
     loss = if missed.is_empty() { "" } else { " She looked in vain for {listed(missed)}." }

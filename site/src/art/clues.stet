@@ -28,7 +28,7 @@ pub fn of(frame: Frame) -> Thought? {
       memory: try memories.first(),
       spread: ease(phase(frame.progress, 0, 0.6)),
     }
-    :seeking(_) | :probing(_) => Thought { memory: try memories.first() }
+    :seeking(_) | :probing(_) | :eating_other(_) => Thought { memory: try memories.first() }
     :eating | :puzzled => Thought {
       memory: try memories.first(),
       opacity: phase(frame.progress, 0.9, 0.4),

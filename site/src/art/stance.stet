@@ -39,7 +39,7 @@ pub fn of(frame: Frame) -> Stance {
       patting = min(engaged, phase(frame.progress, 0.45, 0.35))
       Stance { ..still, pose: still.pose.toward(digging(frame.clock * 0.5), patting) }
     }
-    :eating => Stance { ..still, pose: nibbling(frame.clock) }
+    :eating | :eating_other(_) => Stance { ..still, pose: nibbling(frame.clock) }
     :recalling => Stance { ..still, pose: Pose { ..still.pose, nod: -0.35 * engaged } }
     :puzzled => Stance { ..still, faces_left: move.faces_left != (0.3 < frame.progress < 0.65) }
     :hanging(twig) | :nibbling(twig) => climbing(frame, twig)
@@ -87,7 +87,7 @@ pub fn held(frame: Frame) -> Food? {
   match frame.wood.move.activity {
     :carrying | :digging => nut
     :covering(hole) if frame.wood.pantry.holes[hole].is_decoy => nut
-    :eating if frame.progress < 0.85 => nut
+    :eating | :eating_other(_) if frame.progress < 0.85 => nut
     :taking_up(_) => :mushroom
     :hanging(_) if frame.progress < 0.55 => :mushroom
     :nibbling(_) if 0.34 < frame.progress < 0.62 => :mushroom

@@ -92,8 +92,22 @@ pub fn Pantry.rob(edit self, hole: Int) -> NutKind? {
   @nuts[found].kind
 }
 
-pub fn Pantry.was_robbed_near(self, spot: Spot) -> Bool {
-  @holes.any(hole => hole.is_robbed and hole.spot.is_within(sniff_range, spot))
+// The numbers of the holes that she put a nut in, from the oldest.
+pub fn Pantry.real_holes(self) -> List<Int> {
+  List.filled_by(@holes.size, hole => hole).filter(hole => not @holes[hole].is_decoy)
+}
+
+// What she turns up by digging in the snow.
+pub type Find = her_nut | other_nut | robbed | nothing
+
+// She knows the hole that she's after once she's in it. Any other robbed hole is simply empty.
+pub fn Pantry.find_at(self, spot: Spot, sought: Int) -> Find {
+  if @nuts.first_where(nut => @lies_near(nut, spot)) is some(nut) {
+    return if nut.fate == :buried(sought) { :her_nut } else { :other_nut }
+  }
+
+  hole = @holes[sought]
+  if hole.is_robbed and hole.spot.is_within(sniff_range, spot) { :robbed } else { :nothing }
 }
 
 pub fn Pantry.lies_near(self, nut: Nut, spot: Spot) -> Bool {

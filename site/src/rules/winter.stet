@@ -33,8 +33,7 @@ pub fn begin_month(edit wood: Wood, edit rng: Rng) {
 
 // How many of her memories, counting from the oldest, she has yet to finish with on this visit.
 pub fn memories_due(wood: Wood) -> Int {
-  is_searching = wood.move.activity is :recalling | :seeking(_) | :probing(_) | :eating | :puzzled
-  wood.searches_due + (if is_searching { 1 } else { 0 })
+  wood.searches_due + (if wood.is_searching() { 1 } else { 0 })
 }
 
 // Brushing lasts for one visit, so it's offered only for a landmark that she'll need today.
@@ -86,18 +85,25 @@ pub fn seek(edit wood: Wood, attempt: Int) {
   }
 }
 
+// Only the hole that she's after can end her search early.
 pub fn finish_probe(edit wood: Wood, attempt: Int) {
-  site = wood.move.to
-  wood.pits.push(site)
-  if wood.pantry.unearth(site) is some(kind) {
-    wood.journal.push(:found(kind))
-    wood.move = wood.move.then(:eating)
-  } else if wood.pantry.was_robbed_near(site) {
+  find = wood.underfoot()
+  wood.pits.push(wood.move.to)
+  if wood.pantry.unearth(wood.move.to) is some(kind) {
+    wood.journal.push(if find == :her_nut { :found(kind) } else { :found_other(kind) })
+    wood.move = wood.move.then(if find == :her_nut { :eating } else { :eating_other(attempt) })
+  } else if find == :robbed {
     wood.journal.push(:found_robbed(wood.memories[0].kind))
     wood.move = wood.move.then(:puzzled)
   } else {
     seek(edit wood, attempt + 1)
   }
+}
+
+// The nut that she has eaten wasn't the one that she's after.
+pub fn search_on(edit wood: Wood, attempt: Int) {
+  wood.pantry.eat()
+  seek(edit wood, attempt + 1)
 }
 
 // Found or not, she doesn't look for the same nut again.

@@ -1,8 +1,10 @@
+import random
 import ./autumn
-import ./food { Food }
+import ./food { Food, NutKind }
 import ./glade { Glade, Tree }
 import ./memory
 import ./pantry { Pantry, tally }
+import ./players { play_on }
 import ./spot { Spot }
 import ./wood { Move }
 import ./year { finish_visit, next_month }
@@ -10,11 +12,11 @@ import ./year { finish_visit, next_month }
 const hole = Spot { x: 300, y: 300 }
 
 // A winter visit, with one acorn buried among two stones and a tree.
-fn with_an_acorn(snow: Int) -> Wood {
+fn with_an_acorn(snow: Int, pine: Spot = Spot { x: 250, y: 420 }) -> Wood {
   var place = Glade { landmarks: [], next_id: 0 }
   place.add("low", Spot { x: 270, y: 260 }, :stone(1))
   place.add("tall", Spot { x: 392, y: 260 }, :stone(2))
-  place.add("pine", Spot { x: 250, y: 420 }, :tree(Tree { kind: :pine_nut, age: 3 }))
+  place.add("pine", pine, :tree(Tree { kind: :pine_nut, age: 3 }))
   var wood = Wood { seed: 0, glade: place, month: :december, searches_due: 1 }
   wood.pantry.receive(:acorn, 1)
   _ = wood.pantry.dig_hole(hole, false)
@@ -94,4 +96,89 @@ test "the brush can't be wasted on a landmark that she won't need today" {
   var wood = with_an_acorn(2)
   wood.glade.add("unused", Spot { x: 900, y: 600 }, :stone(1))
   expect not sweep(edit wood, 3) and sweep(edit wood, 1)
+}
+
+// The snow hides the low stone, and the other two clues send her first to the hole's mirror image.
+const mirror = Spot { x: 484, y: 300 }
+
+// As well as the acorn, she has buried a hazelnut just where she'll first dig for the acorn.
+fn with_a_hazelnut_in_the_way() -> Wood {
+  var wood = with_an_acorn(0, pine: Spot { x: 392, y: 140 })
+  wood.pantry.receive(:hazelnut, 1)
+  _ = wood.pantry.dig_hole(mirror, false)
+  wood.memories.push(memory.memorize(:hazelnut, mirror, wood.glade.sightings()))
+  wood.glade.snow_on(1)
+  wood
+}
+
+test "another nut's robbed hole doesn't stop her, and isn't taken for her own" {
+  var wood = with_a_hazelnut_in_the_way()
+  _ = wood.pantry.rob(1)
+  after = searched(wood)
+  expect after.pits == [mirror, hole]
+  expect after.journal[1..] == [:recalled(:acorn, 2), :found(:acorn)]
+}
+
+test "if she turns up another nut, she eats it and goes on to her own" {
+  after = searched(with_a_hazelnut_in_the_way())
+  expect after.pits == [mirror, hole] and tally(after.pantry.nuts).eaten == 2
+  expect after.journal[1..] == [:recalled(:acorn, 2), :found_other(:hazelnut), :found(:acorn)]
+  expect after.memories.map(it => it.kind) == [NutKind.hazelnut]
+}
+
+test "the jay is blamed only at the hole of the nut that she's after" {
+  var wood = with_a_hazelnut_in_the_way()
+  for robbed in 0..2 { _ = wood.pantry.rob(robbed) }
+  after = searched(wood)
+  expect after.pits == [mirror, hole]
+  expect after.journal[1..] == [:recalled(:acorn, 2), :found_robbed(:acorn)]
+}
+
+// What an onlooker saw her bury, and the landmarks that she measured it from.
+data Burial { nut: Int, spot: Spot, landmarks: List<Int> }
+
+// At least two of its landmarks show, and none has fallen to mislead her.
+fn has_sound_clues(burial: Burial, glade: Glade) -> Bool {
+  showing = glade.landmarks.filter(it => burial.landmarks.has(it.id) and not glade.hides(it))
+  showing.size >= 2 and not showing.any(it => it.form is :log(_, _))
+}
+
+test "in played years, two sound clues lead her to the hole, and what's said of it is true" {
+  set_time_limit(120s)
+  seed = each(0..12)
+  var wood = Wood(seed), rng = random.new(seed), burials = List<Burial>(), dug = List<Spot>()
+  while wood.year <= 12 {
+    before = copy wood
+    play_on(edit wood, edit rng)
+    if wood.memories.size > before.memories.size {
+      burials.push(Burial {
+        nut: before.pantry.nuts.find_where(it => it.fate == :carried) else panic("she had none"),
+        spot: before.move.to,
+        landmarks: wood.memories.last()?.clues.map(it => it.landmark) else [],
+      })
+    }
+
+    if before.move.activity is :probing(_) {
+      dug.push(before.move.to)
+      sought = burials[0]
+      (was, now) = (before.pantry.nuts[sought.nut], wood.pantry.nuts[sought.nut])
+      is_there = before.move.to.distance(sought.spot) <= 18.0
+      said = wood.journal[before.journal.size..]
+      expect (said.first() is some(:found(_))) == (was.fate != now.fate)
+      expect (said.first() is some(:found_robbed(_))) == (is_there and was.fate == :stolen)
+      if said is [:found(kind) | :found_robbed(kind) | :gave_up(kind)] { expect kind == was.kind }
+    }
+
+    if wood.memories.size < before.memories.size {
+      sought = burials.remove(0)
+      if has_sound_clues(sought, wood.glade) {
+        expect dug.any(pit => pit.distance(sought.spot) <= 18.0)
+        expect wood.pantry.nuts[sought.nut].fate is :eaten | :stolen
+      }
+
+      dug.clear()
+    }
+
+    if wood.month == :april { expect burials.is_empty() }
+  }
 }

@@ -5,7 +5,7 @@ import ./calendar { Month, Year }
 import ./food { Food, NutKind }
 import ./glade { Glade }
 import ./memory { Memory }
-import ./pantry { Nut, Pantry }
+import ./pantry { Find, Nut, Pantry }
 import ./spot { Spot }
 import ./twigs { Twigs }
 
@@ -26,6 +26,7 @@ pub type Activity =
   | seeking(attempt: Int)
   | probing(attempt: Int)
   | eating
+  | eating_other(attempt: Int)  // It isn't the nut that she's after, so she'll go on looking.
   | puzzled
   | heading_for(twig: Int)
   | nibbling(twig: Int)
@@ -75,6 +76,7 @@ pub type Event =
   | swept(name: Text)
   | recalled(kind: NutKind, clues_left: Int)
   | found(NutKind)
+  | found_other(NutKind)
   | found_robbed(NutKind)
   | gave_up(NutKind)
   | ate_mushroom
@@ -125,11 +127,25 @@ pub fn Wood.dig_sites(self) -> List<Spot> {
   memory.dig_sites(@glade.sightings())
 }
 
+// She has a memory for each hole that she put a nut in, and uses them up from the oldest. So those
+// that are left are of the latest holes.
+pub fn Wood.hole_of(self, memory: Int) -> Int {
+  holes = @pantry.real_holes()
+  holes[holes.size - @memories.size + memory]
+}
+
+// What's in the ground where she's standing.
+pub fn Wood.underfoot(self) -> Find { @pantry.find_at(@move.to, @hole_of(0)) }
+
 pub fn Wood.nuts_of(self, year: Int) -> List<Nut> { @pantry.nuts.filter(nut => nut.year == year) }
 
 pub fn Wood.mushrooms_eaten(self) -> Int { @journal.count(event => event == :ate_mushroom) }
 
 pub fn Wood.meals(self) -> Int { pantry.tally(@nuts_of(@year)).eaten + @mushrooms_eaten() }
+
+pub fn Wood.is_searching(self) -> Bool {
+  @move.activity is :recalling | :seeking(_) | :probing(_) | :eating | :eating_other(_) | :puzzled
+}
 
 pub fn Wood.sees_jay(self) -> Bool { @jay is :watching(_, true) }
 

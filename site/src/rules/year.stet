@@ -63,6 +63,7 @@ pub fn advance(edit wood: Wood) {
     :recalling => winter.seek(edit wood, 0)
     :seeking(attempt) => wood.move = wood.move.then(:probing(attempt))
     :probing(attempt) => winter.finish_probe(edit wood, attempt)
+    :eating_other(attempt) => winter.search_on(edit wood, attempt)
     :eating | :puzzled => winter.end_search(edit wood)
     :heading_for(twig) => wood.move = wood.move.then(:nibbling(twig))
     :nibbling(twig) => winter.eat_mushroom(edit wood, twig)
