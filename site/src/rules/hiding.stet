@@ -3,10 +3,15 @@ import random { Rng }
 import ./food { NutKind }
 import ./glade { home, stump }
 import ./memory { Memory, Sighting }
+import ./pantry { sniff_range }
 import ./spot { Spot, ground_depth, ground_width }
 import ./wood { porch }
 
+// No two holes are this close, so no place is within a sniff of both.
+pub const elbow_room = 2 * sniff_range
+
 const places_considered = 40
+const most_second_thoughts = 1000
 
 // Any spot with this much space round it is as good as another.
 const ample_room = 75.0
@@ -27,6 +32,13 @@ const kept_clear = [
 ]
 
 pub fn choose_spot(kind: NutKind, used: [Memory], seen: [Sighting], edit rng: Rng) -> Spot {
+  // Whichever hole a memory is of, the new one is clear of it.
+  claim every memory in used {
+    every hole: Spot {
+      not memory.is_true_of(hole, seen) or not hole.is_within(elbow_room, result)
+    }
+  }
+
   taken = seen.map(it => it.spot) + used.flat_map(it => it.dig_sites(seen)) + kept_clear
   var best = anywhere(edit rng)
   for _ in 1..places_considered {
@@ -34,7 +46,13 @@ pub fn choose_spot(kind: NutKind, used: [Memory], seen: [Sighting], edit rng: Rn
     if appeal(spot, kind, taken) > appeal(best, kind, taken) { best = spot }
   }
 
-  best
+  // Room is only a liking, and it's never been seen to let her down. This makes sure.
+  for _ in 0..most_second_thoughts {
+    if used.all(memory => memory.is_far_from(best, elbow_room, seen)) { return best }
+    best = anywhere(edit rng)
+  }
+
+  panic("the glade has no free ground")
 }
 
 fn anywhere(edit rng: Rng) -> Spot {

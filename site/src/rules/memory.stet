@@ -2,7 +2,7 @@
 // of the pantry, and a memory holds no position, so she has no way to peek.
 import json { Json }
 import ./food { NutKind }
-import ./spot { Spot }
+import ./spot { Room, Spot }
 
 pub const clues_kept = 3
 pub const most_tries = 2
@@ -24,15 +24,34 @@ pub data Ring { landmark: Int, center: Spot, radius: F64 }
 
 pub fn Clue.distance(self) -> F64 { F64(@squared_distance).sqrt() }
 
+// Each clue is the exact distance from the hole to a landmark that's in sight.
+pub fn Memory.is_true_of(self, hole: Spot, seen: [Sighting]) -> Bool {
+  @clues.all(clue => {
+    seen.any(sighting => {
+      clue.landmark == sighting.landmark
+        and clue.squared_distance == hole.squared_distance(sighting.spot)
+    })
+  })
+}
+
+// Whether one of its clues shows that the remembered hole is more than `room` from a spot.
+pub fn Memory.is_far_from(self, spot: Spot, room: Room, seen: [Sighting]) -> Bool {
+  claim if result {
+    every hole: Spot {
+      not @is_true_of(hole, seen) or not hole.is_within(room, spot)
+    }
+  }
+
+  @clues.any(clue => seen.all(sighting => {
+    sighting.landmark != clue.landmark
+      or spot.is_off_ring(sighting.spot, clue.squared_distance, room)
+  }))
+}
+
 // She notes how far the hole is from the nearest landmarks, and nothing else.
 pub fn memorize(kind: NutKind, hole: Spot, seen: [Sighting]) -> Memory {
   claim result.clues.size == min(clues_kept, seen.size)
-  claim every clue in result.clues {
-    any sighting in seen {
-      clue.landmark == sighting.landmark
-        and clue.squared_distance == hole.squared_distance(sighting.spot)
-    }
-  }
+  claim result.kind == kind and result.is_true_of(hole, seen)
 
   nearest = seen.sorted_by(sighting => sighting.spot.squared_distance(hole))
   Memory { kind, clues: nearest[..min(clues_kept, seen.size)].map(it => measure(hole, it)) }

@@ -27,6 +27,41 @@ pub fn Spot.is_within(self, limit: Int, other: Spot) -> Bool {
   @squared_distance(other) <= limit * limit
 }
 
+pub type Room = Int where 0 <= it <= ground_width
+
+// Whether this is more than `room` inside or outside a ring. With the distance and the radius
+// squared, that's |√a − √b| > room, which is squared twice here to keep it exact.
+pub fn Spot.is_off_ring(self, center: Spot, squared_radius: Int, room: Room) -> Bool {
+  claim if result {
+    every other: Spot {
+      other.squared_distance(center) != squared_radius or not other.is_within(room, self)
+    }
+  }
+
+  squared = @squared_distance(center)
+  gap = squared + squared_radius - room * room
+  prove every other: Spot {
+    if other.squared_distance(center) == squared_radius and other.is_within(room, self) {
+      gap <= 0 or gap * gap <= 4 * squared * squared_radius
+    }
+  } by {
+    triangle(@x - center.x, @y - center.y, other.x - center.x, other.y - center.y, gap)
+  }
+
+  gap > 0 and gap * gap > 4 * squared * squared_radius
+}
+
+// The triangle inequality for the sides (x, y) and (u, v), in squares.
+proof fn triangle(x: Int, y: Int, u: Int, v: Int, gap: Int) {
+  require gap <= 2 * (x * u + y * v)
+  claim gap <= 0 or gap * gap <= 4 * (x * x + y * y) * (u * u + v * v)
+
+  (dot, cross) = (x * u + y * v, x * v - y * u)
+  prove (x * x + y * y) * (u * u + v * v) == dot * dot + cross * cross
+  prove cross * cross >= 0
+  product_grows(gap, gap, 2 * dot, 2 * dot)
+}
+
 // This stops at the edge of the glade.
 pub fn Spot.moved(self, right: Int, forward: Int) -> Spot {
   Spot { x: (@x + right).clamp(0, ground_width), y: (@y + forward).clamp(0, ground_depth) }
@@ -38,3 +73,9 @@ expect Spot { x: 10, y: 10 }.distance(Spot { x: 40, y: 50 }) == 50.0
 expect Spot.at(3.6, 640.4) == Spot { x: 4, y: 640 }
 expect Spot.at(-1.0, 5.0) is none
 expect hops(131.0) == 7
+
+test "a spot is off a ring when it's more than the room inside or outside it" {
+  center = Spot { x: 300, y: 300 }
+  off = [0, 63, 64, 100, 136, 137].map(x => center.moved(x, 0).is_off_ring(center, 100 * 100, 36))
+  expect off == [true, true, false, false, false, true]
+}

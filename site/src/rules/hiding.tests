@@ -1,0 +1,34 @@
+import ./memory { memorize }
+import ./players { play_on }
+import ./wood { Wood }
+
+fn grid(left: Int, right: Int, step: Int) -> List<Spot> {
+  var spots = List<Spot>()
+  for x in left..=right by step {
+    for y in 0..=ground_depth by step { spots.push(Spot { x, y }) }
+  }
+
+  spots
+}
+
+test "she'd sooner squeeze in among the stones than dig on the ground of an old hole" {
+  var rng = random.new(each(0..5))
+  (holes, stones) = (grid(0, 750, 50), grid(800, 1000, 25))
+  corners = [Spot { x: 0, y: 0 }, Spot { x: 0, y: 640 }, Spot { x: 1000, y: 0 }]
+  far = List.filled_by(3, i => Sighting { landmark: i, spot: corners[i] })
+  near = List.filled_by(stones.size, i => Sighting { landmark: 3 + i, spot: stones[i] })
+  spot = choose_spot(:acorn, holes.map(hole => memorize(:acorn, hole, far)), far + near, edit rng)
+  expect holes.all(hole => hole.distance(spot) > 36.0)
+}
+
+test "even when a year's holes are all dug, most of the ground is free" {
+  seed = each(0..6)
+  var wood = Wood(seed), rng = random.new(seed)
+  while wood.year <= 8 {
+    play_on(edit wood, edit rng)
+    if wood.month != :november or wood.move.activity != :resting { continue }
+    (used, seen, spots) = (wood.memories + wood.decoys, wood.glade.sightings(), grid(55, 945, 40))
+    free = spots.count(spot => used.all(memory => memory.is_far_from(spot, elbow_room, seen)))
+    expect free * 2 > spots.size
+  }
+}
