@@ -3,6 +3,7 @@ import storage
 import ./pace
 import ./rules/autumn
 import ./rules/food { Food }
+import ./rules/saves
 import ./rules/spot { Spot }
 import ./rules/winter
 import ./rules/wood { Wood }
@@ -12,7 +13,14 @@ const hurried_speed = 3.0
 const seeds = 1_000_000
 
 var first_seed = Random.below(seeds)
-live saved = storage.slot("wood", Wood(@first_seed), on.outside_change: start_activity())
+
+live saved = storage.slot(
+  "wood",
+  Wood(@first_seed),
+  from_text: saves.load,
+  on.outside_change: start_activity(),
+)
+
 pub live wood = @saved.value
 
 // What's been set out on the stump. It joins the ledger once the player leaves it there.

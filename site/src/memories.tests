@@ -18,6 +18,7 @@ fn snowed_in() -> Wood {
   place.add("Low", low, :stone(1))
   place.add("Flat", Spot { x: 600, y: 440 }, :stone(2))
   place.add("Tall", Spot { x: 720, y: 140 }, :stone(4))
+  place.add("the home oak", glade.home, :home_oak)
   var wood = Wood { seed: 0, glade: place, month: :february, searches_due: 1 }
   bury(edit wood, :acorn, hole)
   wood.glade.snow_on(2)

@@ -97,6 +97,13 @@ pub fn Pantry.real_holes(self) -> List<Int> {
   List.filled_by(@holes.size, hole => hole).filter(hole => not @holes[hole].is_decoy)
 }
 
+// Whether a nut of this kind and year could be the one that went into a hole. If the hole has been
+// robbed, the ledger has to show the theft.
+pub fn Pantry.had(self, hole: Int, kind: NutKind, year: Int) -> Bool {
+  @nuts.all(nut => nut.fate != :buried(hole) or nut.kind == kind)
+    and (not @holes[hole].is_robbed or @nuts.has(Nut { kind, year, fate: :stolen }))
+}
+
 // What she turns up by digging in the snow.
 pub type Find = her_nut | other_nut | robbed | nothing
 

@@ -143,6 +143,8 @@ pub fn Wood.mushrooms_eaten(self) -> Int { @journal.count(event => event == :ate
 
 pub fn Wood.meals(self) -> Int { pantry.tally(@nuts_of(@year)).eaten + @mushrooms_eaten() }
 
+pub fn Wood.is_burying(self) -> Bool { @move.activity is :carrying | :digging }
+
 pub fn Wood.is_searching(self) -> Bool {
   @move.activity is :recalling | :seeking(_) | :probing(_) | :eating | :eating_other(_) | :puzzled
 }

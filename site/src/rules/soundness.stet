@@ -1,0 +1,123 @@
+// What's true of every wood that comes from play. The rules and the picture rely on it, and a save
+// that breaks it isn't loaded.
+import ./autumn { stump_room }
+import ./glade { Glade, half_a_log }
+import ./hiding { elbow_room }
+import ./memory { Memory, clues_kept, most_tries }
+import ./spot { ground_depth, ground_width }
+import ./spring { meals_for_a_kit }
+import ./twigs { breezes, fully_dry }
+import ./wood { Event, Wood }
+
+pub fn is_sound(wood: Wood) -> Bool {
+  parts_are_in_range(wood)
+    and activity_fits(wood)
+    and jay_fits(wood)
+    and memories_fit(wood)
+    and ground_is_known(wood)
+}
+
+fn parts_are_in_range(wood: Wood) -> Bool {
+  glade_is_sound(wood.glade)
+    and wood.twigs.all.all(twig => twig is not :drying(dryness) or 0 <= dryness < fully_dry)
+    and wood.journal.all(event => event is not :hung(twig) or 0 <= twig < breezes.size)
+    and wood.family.all(year => 1 <= year.kits <= 1 + meals_for_a_kit.size)
+    and wood.memories.all(is_plausible)
+    and wood.decoys.all(is_plausible)
+    and wood.searches_due >= 0
+}
+
+// The home oak never falls or hides, so she always has something to measure from.
+pub fn glade_is_sound(glade: Glade) -> Bool {
+  glade.landmarks.any(it => it.form == :home_oak) and glade.landmarks.all(it => match it.form {
+    :stone(height) => 1 <= height <= 4
+    :log(_, reach) => -half_a_log <= reach <= half_a_log
+    :home_oak | :cairn | :tree(_) => true
+  })
+}
+
+fn is_plausible(memory: Memory) -> Bool {
+  corner_to_corner = ground_width * ground_width + ground_depth * ground_depth
+  1 <= memory.clues.size <= clues_kept
+    and memory.clues.all(clue => clue.squared_distance <= corner_to_corner)
+}
+
+// It's the season for what she's doing, and she has what she needs for it. Between errands, nothing
+// is left on the stump or in her mouth.
+fn activity_fits(wood: Wood) -> Bool {
+  (nuts, mushrooms) = (wood.pantry.carried().size, wood.fresh_mushrooms)
+  if not (0 <= mushrooms <= wood.twigs.count(:bare) and nuts + mushrooms <= stump_room) {
+    return false
+  }
+
+  (is_autumn, is_winter) = (wood.month.season == :autumn, wood.month.season == :winter)
+  can_search = is_winter and mushrooms == 0 and not wood.memories.is_empty()
+  match wood.move.activity {
+    :settling | :going_home | :resting => nuts + mushrooms == 0
+    :waiting => nuts + mushrooms == 0 and wood.month != :april
+    :fetching => is_autumn and nuts + mushrooms > 0
+    :carrying | :digging => is_autumn and nuts > 0
+    :covering(hole) => is_autumn and 0 <= hole < wood.pantry.holes.size
+    :taking_up(twig) | :hanging(twig) =>
+      is_autumn and mushrooms > 0 and wood.twigs.all.get(twig) == :bare
+    :recalling | :puzzled => can_search and nuts == 0
+    :seeking(attempt) | :probing(attempt) => can_search and nuts == 0 and 0 <= attempt < most_tries
+    :eating => can_search and nuts == 1
+    :eating_other(attempt) => can_search and nuts == 1 and 0 <= attempt < most_tries
+    :heading_for(twig) | :nibbling(twig) =>
+      is_winter and nuts + mushrooms == 0 and wood.twigs.all.get(twig) == :dried
+  }
+}
+
+// A jay watches only while there's a hole to see. If the notes say that she spotted it, then either
+// she still has her eye on it, or their next line is that she left the hole empty.
+fn jay_fits(wood: Wood) -> Bool {
+  is_in_place = match wood.jay {
+    :away => true
+    :watching(_, _) => wood.is_burying()
+    :lurking(_, hole) | :raiding(_, hole) | :leaving(hole, _) =>
+      wood.month.season == :autumn and 0 <= hole < wood.pantry.holes.size
+  }
+
+  is_in_place
+    and warnings_were_heeded(wood.journal)
+    and (wood.sees_jay() or not ends_in_warning(wood.journal))
+}
+
+pub fn is_warning(event: Event) -> Bool { event is :spotted_jay | :whistled }
+
+fn ends_in_warning(journal: [Event]) -> Bool { journal.last() is some(event) and is_warning(event) }
+
+fn warnings_were_heeded(journal: [Event]) -> Bool {
+  for i in 1..journal.size {
+    if is_warning(journal[i - 1]) and journal[i] is not :faked(_) { return false }
+  }
+
+  true
+}
+
+// Each memory has a hole, and names the kind of nut that went into it. No earlier year has left a
+// nut unsettled.
+fn memories_fit(wood: Wood) -> Bool {
+  if wood.pantry.nuts.any(nut => nut.year != wood.year and nut.fate is :carried | :buried(_)) {
+    return false
+  }
+
+  if wood.month == :april { return wood.pantry.holes.is_empty() }
+  if wood.memories.size > wood.pantry.real_holes().size { return false }
+  for i, memory in wood.memories {
+    if not wood.pantry.had(wood.hole_of(i), memory.kind, wood.year) { return false }
+  }
+
+  true
+}
+
+// In autumn she has a true memory of every hole, and isn't about to dig on the ground of any.
+fn ground_is_known(wood: Wood) -> Bool {
+  if wood.month.season != :autumn { return wood.decoys.is_empty() }
+  (used, seen) = (wood.memories + wood.decoys, wood.glade.sightings())
+  wood.memories.size == wood.pantry.real_holes().size
+    and wood.pantry.holes.all(hole => used.any(memory => memory.is_true_of(hole.spot, seen)))
+    and not (wood.is_burying()
+      and wood.pantry.holes.any(hole => hole.spot.is_within(elbow_room, wood.move.to)))
+}

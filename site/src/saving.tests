@@ -1,0 +1,39 @@
+import json
+import random
+import test_tabs { css, wait }
+import ./helpers { ledger, open_on, played, saved, text_of }
+import ./rules/damage { damaged_save, two_years }
+import ./rules/saves
+
+with test_tabs
+
+test "a save that doesn't hang together gives a new wood, and is set aside" {
+  var wood = played(1, it => it.move.activity == :recalling)
+  wood.memories.clear()
+  tab = open_on(wood)
+  wait(3s)
+  expect text_of(tab, "[aria-current]") == "Sep" and ledger(tab) == "0 0 0 0 0"
+  tab.click("Leave acorn")
+  tab.click("Step back")
+  expect ledger(tab) == "1 0 0 0 0" and tab.stored(:local, "wood.unread") == json.encode(wood)
+}
+
+test "a damaged save that's loaded can be shown" {
+  set_time_limit(2m)
+  woods = two_years(1)
+  tab = open_on(woods[0])
+  var rng = random.new(1)
+  for leaf in ["Her memory", "Field notes"] {
+    tab.click(leaf)
+    for _ in 0..100 {
+      save = damaged_save(woods, edit rng)
+      wood = saves.load(save) else continue
+      if woods.has(wood) { continue }
+      tab.store(:local, "wood", save)
+      wait(400ms)
+      expect text_of(tab, ".calendar p") == "Year {wood.year} · {wood.squirrel()}"
+    }
+  }
+
+  expect tab.browser_messages().is_empty()
+}
