@@ -5,6 +5,7 @@ import ./glade { Glade }
 import ./hiding
 import ./memory { Memory }
 import ./pantry
+import ./soundness { is_sound }
 import ./spot { Spot }
 import ./wood { Event, Wood, porch }
 
@@ -21,6 +22,7 @@ pub fn can_leave(wood: Wood, offering: [Food]) -> Bool {
 
 // Puts food on the stump, and starts her off.
 pub fn leave(edit wood: Wood, offering: [Food]) -> Bool {
+  claim if is_sound(old wood) { is_sound(wood) }
   claim result == can_leave(old wood, offering)
   claim if not result { identical(wood, old wood) }
   claim if result {
@@ -32,9 +34,18 @@ pub fn leave(edit wood: Wood, offering: [Food]) -> Bool {
   if not can_leave(wood, offering) { return false }
   kinds = food.nuts_in(offering)
   for kind in kinds { wood.pantry.receive(kind, wood.year) }
+  prove wood.pantry.holes == old wood.pantry.holes
+  prove wood.pantry.real_holes() == (old wood).pantry.real_holes()
+  prove wood.pantry.carried().size == (old wood).pantry.carried().size + kinds.size
+  prove kinds.size + offering.count(food => food == :mushroom) == offering.size
   wood.fresh_mushrooms = offering.size - kinds.size
   wood.journal.push(:left_food(kinds.size, wood.fresh_mushrooms))
   fetch_next(edit wood)
+  prove if is_sound(old wood) { soundness.parts_are_in_range(wood) }
+  prove if is_sound(old wood) { soundness.activity_fits(wood) }
+  prove if is_sound(old wood) { soundness.jay_fits(wood) }
+  prove if is_sound(old wood) { soundness.memories_fit(wood) }
+  prove if is_sound(old wood) { soundness.ground_is_known(wood) }
   true
 }
 
@@ -48,16 +59,20 @@ pub fn can_build_cairn(wood: Wood, spot: Spot) -> Bool {
 }
 
 pub fn build_cairn(edit wood: Wood, spot: Spot) -> Bool {
+  claim if is_sound(old wood) { is_sound(wood) }
   claim identical(wood.pantry, old wood.pantry)
 
   if not can_build_cairn(wood, spot) { return false }
   wood.glade.add("your cairn", spot, :cairn)
   wood.journal.push(:built_cairn)
+  prove every sighting in (old wood).glade.sightings() { wood.glade.sightings().has(sighting) }
+  prove if is_sound(old wood) { soundness.ground_is_known(wood) }
   true
 }
 
 // Warns her of a jay, if its hole is still open.
 pub fn whistle(edit wood: Wood) {
+  claim if is_sound(old wood) { is_sound(wood) }
   claim wood.sees_jay() == (old wood.jay is :watching(_, _))
   claim identical(wood.pantry, old wood.pantry)
 
@@ -77,6 +92,8 @@ fn fetch_next(edit wood: Wood) {
 
 // She takes the nuts first, and then the mushrooms.
 pub fn pick_up(edit wood: Wood, edit rng: Rng) {
+  claim if is_sound(old wood) and old wood.move.activity == :fetching { is_sound(wood) }
+
   if wood.pantry.carried().first() is some(kind) {
     carry_off(edit wood, kind, edit rng)
     if wood.jay == :away and rng.chance(kind.jay_chance) { land_jay(edit wood) }
@@ -103,6 +120,8 @@ fn land_jay(edit wood: Wood) {
 }
 
 pub fn start_digging(edit wood: Wood, edit rng: Rng) {
+  claim if is_sound(old wood) and old wood.move.activity == :carrying { is_sound(wood) }
+
   if wood.jay is :watching(perch, false) and rng.chance(alertness) {
     wood.jay = :watching(perch, true)
     wood.journal.push(:spotted_jay)
@@ -112,6 +131,8 @@ pub fn start_digging(edit wood: Wood, edit rng: Rng) {
 }
 
 pub fn finish_hole(edit wood: Wood) {
+  claim if is_sound(old wood) and old wood.move.activity == :digging { is_sound(wood) }
+
   kind = wood.pantry.carried().first() else panic("she dug a hole with nothing to put in it")
   place = memory.memorize(kind, wood.move.to, wood.glade.sightings())
   hole = wood.pantry.dig_hole(wood.move.to, wood.sees_jay())
@@ -125,6 +146,22 @@ pub fn finish_hole(edit wood: Wood) {
 
   if wood.jay is :watching(perch, _) { wood.jay = :lurking(perch, hole) }
   wood.move = wood.move.then(:covering(hole))
+  prove if is_sound(old wood) and old wood.move.activity == :digging {
+    soundness.parts_are_in_range(wood)
+  }
+
+  prove if is_sound(old wood) and old wood.move.activity == :digging {
+    soundness.activity_fits(wood)
+  }
+
+  prove if is_sound(old wood) and old wood.move.activity == :digging { soundness.jay_fits(wood) }
+  prove if is_sound(old wood) and old wood.move.activity == :digging {
+    soundness.memories_fit(wood)
+  }
+
+  prove if is_sound(old wood) and old wood.move.activity == :digging {
+    soundness.ground_is_known(wood)
+  }
 }
 
 fn burial(place: Memory, surroundings: Glade) -> Event {
@@ -135,6 +172,8 @@ fn burial(place: Memory, surroundings: Glade) -> Event {
 
 // After a decoy she still has the nut, and takes it somewhere else.
 pub fn leave_hole(edit wood: Wood, hole: Int, edit rng: Rng) {
+  claim if is_sound(old wood) and old wood.move.activity == :covering(hole) { is_sound(wood) }
+
   if wood.pantry.holes[hole].is_decoy and wood.pantry.carried().first() is some(kind) {
     carry_off(edit wood, kind, edit rng)
   } else {
@@ -143,6 +182,8 @@ pub fn leave_hole(edit wood: Wood, hole: Int, edit rng: Rng) {
 }
 
 pub fn hang(edit wood: Wood, twig: Int) {
+  claim if is_sound(old wood) and old wood.move.activity == :hanging(twig) { is_sound(wood) }
+
   wood.fresh_mushrooms -= 1
   wood.twigs.hang(twig)
   wood.journal.push(:hung(twig))
@@ -150,6 +191,8 @@ pub fn hang(edit wood: Wood, twig: Int) {
 }
 
 pub fn move_jay(edit wood: Wood) {
+  claim if is_sound(old wood) { is_sound(wood) }
+
   match wood.jay {
     :away | :watching(_, _) => {}
     :lurking(perch, hole) => wood.jay = :raiding(perch, hole)
@@ -157,6 +200,11 @@ pub fn move_jay(edit wood: Wood) {
       loot = wood.pantry.rob(hole)
       wood.journal.push(if loot is some(kind) { :robbed(kind) } else { :jay_fooled })
       wood.jay = :leaving(hole, loot)
+      prove if is_sound(old wood) { soundness.parts_are_in_range(wood) }
+      prove if is_sound(old wood) { soundness.activity_fits(wood) }
+      prove if is_sound(old wood) { soundness.jay_fits(wood) }
+      prove if is_sound(old wood) { soundness.memories_fit(wood) }
+      prove if is_sound(old wood) { soundness.ground_is_known(wood) }
     }
     :leaving(_, _) => wood.jay = :away
   }

@@ -48,6 +48,15 @@ const first_landmarks: List<(Text, Int, Int, Form)> = [
   ("the wild hazel", 440, 70, :tree(Tree { kind: :hazelnut, age: 4 })),
 ]
 
+// The home oak never falls or hides, so she always has something to measure from.
+pub fn Glade.is_sound(self) -> Bool {
+  @landmarks.any(it => it.form == :home_oak) and @landmarks.all(it => match it.form {
+    :stone(height) => 1 <= height <= 4
+    :log(_, reach) => -half_a_log <= reach <= half_a_log
+    :home_oak | :cairn | :tree(_) => true
+  })
+}
+
 pub fn Glade.new(edit rng: random.Rng) -> Glade {
   var glade = Glade { landmarks: [], next_id: 0 }
   glade.add("the home oak", home, :home_oak)
@@ -110,6 +119,8 @@ pub fn Glade.has_cairn(self) -> Bool { @landmarks.any(it => it.form == :cairn) }
 // A gale fells more trees in a crowded glade, which keeps the forest from choking. It spares the
 // last two grown trees, and returns the names of those that fell.
 pub fn Glade.blow(edit self, edit rng: random.Rng) -> List<Text> {
+  claim if (old self).is_sound() { @is_sound() }
+
   grown = @landmarks.filter(it => it.form is :tree(tree) and tree.age >= grown_age)
   count = if grown.size <= 2 { 0 } else { 1 + max(grown.size - 10, 0) / 2 }
   doomed = rng.sample(grown, count)
@@ -125,6 +136,8 @@ pub fn Glade.blow(edit self, edit rng: random.Rng) -> List<Text> {
 
 // The snow melts, the frost has tumbled the cairn, the logs rot away and each tree is a year older.
 pub fn Glade.thaw(edit self) {
+  claim if (old self).is_sound() { @is_sound() }
+
   @snow_on(0)
   @landmarks.retain(it => it.form is not :cairn | :log(_, _))
   for edit landmark in @landmarks {

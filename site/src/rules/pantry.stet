@@ -45,6 +45,7 @@ pub spec fn accounts_for(after: [Nut], before: [Nut]) -> Bool {
 }
 
 pub fn Pantry.receive(edit self, kind: NutKind, year: Int) {
+  claim @holes == old @holes
   claim @nuts == old @nuts + [Nut { kind, year, fate: :carried }]
 
   @nuts.push(Nut { kind, year, fate: :carried })
@@ -64,6 +65,7 @@ pub fn Pantry.caches(self) -> List<Cache> {
 
 // Digs a new hole and returns its number. The next nut goes into it, unless she sees a jay.
 pub fn Pantry.dig_hole(edit self, spot: Spot, sees_jay: Bool) -> Int {
+  claim @real_holes() == (old self).real_holes() + if sees_jay { [] } else { [result] }
   claim accounts_for(@nuts, old @nuts)
   claim result == old @holes.size and @holes == old @holes + [Hole { spot, is_decoy: sees_jay }]
   claim if sees_jay { @nuts == old @nuts }
@@ -82,6 +84,7 @@ pub fn Pantry.dig_hole(edit self, spot: Spot, sees_jay: Bool) -> Int {
 
 // A jay opens a hole, and takes the nut if there is one.
 pub fn Pantry.rob(edit self, hole: Int) -> NutKind? {
+  claim @real_holes() == (old self).real_holes() and @carried() == (old self).carried()
   claim accounts_for(@nuts, old @nuts)
   claim (result is none) == (@nuts == old @nuts)
   claim if @holes.get(hole)?.is_decoy == true { result is none }
@@ -89,12 +92,36 @@ pub fn Pantry.rob(edit self, hole: Int) -> NutKind? {
   found = try @nuts.find_where(nut => nut.fate == :buried(hole))
   @nuts[found].fate = :stolen
   @holes[hole].is_robbed = true
+  proof only_decoys_matter(@holes, old @holes)
   @nuts[found].kind
 }
 
 // The numbers of the holes that she put a nut in, from the oldest.
 pub fn Pantry.real_holes(self) -> List<Int> {
-  List.filled_by(@holes.size, hole => hole).filter(hole => not @holes[hole].is_decoy)
+  claim result == real_among(@holes)
+
+  var real = List<Int>()
+  for number, hole in @holes {
+    invariant real == real_among(@holes[..number])
+
+    if not hole.is_decoy { real.push(number) }
+  }
+
+  real
+}
+
+pub spec fn real_among(holes: [Hole]) -> [Int] {
+  claim every number in result { 0 <= number < holes.size and not holes[number].is_decoy }
+
+  last = holes.last() else return []
+  real_among(holes[..holes.size - 1]) + if last.is_decoy { [] } else { [holes.size - 1] }
+}
+
+proof fn only_decoys_matter(a: [Hole], b: [Hole]) {
+  require a.size == b.size and every i, hole in a { hole.is_decoy == b[i].is_decoy }
+  claim real_among(a) == real_among(b)
+
+  if a.size > 0 { only_decoys_matter(a[..a.size - 1], b[..b.size - 1]) }
 }
 
 // Whether a nut of this kind and year could be the one that went into a hole. If the hole has been

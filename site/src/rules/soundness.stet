@@ -1,15 +1,18 @@
 // What's true of every wood that comes from play. The rules and the picture rely on it, and a save
 // that breaks it isn't loaded.
 import ./autumn { stump_room }
-import ./glade { Glade, half_a_log }
 import ./hiding { elbow_room }
 import ./memory { Memory, clues_kept, most_tries }
+import ./pantry { Pantry }
 import ./spot { ground_depth, ground_width }
 import ./spring { meals_for_a_kit }
-import ./twigs { breezes, fully_dry }
+import ./twigs { breezes }
 import ./wood { Event, Wood }
 
 pub fn is_sound(wood: Wood) -> Bool {
+  claim never panics
+  claim terminates
+
   parts_are_in_range(wood)
     and activity_fits(wood)
     and jay_fits(wood)
@@ -17,23 +20,14 @@ pub fn is_sound(wood: Wood) -> Bool {
     and ground_is_known(wood)
 }
 
-fn parts_are_in_range(wood: Wood) -> Bool {
-  glade_is_sound(wood.glade)
-    and wood.twigs.all.all(twig => twig is not :drying(dryness) or 0 <= dryness < fully_dry)
+pub fn parts_are_in_range(wood: Wood) -> Bool {
+  wood.glade.is_sound()
+    and wood.twigs.is_sound()
     and wood.journal.all(event => event is not :hung(twig) or 0 <= twig < breezes.size)
     and wood.family.all(year => 1 <= year.kits <= 1 + meals_for_a_kit.size)
     and wood.memories.all(is_plausible)
     and wood.decoys.all(is_plausible)
     and wood.searches_due >= 0
-}
-
-// The home oak never falls or hides, so she always has something to measure from.
-pub fn glade_is_sound(glade: Glade) -> Bool {
-  glade.landmarks.any(it => it.form == :home_oak) and glade.landmarks.all(it => match it.form {
-    :stone(height) => 1 <= height <= 4
-    :log(_, reach) => -half_a_log <= reach <= half_a_log
-    :home_oak | :cairn | :tree(_) => true
-  })
 }
 
 fn is_plausible(memory: Memory) -> Bool {
@@ -44,7 +38,7 @@ fn is_plausible(memory: Memory) -> Bool {
 
 // It's the season for what she's doing, and she has what she needs for it. Between errands, nothing
 // is left on the stump or in her mouth.
-fn activity_fits(wood: Wood) -> Bool {
+pub fn activity_fits(wood: Wood) -> Bool {
   (nuts, mushrooms) = (wood.pantry.carried().size, wood.fresh_mushrooms)
   if not (0 <= mushrooms <= wood.twigs.count(:bare) and nuts + mushrooms <= stump_room) {
     return false
@@ -71,7 +65,7 @@ fn activity_fits(wood: Wood) -> Bool {
 
 // A jay watches only while there's a hole to see. If the notes say that she spotted it, then either
 // she still has her eye on it, or their next line is that she left the hole empty.
-fn jay_fits(wood: Wood) -> Bool {
+pub fn jay_fits(wood: Wood) -> Bool {
   is_in_place = match wood.jay {
     :away => true
     :watching(_, _) => wood.is_burying()
@@ -89,6 +83,9 @@ pub fn is_warning(event: Event) -> Bool { event is :spotted_jay | :whistled }
 fn ends_in_warning(journal: [Event]) -> Bool { journal.last() is some(event) and is_warning(event) }
 
 fn warnings_were_heeded(journal: [Event]) -> Bool {
+  claim result
+    == every i in 1..journal.size { not is_warning(journal[i - 1]) or journal[i] is :faked(_) }
+
   for i in 1..journal.size {
     if is_warning(journal[i - 1]) and journal[i] is not :faked(_) { return false }
   }
@@ -98,26 +95,38 @@ fn warnings_were_heeded(journal: [Event]) -> Bool {
 
 // Each memory has a hole, and names the kind of nut that went into it. No earlier year has left a
 // nut unsettled.
-fn memories_fit(wood: Wood) -> Bool {
-  if wood.pantry.nuts.any(nut => nut.year != wood.year and nut.fate is :carried | :buried(_)) {
-    return false
-  }
+pub fn memories_fit(wood: Wood) -> Bool {
+  wood.pantry.nuts.all(nut => nut.year == wood.year or nut.fate is not :carried | :buried(_))
+    and if wood.month == :april {
+      wood.pantry.holes.is_empty()
+    } else {
+      match_up(wood.memories, wood.pantry, wood.year)
+    }
+}
 
-  if wood.month == :april { return wood.pantry.holes.is_empty() }
-  if wood.memories.size > wood.pantry.real_holes().size { return false }
-  for i, memory in wood.memories {
-    if not wood.pantry.had(wood.hole_of(i), memory.kind, wood.year) { return false }
+fn match_up(memories: [Memory], pantry: Pantry, year: Int) -> Bool {
+  spec real = pantry.real_holes()
+  claim result
+    == (memories.size <= real.size and every i, memory in memories {
+      pantry.had(real[real.size - memories.size + i], memory.kind, year)
+    })
+
+  holes = pantry.real_holes()
+  if memories.size > holes.size { return false }
+  for i, memory in memories {
+    if not pantry.had(holes[holes.size - memories.size + i], memory.kind, year) { return false }
   }
 
   true
 }
 
 // In autumn she has a true memory of every hole, and isn't about to dig on the ground of any.
-fn ground_is_known(wood: Wood) -> Bool {
-  if wood.month.season != :autumn { return wood.decoys.is_empty() }
-  (used, seen) = (wood.memories + wood.decoys, wood.glade.sightings())
-  wood.memories.size == wood.pantry.real_holes().size
-    and wood.pantry.holes.all(hole => used.any(memory => memory.is_true_of(hole.spot, seen)))
-    and not (wood.is_burying()
-      and wood.pantry.holes.any(hole => hole.spot.is_within(elbow_room, wood.move.to)))
+pub fn ground_is_known(wood: Wood) -> Bool {
+  if wood.month.season != :autumn { return true }
+  seen = wood.glade.sightings()
+  wood.memories.size == wood.pantry.real_holes().size and wood.pantry.holes.all(hole => {
+    (wood.memories.any(it => it.is_true_of(hole.spot, seen))
+        or wood.decoys.any(it => it.is_true_of(hole.spot, seen)))
+      and not (wood.is_burying() and hole.spot.is_within(elbow_room, wood.move.to))
+  })
 }

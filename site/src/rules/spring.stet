@@ -1,33 +1,54 @@
 // What she forgot sprouts, her kits are born, and a daughter takes over.
 import ./calendar { ordinal }
 import ./food { NutKind }
-import ./glade { Tree }
-import ./pantry
+import ./glade { Glade, Tree }
+import ./pantry { Cache }
+import ./soundness { is_sound }
 import ./twigs { Twigs }
 import ./wood { Generation, Wood }
 
 // She always has one kit, and another for each of these numbers of meals that she reaches.
 pub const meals_for_a_kit = [4, 8, 11]
 
-pub fn kits_after(meals: Int) -> Int { 1 + meals_for_a_kit.count(needed => meals >= needed) }
+pub fn kits_after(meals: Int) -> Int {
+  claim 1 <= result <= 1 + meals_for_a_kit.size
+
+  1 + meals_for_a_kit.count(needed => meals >= needed)
+}
 
 pub fn begin(edit wood: Wood) {
   claim pantry.accounts_for(wood.pantry.nuts, old wood.pantry.nuts)
+  claim every i, nut in old wood.pantry.nuts {
+    wood.pantry.nuts[i].fate == if nut.fate is :buried(_) { :sprouted } else { nut.fate }
+  }
+
   claim not wood.pantry.nuts.any(nut => nut.fate is :buried(_))
+  claim if is_sound(Wood { ..old wood, month: :february })
+      and wood.month == :april
+      and wood.move.activity == :settling
+      and wood.jay == :away {
+    is_sound(wood)
+  }
 
   forgotten = wood.pantry.caches()
   wood.pantry.sprout()
   wood.glade.thaw()
-  for i, cache in forgotten {
-    nth = 1 + forgotten[..i].count(other => other.kind == cache.kind)
-    name = tree_name(wood.squirrel(), cache.kind, nth)
-    wood.glade.add(name, cache.spot, :tree(Tree { kind: cache.kind, age: 0 }))
-  }
-
+  plant(edit wood.glade, forgotten, wood.squirrel())
   kits = kits_after(wood.meals())
   wood.family.push(Generation { mushrooms: wood.mushrooms_eaten(), kits })
   wood.twigs = Twigs()
   wood.journal.push(:spring_came(forgotten.size, kits))
+  prove wood.pantry.carried().size == (old wood).pantry.carried().size
+}
+
+fn plant(edit glade: Glade, forgotten: [Cache], squirrel: Str) {
+  claim if (old glade).is_sound() { glade.is_sound() }
+
+  for i, cache in forgotten {
+    nth = 1 + forgotten[..i].count(other => other.kind == cache.kind)
+    name = tree_name(squirrel, cache.kind, nth)
+    glade.add(name, cache.spot, :tree(Tree { kind: cache.kind, age: 0 }))
+  }
 }
 
 // A tree is named for the squirrel who forgot it.

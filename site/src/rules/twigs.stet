@@ -13,6 +13,10 @@ pub Twigs is Json
 
 pub fn Twigs.new() -> Twigs { Twigs { all: List.filled(breezes.size, Twig.bare) } }
 
+pub fn Twigs.is_sound(self) -> Bool {
+  @all.all(twig => twig is not :drying(dryness) or 0 <= dryness < fully_dry)
+}
+
 pub fn Twigs.count(self, state: Twig) -> Int { @all.count(twig => twig == state) }
 
 pub fn Twigs.breeziest_bare(self) -> Int? {
@@ -30,6 +34,8 @@ pub fn Twigs.hang(edit self, twig: Int) { @all[twig] = :drying(0) }
 pub fn Twigs.pick(edit self, twig: Int) { @all[twig] = :bare }
 
 pub fn Twigs.air_for_a_month(edit self) {
+  claim if (old self).is_sound() { @is_sound() }
+
   for i in 0..breezes.size {
     :drying(before) = @all[i] else continue
     dryness = before + breezes[i]

@@ -2,9 +2,12 @@
 import random { Rng }
 import ./calendar { Month }
 import ./glade { Landmark }
+import ./soundness { is_sound }
 import ./wood { Wood, porch }
 
 pub fn begin(edit wood: Wood) {
+  claim if is_sound(old wood) and wood.month == :december { is_sound(wood) }
+
   wood.decoys.clear()
   wood.twigs.spoil_damp()
   moldy = wood.twigs.count(:moldy)
@@ -13,6 +16,8 @@ pub fn begin(edit wood: Wood) {
 
 // The snow is deepest in January, which also brings the gale.
 pub fn begin_month(edit wood: Wood, edit rng: Rng) {
+  claim if is_sound(old wood) and wood.month.season == :winter { is_sound(wood) }
+
   depth = match wood.month {
     :december => 1
     :january => rng.between(2, 3)
@@ -46,6 +51,7 @@ pub fn can_sweep(wood: Wood, landmark: Landmark) -> Bool {
 }
 
 pub fn sweep(edit wood: Wood, id: Int) -> Bool {
+  claim if is_sound(old wood) { is_sound(wood) }
   claim identical(wood.pantry, old wood.pantry)
 
   landmark = wood.glade.find(id) else return false
@@ -55,6 +61,7 @@ pub fn sweep(edit wood: Wood, id: Int) -> Bool {
 }
 
 pub fn watch(edit wood: Wood) {
+  claim if is_sound(old wood) { is_sound(wood) }
   claim identical(wood.pantry, old wood.pantry)
   claim wood.move == old wood.move or wood.move.activity is not :seeking(_) | :probing(_)
 
@@ -87,6 +94,8 @@ pub fn seek(edit wood: Wood, attempt: Int) {
 
 // Only the hole that she's after can end her search early.
 pub fn finish_probe(edit wood: Wood, attempt: Int) {
+  claim if is_sound(old wood) and old wood.move.activity == :probing(attempt) { is_sound(wood) }
+
   find = wood.underfoot()
   wood.pits.push(wood.move.to)
   if wood.pantry.unearth(wood.move.to) is some(kind) {
@@ -102,18 +111,26 @@ pub fn finish_probe(edit wood: Wood, attempt: Int) {
 
 // The nut that she has eaten wasn't the one that she's after.
 pub fn search_on(edit wood: Wood, attempt: Int) {
+  claim if is_sound(old wood) and old wood.move.activity == :eating_other(attempt) {
+    is_sound(wood)
+  }
+
   wood.pantry.eat()
   seek(edit wood, attempt + 1)
 }
 
 // Found or not, she doesn't look for the same nut again.
 pub fn end_search(edit wood: Wood) {
+  claim if is_sound(old wood) and old wood.move.activity is :eating | :puzzled { is_sound(wood) }
+
   if wood.move.activity == :eating { wood.pantry.eat() }
   _ = wood.memories.remove(0)
   look_for_food(edit wood)
 }
 
 pub fn eat_mushroom(edit wood: Wood, twig: Int) {
+  claim if is_sound(old wood) and old wood.move.activity == :nibbling(twig) { is_sound(wood) }
+
   wood.twigs.pick(twig)
   wood.journal.push(:ate_mushroom)
   look_for_food(edit wood)

@@ -6,6 +6,7 @@ import ./food { Food, NutKind }
 import ./glade { Glade }
 import ./memory { Memory }
 import ./pantry { Find, Nut, Pantry }
+import ./soundness { is_sound }
 import ./spot { Spot }
 import ./twigs { Twigs }
 
@@ -115,6 +116,8 @@ pub data Wood {
 pub Wood is Json
 
 pub fn Wood.new(seed: Int) -> Wood {
+  claim is_sound(result)
+
   var rng = random.new(seed)
   Wood { seed, glade: Glade(edit rng) }
 }

@@ -2,6 +2,7 @@
 import random
 import ./autumn
 import ./pantry { accounts_for }
+import ./soundness { is_sound }
 import ./spring
 import ./winter
 import ./wood { Wood }
@@ -10,6 +11,8 @@ pub fn is_busy(wood: Wood) -> Bool { wood.move.activity is not :waiting | :resti
 
 // Ends the squirrel's activity, and starts her on the next.
 pub fn advance(edit wood: Wood) {
+  claim if is_sound(old wood) { is_sound(wood) }
+
   // No nut appears or vanishes, and one that's eaten, stolen or sprouted stays so.
   claim accounts_for(wood.pantry.nuts, old wood.pantry.nuts)
 
@@ -73,13 +76,19 @@ pub fn advance(edit wood: Wood) {
 
 // Plays the rest of the visit at once.
 pub fn finish_visit(edit wood: Wood) {
+  claim if is_sound(old wood) { is_sound(wood) }
   claim wood.pantry.nuts.size == old wood.pantry.nuts.size
 
-  while is_busy(wood) { advance(edit wood) }
+  while is_busy(wood) {
+    invariant if is_sound(old wood) { is_sound(wood) }
+
+    advance(edit wood)
+  }
 }
 
 // Turns the calendar to the next visit, once this one is over.
 pub fn next_month(edit wood: Wood) {
+  claim if is_sound(old wood) { is_sound(wood) }
   claim accounts_for(wood.pantry.nuts, old wood.pantry.nuts)
   claim wood.month == :april or identical(wood.pantry, old wood.pantry)
   claim if old wood.month == :february and wood.month == :april {
@@ -98,6 +107,11 @@ pub fn next_month(edit wood: Wood) {
   wood.pits.clear()
   if wood.month == :september { spring.hand_down(edit wood) }
   wood.journal.push(:month_began(wood.month))
+  prove if is_sound(old wood) and wood.month == :april {
+    is_sound(Wood { ..wood, month: :february })
+  }
+
+  prove if is_sound(old wood) and wood.month != :april { is_sound(wood) }
   if wood.month == :april { spring.begin(edit wood) }
   if wood.month == :december { winter.begin(edit wood) }
   if wood.month.season == :winter { winter.begin_month(edit wood, edit rng) }
