@@ -101,3 +101,16 @@ test "stepping back drops a cairn that was only planned" {
   click_at(tab, at(300, 570))
   expect cairns(tab).is_empty() and tab.attribute("Build a cairn", "aria-pressed") == "false"
 }
+
+test "when the page says that she spotted a jay by herself, she leaves that hole empty" {
+  year = each(1, 2, 3)
+  wood = played(2, it => it.year > year or it.year == year and it.journal.last() == :spotted_jay)
+  expect wood.year == year
+  tab = open_on(wood)
+  buried = text_of(tab, ".buried dd")
+  expect text_of(tab, ".news") == "{wood.squirrel()} spots the jay, and digs on as if she hadn’t."
+  wait(3s)
+  expect text_of(tab, ".news").starts_with("She pats down an empty hole")
+  expect text_of(tab, ".hint") == "The jay thinks that it saw a nut go in."
+  expect text_of(tab, ".buried dd") == buried
+}

@@ -5,6 +5,7 @@ import ./glade { Glade }
 import ./hiding
 import ./memory { Memory }
 import ./pantry
+import ./notes { tell_the_truth }
 import ./soundness { is_sound }
 import ./spot { Spot }
 import ./wood { Event, Wood, porch }
@@ -72,7 +73,7 @@ pub fn build_cairn(edit wood: Wood, spot: Spot) -> Bool {
 
 // Warns her of a jay, if its hole is still open.
 pub fn whistle(edit wood: Wood) {
-  claim if is_sound(old wood) { is_sound(wood) }
+  claim if is_sound(old wood) { is_sound(wood) and tell_the_truth(wood, old wood) }
   claim wood.sees_jay() == (old wood.jay is :watching(_, _))
   claim identical(wood.pantry, old wood.pantry)
 
@@ -92,7 +93,9 @@ fn fetch_next(edit wood: Wood) {
 
 // She takes the nuts first, and then the mushrooms.
 pub fn pick_up(edit wood: Wood, edit rng: Rng) {
-  claim if is_sound(old wood) and old wood.move.activity == :fetching { is_sound(wood) }
+  claim if is_sound(old wood) and old wood.move.activity == :fetching {
+    is_sound(wood) and tell_the_truth(wood, old wood)
+  }
 
   if wood.pantry.carried().first() is some(kind) {
     carry_off(edit wood, kind, edit rng)
@@ -120,7 +123,9 @@ fn land_jay(edit wood: Wood) {
 }
 
 pub fn start_digging(edit wood: Wood, edit rng: Rng) {
-  claim if is_sound(old wood) and old wood.move.activity == :carrying { is_sound(wood) }
+  claim if is_sound(old wood) and old wood.move.activity == :carrying {
+    is_sound(wood) and tell_the_truth(wood, old wood)
+  }
 
   if wood.jay is :watching(perch, false) and rng.chance(alertness) {
     wood.jay = :watching(perch, true)
@@ -131,7 +136,9 @@ pub fn start_digging(edit wood: Wood, edit rng: Rng) {
 }
 
 pub fn finish_hole(edit wood: Wood) {
-  claim if is_sound(old wood) and old wood.move.activity == :digging { is_sound(wood) }
+  claim if is_sound(old wood) and old wood.move.activity == :digging {
+    is_sound(wood) and tell_the_truth(wood, old wood)
+  }
 
   kind = wood.pantry.carried().first() else panic("she dug a hole with nothing to put in it")
   place = memory.memorize(kind, wood.move.to, wood.glade.sightings())
@@ -172,7 +179,9 @@ fn burial(place: Memory, surroundings: Glade) -> Event {
 
 // After a decoy she still has the nut, and takes it somewhere else.
 pub fn leave_hole(edit wood: Wood, hole: Int, edit rng: Rng) {
-  claim if is_sound(old wood) and old wood.move.activity == :covering(hole) { is_sound(wood) }
+  claim if is_sound(old wood) and old wood.move.activity == :covering(hole) {
+    is_sound(wood) and tell_the_truth(wood, old wood)
+  }
 
   if wood.pantry.holes[hole].is_decoy and wood.pantry.carried().first() is some(kind) {
     carry_off(edit wood, kind, edit rng)
@@ -182,7 +191,9 @@ pub fn leave_hole(edit wood: Wood, hole: Int, edit rng: Rng) {
 }
 
 pub fn hang(edit wood: Wood, twig: Int) {
-  claim if is_sound(old wood) and old wood.move.activity == :hanging(twig) { is_sound(wood) }
+  claim if is_sound(old wood) and old wood.move.activity == :hanging(twig) {
+    is_sound(wood) and tell_the_truth(wood, old wood)
+  }
 
   wood.fresh_mushrooms -= 1
   wood.twigs.hang(twig)
@@ -191,7 +202,7 @@ pub fn hang(edit wood: Wood, twig: Int) {
 }
 
 pub fn move_jay(edit wood: Wood) {
-  claim if is_sound(old wood) { is_sound(wood) }
+  claim if is_sound(old wood) { is_sound(wood) and tell_the_truth(wood, old wood) }
 
   match wood.jay {
     :away | :watching(_, _) => {}

@@ -2,6 +2,7 @@
 import random { Rng }
 import ./calendar { Month }
 import ./glade { Landmark }
+import ./notes { tell_the_truth }
 import ./soundness { is_sound }
 import ./wood { Wood, porch }
 
@@ -61,7 +62,7 @@ pub fn sweep(edit wood: Wood, id: Int) -> Bool {
 }
 
 pub fn watch(edit wood: Wood) {
-  claim if is_sound(old wood) { is_sound(wood) }
+  claim if is_sound(old wood) { is_sound(wood) and tell_the_truth(wood, old wood) }
   claim identical(wood.pantry, old wood.pantry)
   claim wood.move == old wood.move or wood.move.activity is not :seeking(_) | :probing(_)
 
@@ -94,7 +95,9 @@ pub fn seek(edit wood: Wood, attempt: Int) {
 
 // Only the hole that she's after can end her search early.
 pub fn finish_probe(edit wood: Wood, attempt: Int) {
-  claim if is_sound(old wood) and old wood.move.activity == :probing(attempt) { is_sound(wood) }
+  claim if is_sound(old wood) and old wood.move.activity == :probing(attempt) {
+    is_sound(wood) and tell_the_truth(wood, old wood)
+  }
 
   find = wood.underfoot()
   wood.pits.push(wood.move.to)
@@ -112,7 +115,7 @@ pub fn finish_probe(edit wood: Wood, attempt: Int) {
 // The nut that she has eaten wasn't the one that she's after.
 pub fn search_on(edit wood: Wood, attempt: Int) {
   claim if is_sound(old wood) and old wood.move.activity == :eating_other(attempt) {
-    is_sound(wood)
+    is_sound(wood) and tell_the_truth(wood, old wood)
   }
 
   wood.pantry.eat()
@@ -121,7 +124,9 @@ pub fn search_on(edit wood: Wood, attempt: Int) {
 
 // Found or not, she doesn't look for the same nut again.
 pub fn end_search(edit wood: Wood) {
-  claim if is_sound(old wood) and old wood.move.activity is :eating | :puzzled { is_sound(wood) }
+  claim if is_sound(old wood) and old wood.move.activity is :eating | :puzzled {
+    is_sound(wood) and tell_the_truth(wood, old wood)
+  }
 
   if wood.move.activity == :eating { wood.pantry.eat() }
   _ = wood.memories.remove(0)
@@ -129,7 +134,9 @@ pub fn end_search(edit wood: Wood) {
 }
 
 pub fn eat_mushroom(edit wood: Wood, twig: Int) {
-  claim if is_sound(old wood) and old wood.move.activity == :nibbling(twig) { is_sound(wood) }
+  claim if is_sound(old wood) and old wood.move.activity == :nibbling(twig) {
+    is_sound(wood) and tell_the_truth(wood, old wood)
+  }
 
   wood.twigs.pick(twig)
   wood.journal.push(:ate_mushroom)

@@ -1,6 +1,8 @@
 // Moves the wood along, one activity at a time.
 import random
 import ./autumn
+import ./laws
+import ./notes
 import ./pantry { accounts_for }
 import ./soundness { is_sound }
 import ./spring
@@ -11,49 +13,62 @@ pub fn is_busy(wood: Wood) -> Bool { wood.move.activity is not :waiting | :resti
 
 // Ends the squirrel's activity, and starts her on the next.
 pub fn advance(edit wood: Wood) {
-  claim if is_sound(old wood) { is_sound(wood) }
-
   // No nut appears or vanishes, and one that's eaten, stolen or sprouted stays so.
   claim accounts_for(wood.pantry.nuts, old wood.pantry.nuts)
+  claim laws.fools_the_jay(wood, old wood)
+  claim laws.buries_unseen(wood, old wood)
+  claim laws.keeps_holes(wood, old wood)
+  claim laws.digs_where_she_ran(wood, old wood)
+  claim laws.finds_by_digging(wood, old wood)
+  claim if is_sound(old wood) { is_sound(wood) }
+  claim if is_sound(old wood) { laws.digs_fresh_ground(wood, old wood) }
+  claim if is_sound(old wood) { notes.tell_the_truth(wood, old wood) }
 
-  // While she knows that a jay is watching, no nut leaves her mouth, and she doesn't forget the jay
-  // until she has closed the hole as a decoy.
-  claim if (old wood).sees_jay() and old wood.move.activity is :carrying | :digging {
-    wood.pantry.nuts == old wood.pantry.nuts
-      and (wood.sees_jay()
-        or wood.pantry.holes.last() == pantry.Hole { spot: old wood.move.to, is_decoy: true })
-  }
-
-  // Whatever she's doing, no nut goes into the ground in front of a jay that she has seen. And a
-  // decoy stays a decoy, which the pantry keeps empty.
-  claim if (old wood).sees_jay() {
-    every i, nut in wood.pantry.nuts {
-      nut.fate is not :buried(_) or nut == old wood.pantry.nuts[i]
-    }
-  }
-
-  claim every i, hole in old wood.pantry.holes { wood.pantry.holes[i].is_decoy == hole.is_decoy }
-
-  // In winter she runs only to a place that her memory and the landmarks give, she digs only where
-  // she has run to, and she gets a nut only by digging beside it.
+  // In winter she runs only to a place that her memory and the landmarks give.
   claim if wood.move.activity is :seeking(attempt) {
     (old wood).dig_sites().get(attempt) == wood.move.to
-  }
-
-  claim if wood.move.activity is :probing(attempt) {
-    old wood.move.activity == :seeking(attempt) and wood.move.to == old wood.move.to
-  }
-
-  claim every i, nut in old wood.pantry.nuts {
-    if nut.fate is :buried(_) and wood.pantry.nuts[i].fate == :carried {
-      old wood.move.activity is :probing(_) and (old wood).pantry.lies_near(nut, old wood.move.to)
-    }
   }
 
   if not is_busy(wood) { return }
   wood.steps += 1
   var rng = random.stream(wood.seed, wood.steps)
   autumn.move_jay(edit wood)
+  spec midway = wood
+  end_activity(edit wood, edit rng)
+  prove if is_sound(old wood) { notes.tell_the_truth(wood, old wood) } by {
+    if old wood.jay is :raiding(_, _) {
+      prove midway.journal.size == old wood.journal.size + 1 and wood.jay == midway.jay
+      prove wood.journal[old wood.journal.size] == midway.journal[old wood.journal.size]
+      prove notes.is_true(wood.journal[old wood.journal.size], wood, old wood)
+      prove not midway.is_searching() and not midway.sees_jay()
+      prove midway.pantry.carried() == (old wood).pantry.carried()
+      prove every i in midway.journal.size..wood.journal.size {
+        notes.is_true(wood.journal[i], wood, old wood)
+      }
+    } else {
+      prove identical(midway, Wood { ..old wood, steps: midway.steps, jay: midway.jay })
+      prove midway.sees_jay() == (old wood).sees_jay()
+    }
+  }
+}
+
+fn end_activity(edit wood: Wood, edit rng: random.Rng) {
+  claim old wood.jay is not :leaving(_, _) or wood.jay == old wood.jay
+  claim accounts_for(wood.pantry.nuts, old wood.pantry.nuts)
+  claim laws.fools_the_jay(wood, old wood)
+  claim laws.buries_unseen(wood, old wood)
+  claim laws.keeps_holes(wood, old wood)
+  claim laws.digs_where_she_ran(wood, old wood)
+  claim laws.finds_by_digging(wood, old wood)
+  claim if is_sound(old wood) { is_sound(wood) }
+  claim if is_sound(old wood) { laws.digs_fresh_ground(wood, old wood) }
+  claim if is_sound(old wood) { notes.tell_the_truth(wood, old wood) }
+
+  // In winter she runs only to a place that her memory and the landmarks give.
+  claim if wood.move.activity is :seeking(attempt) {
+    (old wood).dig_sites().get(attempt) == wood.move.to
+  }
+
   match wood.move.activity {
     :waiting | :resting => {}
     :settling => wood.move = wood.move.then(if wood.month == :april { :resting } else { :waiting })

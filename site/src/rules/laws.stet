@@ -1,0 +1,61 @@
+// What one step of hers may do to the wood. Only proofs use this, and year.stet claims each law.
+import ./hiding { elbow_room }
+import ./pantry { Hole }
+import ./wood { Wood }
+
+// While she knows that a jay is watching, no nut leaves her mouth, and she doesn't forget the jay
+// until she has closed the hole as a decoy.
+pub spec fn fools_the_jay(after: Wood, before: Wood) -> Bool {
+  if before.sees_jay() and before.is_burying() {
+    after.pantry.nuts == before.pantry.nuts
+      and (after.sees_jay()
+        or after.pantry.holes.last() == Hole { spot: before.move.to, is_decoy: true })
+  }
+}
+
+// A nut goes into the ground only in the hole that she has just dug. Whatever she's doing, none
+// does in front of a jay that she has seen.
+pub spec fn buries_unseen(after: Wood, before: Wood) -> Bool {
+  every i, nut in after.pantry.nuts {
+    if nut.fate is :buried(hole) and before.pantry.nuts.get(i) != nut {
+      hole == before.pantry.holes.size and not before.sees_jay()
+    }
+  }
+}
+
+// No hole moves, and a decoy stays a decoy, which the pantry keeps empty.
+pub spec fn keeps_holes(after: Wood, before: Wood) -> Bool {
+  after.pantry.holes.size >= before.pantry.holes.size and every i, hole in before.pantry.holes {
+    after.pantry.holes[i].spot == hole.spot and after.pantry.holes[i].is_decoy == hole.is_decoy
+  }
+}
+
+// She digs only where she has run to, in autumn and in winter.
+pub spec fn digs_where_she_ran(after: Wood, before: Wood) -> Bool {
+  (if after.move.activity == :digging {
+    before.move.activity == :carrying and after.move.to == before.move.to
+  })
+    and (if after.move.activity is :probing(attempt) {
+      before.move.activity == :seeking(attempt) and after.move.to == before.move.to
+    })
+    and every i in before.pantry.holes.size..after.pantry.holes.size {
+      before.move.activity == :digging and after.pantry.holes[i].spot == before.move.to
+    }
+}
+
+// A new hole is never on the ground of another, whether that's real or a decoy.
+pub spec fn digs_fresh_ground(after: Wood, before: Wood) -> Bool {
+  holes = after.pantry.holes
+  every i in before.pantry.holes.size..holes.size {
+    every j in 0..i { not holes[j].spot.is_within(elbow_room, holes[i].spot) }
+  }
+}
+
+// She gets a nut back only by digging beside it.
+pub spec fn finds_by_digging(after: Wood, before: Wood) -> Bool {
+  every i, nut in before.pantry.nuts {
+    if nut.fate is :buried(_) and after.pantry.nuts.get(i)?.fate == :carried {
+      before.move.activity is :probing(_) and before.pantry.lies_near(nut, before.move.to)
+    }
+  }
+}
