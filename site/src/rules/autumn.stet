@@ -3,6 +3,7 @@ import random { Rng }
 import ./food { Food, NutKind }
 import ./glade { Glade }
 import ./hiding
+import ./laws
 import ./memory { Memory }
 import ./pantry
 import ./notes { tell_the_truth }
@@ -23,6 +24,7 @@ pub fn can_leave(wood: Wood, offering: [Food]) -> Bool {
 
 // Puts food on the stump, and starts her off.
 pub fn leave(edit wood: Wood, offering: [Food]) -> Bool {
+  claim wood.memories == old wood.memories
   claim if is_sound(old wood) { is_sound(wood) }
   claim result == can_leave(old wood, offering)
   claim if not result { identical(wood, old wood) }
@@ -60,6 +62,7 @@ pub fn can_build_cairn(wood: Wood, spot: Spot) -> Bool {
 }
 
 pub fn build_cairn(edit wood: Wood, spot: Spot) -> Bool {
+  claim wood.memories == old wood.memories
   claim if is_sound(old wood) { is_sound(wood) }
   claim identical(wood.pantry, old wood.pantry)
 
@@ -73,6 +76,7 @@ pub fn build_cairn(edit wood: Wood, spot: Spot) -> Bool {
 
 // Warns her of a jay, if its hole is still open.
 pub fn whistle(edit wood: Wood) {
+  claim wood.memories == old wood.memories
   claim if is_sound(old wood) { is_sound(wood) and tell_the_truth(wood, old wood) }
   claim wood.sees_jay() == (old wood.jay is :watching(_, _))
   claim identical(wood.pantry, old wood.pantry)
@@ -203,6 +207,15 @@ pub fn hang(edit wood: Wood, twig: Int) {
 
 pub fn move_jay(edit wood: Wood) {
   claim if is_sound(old wood) { is_sound(wood) and tell_the_truth(wood, old wood) }
+  claim identical(wood, Wood {
+    ..old wood,
+    jay: wood.jay,
+    pantry: wood.pantry,
+    journal: wood.journal,
+  })
+
+  claim wood.pantry.carried() == (old wood).pantry.carried()
+  claim laws.keeps_holes(wood, old wood) and wood.pantry.holes.size == old wood.pantry.holes.size
 
   match wood.jay {
     :away | :watching(_, _) => {}

@@ -59,3 +59,36 @@ pub spec fn finds_by_digging(after: Wood, before: Wood) -> Bool {
     }
   }
 }
+
+// She tries the places that her memory and the landmarks give, in their order, and goes to no
+// other. Only her own nut, or its robbed hole, stops her before the last.
+pub spec fn searches_in_order(after: Wood, before: Wood) -> Bool {
+  next = match before.move.activity {
+    :recalling => 0
+    :eating_other(attempt) => attempt + 1
+    :probing(attempt) => match before.underfoot() {
+      :her_nut => return after.move.activity == :eating
+      :other_nut => return after.move.activity == :eating_other(attempt)
+      :robbed => return after.move.activity == :puzzled
+      :nothing => attempt + 1
+    }
+    :seeking(attempt) => return after.move.activity == :probing(attempt)
+    else => return not after.is_searching() or after.move.activity == :recalling
+  }
+
+  sites = before.dig_sites()
+  if next >= sites.size { return after.move.activity == :puzzled }
+  after.move.activity is :seeking(attempt) and attempt == next and after.move.to == sites[next]
+}
+
+// She gains a memory by burying a nut, and loses her oldest when she has searched for it. Nothing
+// else touches them, or the landmarks.
+pub spec fn keeps_memories(after: Wood, before: Wood) -> Bool {
+  after.glade == before.glade and match before.move.activity {
+    :digging if not before.sees_jay() => after.memories.last() is some(memory)
+      and after.memories == before.memories + [memory]
+      and memory.is_true_of(before.move.to, before.glade.sightings())
+    :eating | :puzzled => before.memories.size > 0 and after.memories == before.memories[1..]
+    else => after.memories == before.memories
+  }
+}

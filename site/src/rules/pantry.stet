@@ -136,6 +136,15 @@ pub type Find = her_nut | other_nut | robbed | nothing
 
 // She knows the hole that she's after once she's in it. Any other robbed hole is simply empty.
 pub fn Pantry.find_at(self, spot: Spot, sought: Int) -> Find {
+  spec is_there = @holes[sought].spot.is_within(sniff_range, spot)
+  spec smells_a_nut = @nuts.any(nut => @lies_near(nut, spot))
+  claim match result {
+    :her_nut => is_there and @nuts.any(nut => nut.fate == :buried(sought))
+    :other_nut => @nuts.any(nut => nut.fate != :buried(sought) and @lies_near(nut, spot))
+    :robbed => not smells_a_nut and is_there and @holes[sought].is_robbed
+    :nothing => not smells_a_nut and not (is_there and @holes[sought].is_robbed)
+  }
+
   if @nuts.first_where(nut => @lies_near(nut, spot)) is some(nut) {
     return if nut.fate == :buried(sought) { :her_nut } else { :other_nut }
   }

@@ -52,6 +52,7 @@ pub fn can_sweep(wood: Wood, landmark: Landmark) -> Bool {
 }
 
 pub fn sweep(edit wood: Wood, id: Int) -> Bool {
+  claim wood.memories == old wood.memories
   claim if is_sound(old wood) { is_sound(wood) }
   claim identical(wood.pantry, old wood.pantry)
 
@@ -62,6 +63,7 @@ pub fn sweep(edit wood: Wood, id: Int) -> Bool {
 }
 
 pub fn watch(edit wood: Wood) {
+  claim wood.memories == old wood.memories
   claim if is_sound(old wood) { is_sound(wood) and tell_the_truth(wood, old wood) }
   claim identical(wood.pantry, old wood.pantry)
   claim wood.move == old wood.move or wood.move.activity is not :seeking(_) | :probing(_)

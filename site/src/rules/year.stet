@@ -4,6 +4,7 @@ import ./autumn
 import ./laws
 import ./notes
 import ./pantry { accounts_for }
+import ./peeking  // Nothing calls it, but it has to be imported to be proved.
 import ./soundness { is_sound }
 import ./spring
 import ./winter
@@ -20,7 +21,9 @@ pub fn advance(edit wood: Wood) {
   claim laws.keeps_holes(wood, old wood)
   claim laws.digs_where_she_ran(wood, old wood)
   claim laws.finds_by_digging(wood, old wood)
+  claim laws.keeps_memories(wood, old wood)
   claim if is_sound(old wood) { is_sound(wood) }
+  claim if is_sound(old wood) { laws.searches_in_order(wood, old wood) }
   claim if is_sound(old wood) { laws.digs_fresh_ground(wood, old wood) }
   claim if is_sound(old wood) { notes.tell_the_truth(wood, old wood) }
 
@@ -60,7 +63,9 @@ fn end_activity(edit wood: Wood, edit rng: random.Rng) {
   claim laws.keeps_holes(wood, old wood)
   claim laws.digs_where_she_ran(wood, old wood)
   claim laws.finds_by_digging(wood, old wood)
+  claim laws.keeps_memories(wood, old wood)
   claim if is_sound(old wood) { is_sound(wood) }
+  claim if is_sound(old wood) { laws.searches_in_order(wood, old wood) }
   claim if is_sound(old wood) { laws.digs_fresh_ground(wood, old wood) }
   claim if is_sound(old wood) { notes.tell_the_truth(wood, old wood) }
 
@@ -103,6 +108,7 @@ pub fn finish_visit(edit wood: Wood) {
 
 // Turns the calendar to the next visit, once this one is over.
 pub fn next_month(edit wood: Wood) {
+  claim wood.month == :september or wood.memories == old wood.memories
   claim if is_sound(old wood) { is_sound(wood) }
   claim accounts_for(wood.pantry.nuts, old wood.pantry.nuts)
   claim wood.month == :april or identical(wood.pantry, old wood.pantry)

@@ -1,6 +1,7 @@
 import json
 import ./food { Food }
 import ./pantry { Tally, tally }
+import ./players { play_on }
 import ./spot { Spot }
 
 const handful: List<Food> = [
@@ -103,5 +104,18 @@ test "whatever the player does, and whenever, the books balance and the wood can
     expect wood.pantry.nuts.size == given
     expect is_busy(wood) or wood.pantry.carried().is_empty()
     expect json.try_decode<Wood>(json.encode(wood)) == wood
+  }
+}
+
+test "skipping ahead plays a visit just as it would have gone" (seed: Int) {
+  var wood = Wood(seed), rng = random.new(seed)
+  while wood.year <= 2 {
+    was_busy = is_busy(wood)
+    play_on(edit wood, edit rng)
+    if was_busy and not wood.sees_jay() { continue }
+    var skipped = copy wood, watched = copy wood
+    finish_visit(edit skipped)
+    while is_busy(watched) { advance(edit watched) }
+    expect skipped == watched
   }
 }
