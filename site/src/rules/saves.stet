@@ -7,7 +7,7 @@ import ./wood { Wood }
 const highest_count = 1_000_000_000_000
 
 pub fn load(text: Str) -> Wood? {
-  claim if result is some(wood) { is_sound(wood) }
+  claim if result is some(wood) { is_sound(wood) and has_room_to_count(wood) }
 
   wood = try json.try_decode<Wood>(text)
   if has_room_to_count(wood) and is_sound(wood) { wood } else { none }
@@ -19,3 +19,9 @@ pub fn has_room_to_count(wood: Wood) -> Bool {
 }
 
 fn is_modest(count: Int) -> Bool { 0 <= count <= highest_count }
+
+// So no wood is lost by a check that's too strict.
+pub proof fn a_sound_wood_loads(wood: Wood) {
+  require is_sound(wood) and has_room_to_count(wood)
+  claim load(json.encode(wood)) == wood
+}

@@ -1,7 +1,7 @@
 // What she forgot sprouts, her kits are born, and a daughter takes over.
 import ./calendar { ordinal }
 import ./food { NutKind }
-import ./glade { Glade, Tree }
+import ./glade { Glade, Landmark, Tree }
 import ./pantry { Cache }
 import ./soundness { is_sound }
 import ./twigs { Twigs }
@@ -22,6 +22,7 @@ pub fn begin(edit wood: Wood) {
     wood.pantry.nuts[i].fate == if nut.fate is :buried(_) { :sprouted } else { nut.fate }
   }
 
+  claim have_come_up(wood, old wood)
   claim not wood.pantry.nuts.any(nut => nut.fate is :buried(_))
   claim if is_sound(Wood { ..old wood, month: :february })
       and wood.month == :april
@@ -43,11 +44,30 @@ pub fn begin(edit wood: Wood) {
 
 fn plant(edit glade: Glade, forgotten: [Cache], squirrel: Str) {
   claim if (old glade).is_sound() { glade.is_sound() }
+  claim glade.landmarks.size == old glade.landmarks.size + forgotten.size
+  claim every i, cache in forgotten {
+    is_seedling_of(glade.landmarks[old glade.landmarks.size + i], cache)
+  }
 
   for i, cache in forgotten {
     nth = 1 + forgotten[..i].count(other => other.kind == cache.kind)
     name = tree_name(squirrel, cache.kind, nth)
     glade.add(name, cache.spot, :tree(Tree { kind: cache.kind, age: 0 }))
+  }
+}
+
+spec fn is_seedling_of(landmark: Landmark, cache: Cache) -> Bool {
+  landmark.spot == cache.spot and landmark.form == :tree(Tree { kind: cache.kind, age: 0 })
+}
+
+// Each nut that was in the ground is now a seedling of its own kind, just where it lay.
+pub spec fn have_come_up(after: Wood, before: Wood) -> Bool {
+  every nut in before.pantry.nuts {
+    if nut.fate is :buried(hole) {
+      any landmark in after.glade.landmarks {
+        is_seedling_of(landmark, Cache { kind: nut.kind, spot: before.pantry.holes[hole].spot })
+      }
+    }
   }
 }
 

@@ -98,6 +98,12 @@ fn end_activity(edit wood: Wood, edit rng: random.Rng) {
 pub fn finish_visit(edit wood: Wood) {
   claim if is_sound(old wood) { is_sound(wood) }
   claim wood.pantry.nuts.size == old wood.pantry.nuts.size
+  claim every i, nut in old wood.pantry.nuts {
+    nut.fate is :carried | :buried(_) or wood.pantry.nuts[i] == nut
+  }
+
+  // Nothing is left on the stump or in her mouth.
+  claim if is_sound(old wood) { not wood.pantry.nuts.any(nut => nut.fate == :carried) }
 
   while is_busy(wood) {
     invariant if is_sound(old wood) { is_sound(wood) }
@@ -108,6 +114,11 @@ pub fn finish_visit(edit wood: Wood) {
 
 // Turns the calendar to the next visit, once this one is over.
 pub fn next_month(edit wood: Wood) {
+  claim if old wood.move.activity == :resting { wood.month == (old wood).month.next() }
+  claim if old wood.month == :february and wood.month == :april {
+    spring.have_come_up(wood, old wood)
+  }
+
   claim wood.month == :september or wood.memories == old wood.memories
   claim if is_sound(old wood) { is_sound(wood) }
   claim accounts_for(wood.pantry.nuts, old wood.pantry.nuts)
