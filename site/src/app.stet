@@ -12,6 +12,9 @@ import ./picture { Picture }
 import ./pointer
 import ./words
 
+// A forest is thrown away only after the player has said so.
+claim before game.start_new_wood() { dialog.confirm returned true }
+
 type Reading = family | help
 
 var reading: Reading? = none

@@ -1,7 +1,9 @@
 import test_tabs { css, open_tab, wait }
 import ./art/stage { at }
 import ./helpers { color_at, ledger, open_on, played, saved, text_of }
+import ./rules/autumn
 import ./rules/calendar { Month }
+import ./rules/winter
 import ./rules/wood { Wood }
 import ./rules/year
 
@@ -161,4 +163,32 @@ test "every button of the first screen fits a small laptop's window" {
   tab = open_on(Wood(1))
   tab.resize(1366, 680)
   expect tab.bounding_boxes(css(".controls button")).all(box => box.y + box.height <= 680.0)
+}
+
+// The proofs are about the rules, so this is what ties them to the page's buttons and its clock.
+test "for two years, the page does nothing to the wood but what the rules do" {
+  set_time_limit(2m)
+  var wood = Wood(30)
+  tab = open_on(wood)
+  while wood.year <= 2 {
+    if wood.move.activity == :resting {
+      tab.click("Come back in {wood.month.next().label}")
+      year.next_month(edit wood)
+    } else if wood.month.season == :autumn {
+      for key in ["1", "2", "1", "4"] { tab.press(key) }
+      tab.click("Step back")
+      expect autumn.leave(edit wood, [:nut(:acorn), :nut(:hazelnut), :nut(:acorn), :mushroom])
+    } else {
+      tab.click("Watch her search")
+      winter.watch(edit wood)
+    }
+
+    expect saved(tab) == wood
+    wait(2400ms)
+    while year.is_busy(wood) and wood.steps < saved(tab).steps { year.advance(edit wood) }
+    expect saved(tab) == wood
+    if year.is_busy(wood) { tab.click("Skip ahead") }
+    year.finish_visit(edit wood)
+    expect saved(tab) == wood
+  }
 }
