@@ -1,5 +1,4 @@
 // What one step of hers may do to the wood. Only proofs use this, and year.stet claims each law.
-import ./hiding { elbow_room }
 import ./pantry { Hole }
 import ./wood { Wood }
 
@@ -43,11 +42,12 @@ pub spec fn digs_where_she_ran(after: Wood, before: Wood) -> Bool {
     }
 }
 
-// A new hole is never on the ground of another, whether that's real or a decoy.
+// A new hole is never on the ground of another, whether that's real or a decoy. The distance is
+// written out here, so that a slip in hiding.stet can't shrink it too.
 pub spec fn digs_fresh_ground(after: Wood, before: Wood) -> Bool {
   holes = after.pantry.holes
   every i in before.pantry.holes.size..holes.size {
-    every j in 0..i { not holes[j].spot.is_within(elbow_room, holes[i].spot) }
+    every j in 0..i { not holes[j].spot.is_within(36, holes[i].spot) }
   }
 }
 
