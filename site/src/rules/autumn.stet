@@ -62,9 +62,8 @@ pub fn can_build_cairn(wood: Wood, spot: Spot) -> Bool {
 }
 
 pub fn build_cairn(edit wood: Wood, spot: Spot) -> Bool {
-  claim wood.memories == old wood.memories
+  claim identical(wood, Wood { ..old wood, glade: wood.glade, journal: wood.journal })
   claim if is_sound(old wood) { is_sound(wood) }
-  claim identical(wood.pantry, old wood.pantry)
 
   if not can_build_cairn(wood, spot) { return false }
   wood.glade.add("your cairn", spot, :cairn)
