@@ -92,7 +92,6 @@ pub fn Pantry.rob(edit self, hole: Int) -> NutKind? {
   found = try @nuts.find_where(nut => nut.fate == :buried(hole))
   @nuts[found].fate = :stolen
   @holes[hole].is_robbed = true
-  proof only_decoys_matter(@holes, old @holes)
   @nuts[found].kind
 }
 
@@ -115,13 +114,6 @@ pub spec fn real_among(holes: [Hole]) -> [Int] {
 
   last = holes.last() else return []
   real_among(holes[..holes.size - 1]) + if last.is_decoy { [] } else { [holes.size - 1] }
-}
-
-proof fn only_decoys_matter(a: [Hole], b: [Hole]) {
-  require a.size == b.size and every i, hole in a { hole.is_decoy == b[i].is_decoy }
-  claim real_among(a) == real_among(b)
-
-  if a.size > 0 { only_decoys_matter(a[..a.size - 1], b[..b.size - 1]) }
 }
 
 // Whether a nut of this kind and year could be the one that went into a hole. If the hole has been

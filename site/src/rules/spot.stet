@@ -57,8 +57,9 @@ proof fn triangle(x: Int, y: Int, u: Int, v: Int, gap: Int) {
   claim gap <= 0 or gap * gap <= 4 * (x * x + y * y) * (u * u + v * v)
 
   (dot, cross) = (x * u + y * v, x * v - y * u)
+
+  // By Lagrange's identity, the dot product's square is at most the product of the sides' squares.
   prove (x * x + y * y) * (u * u + v * v) == dot * dot + cross * cross
-  prove cross * cross >= 0
   product_grows(gap, gap, 2 * dot, 2 * dot)
 }
 

@@ -101,6 +101,11 @@ pub fn finish_probe(edit wood: Wood, attempt: Int) {
     is_sound(wood) and tell_the_truth(wood, old wood)
   }
 
+  // The hole that she's after is known to have had the kind of nut that she remembers.
+  prove if is_sound(wood) and wood.move.activity == :probing(attempt) {
+    wood.pantry.had(wood.hole_of(0), wood.memories[0].kind, wood.year)
+  }
+
   find = wood.underfoot()
   wood.pits.push(wood.move.to)
   if wood.pantry.unearth(wood.move.to) is some(kind) {

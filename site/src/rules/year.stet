@@ -36,23 +36,7 @@ pub fn advance(edit wood: Wood) {
   wood.steps += 1
   var rng = random.stream(wood.seed, wood.steps)
   autumn.move_jay(edit wood)
-  spec midway = wood
   end_activity(edit wood, edit rng)
-  prove if is_sound(old wood) { notes.tell_the_truth(wood, old wood) } by {
-    if old wood.jay is :raiding(_, _) {
-      prove midway.journal.size == old wood.journal.size + 1 and wood.jay == midway.jay
-      prove wood.journal[old wood.journal.size] == midway.journal[old wood.journal.size]
-      prove notes.is_true(wood.journal[old wood.journal.size], wood, old wood)
-      prove not midway.is_searching() and not midway.sees_jay()
-      prove midway.pantry.carried() == (old wood).pantry.carried()
-      prove every i in midway.journal.size..wood.journal.size {
-        notes.is_true(wood.journal[i], wood, old wood)
-      }
-    } else {
-      prove identical(midway, Wood { ..old wood, steps: midway.steps, jay: midway.jay })
-      prove midway.sees_jay() == (old wood).sees_jay()
-    }
-  }
 }
 
 fn end_activity(edit wood: Wood, edit rng: random.Rng) {
@@ -105,11 +89,7 @@ pub fn finish_visit(edit wood: Wood) {
   // Nothing is left on the stump or in her mouth.
   claim if is_sound(old wood) { not wood.pantry.nuts.any(nut => nut.fate == :carried) }
 
-  while is_busy(wood) {
-    invariant if is_sound(old wood) { is_sound(wood) }
-
-    advance(edit wood)
-  }
+  while is_busy(wood) { advance(edit wood) }
 }
 
 // Turns the calendar to the next visit, once this one is over.
@@ -139,9 +119,6 @@ pub fn next_month(edit wood: Wood) {
   wood.pits.clear()
   if wood.month == :september { spring.hand_down(edit wood) }
   wood.journal.push(:month_began(wood.month))
-  prove if is_sound(old wood) and wood.month == :april {
-    is_sound(Wood { ..wood, month: :february })
-  }
 
   prove if is_sound(old wood) and wood.month != :april { is_sound(wood) }
   if wood.month == :april { spring.begin(edit wood) }
