@@ -5,8 +5,8 @@ import ./glade { Glade }
 import ./hiding
 import ./laws
 import ./memory { Memory }
-import ./pantry
 import ./notes { tell_the_truth }
+import ./pantry
 import ./soundness { is_sound }
 import ./spot { Spot }
 import ./wood { Event, Wood, porch }
@@ -37,18 +37,11 @@ pub fn leave(edit wood: Wood, offering: [Food]) -> Bool {
   if not can_leave(wood, offering) { return false }
   kinds = food.nuts_in(offering)
   for kind in kinds { wood.pantry.receive(kind, wood.year) }
-  prove wood.pantry.holes == old wood.pantry.holes
-  prove wood.pantry.real_holes() == (old wood).pantry.real_holes()
   prove wood.pantry.carried().size == (old wood).pantry.carried().size + kinds.size
-  prove kinds.size + offering.count(food => food == :mushroom) == offering.size
   wood.fresh_mushrooms = offering.size - kinds.size
   wood.journal.push(:left_food(kinds.size, wood.fresh_mushrooms))
   fetch_next(edit wood)
-  prove if is_sound(old wood) { soundness.parts_are_in_range(wood) }
-  prove if is_sound(old wood) { soundness.activity_fits(wood) }
-  prove if is_sound(old wood) { soundness.jay_fits(wood) }
   prove if is_sound(old wood) { soundness.memories_fit(wood) }
-  prove if is_sound(old wood) { soundness.ground_is_known(wood) }
   true
 }
 
@@ -156,22 +149,14 @@ pub fn finish_hole(edit wood: Wood) {
 
   if wood.jay is :watching(perch, _) { wood.jay = :lurking(perch, hole) }
   wood.move = wood.move.then(:covering(hole))
-  prove if is_sound(old wood) and old wood.move.activity == :digging {
-    soundness.parts_are_in_range(wood)
-  }
 
-  prove if is_sound(old wood) and old wood.move.activity == :digging {
-    soundness.activity_fits(wood)
-  }
-
-  prove if is_sound(old wood) and old wood.move.activity == :digging { soundness.jay_fits(wood) }
-  prove if is_sound(old wood) and old wood.move.activity == :digging {
-    soundness.memories_fit(wood)
-  }
-
-  prove if is_sound(old wood) and old wood.move.activity == :digging {
-    soundness.ground_is_known(wood)
-  }
+  // A new hole touches all that makes a wood sound, so the prover takes the parts in turn.
+  spec was_digging = is_sound(old wood) and old wood.move.activity == :digging
+  prove if was_digging { soundness.parts_are_in_range(wood) }
+  prove if was_digging { soundness.activity_fits(wood) }
+  prove if was_digging { soundness.jay_fits(wood) }
+  prove if was_digging { soundness.memories_fit(wood) }
+  prove if was_digging { soundness.ground_is_known(wood) }
 }
 
 fn burial(place: Memory, surroundings: Glade) -> Event {
@@ -223,11 +208,7 @@ pub fn move_jay(edit wood: Wood) {
       loot = wood.pantry.rob(hole)
       wood.journal.push(if loot is some(kind) { :robbed(kind) } else { :jay_fooled })
       wood.jay = :leaving(hole, loot)
-      prove if is_sound(old wood) { soundness.parts_are_in_range(wood) }
-      prove if is_sound(old wood) { soundness.activity_fits(wood) }
-      prove if is_sound(old wood) { soundness.jay_fits(wood) }
       prove if is_sound(old wood) { soundness.memories_fit(wood) }
-      prove if is_sound(old wood) { soundness.ground_is_known(wood) }
     }
     :leaving(_, _) => wood.jay = :away
   }

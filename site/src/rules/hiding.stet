@@ -46,7 +46,8 @@ pub fn choose_spot(kind: NutKind, used: [Memory], seen: [Sighting], edit rng: Rn
     if appeal(spot, kind, taken) > appeal(best, kind, taken) { best = spot }
   }
 
-  // Room is only a liking, and it's never been seen to let her down. This makes sure.
+  // The best of those could still be too near a hole, so she looks on until her clues rule that
+  // out.
   for _ in 0..most_second_thoughts {
     if used.all(memory => memory.is_far_from(best, elbow_room, seen)) { return best }
     best = anywhere(edit rng)

@@ -1,6 +1,6 @@
 // What has to have happened for each line of the field notes to be true. Only proofs use this.
-import ./pantry { Fate, Hole, Nut, sniff_range }
 import ./food { NutKind }
+import ./pantry { Fate, Hole, Nut, sniff_range }
 import ./wood { Event, Wood }
 
 // The notes have only grown, and all that they've gained is true of this step.
@@ -36,7 +36,7 @@ pub spec fn is_true(event: Event, after: Wood, before: Wood) -> Bool {
       and before.pantry.nuts.has(Nut { kind, year: before.year, fate: :stolen })
     :gave_up(kind) => is_after(kind, before) and after.move.activity == :puzzled
     :recalled(kind, _) => is_after(kind, after)
-    else => true
+    else => true  // The other lines are only tested.
   }
 }
 

@@ -109,6 +109,7 @@ pub fn Pantry.real_holes(self) -> List<Int> {
   real
 }
 
+// The same list, built from its end so that proofs can follow a new hole.
 pub spec fn real_among(holes: [Hole]) -> [Int] {
   claim every number in result { 0 <= number < holes.size and not holes[number].is_decoy }
 

@@ -78,7 +78,7 @@ pub fn jay_fits(wood: Wood) -> Bool {
     and (wood.sees_jay() or not ends_in_warning(wood.journal))
 }
 
-pub fn is_warning(event: Event) -> Bool { event is :spotted_jay | :whistled }
+fn is_warning(event: Event) -> Bool { event is :spotted_jay | :whistled }
 
 fn ends_in_warning(journal: [Event]) -> Bool { journal.last() is some(event) and is_warning(event) }
 

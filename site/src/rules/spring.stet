@@ -24,6 +24,8 @@ pub fn begin(edit wood: Wood) {
 
   claim have_come_up(wood, old wood)
   claim not wood.pantry.nuts.any(nut => nut.fate is :buried(_))
+
+  // The calendar has turned, but the rest of the wood is as February left it.
   claim if is_sound(Wood { ..old wood, month: :february })
       and wood.month == :april
       and wood.move.activity == :settling

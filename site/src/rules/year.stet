@@ -39,6 +39,7 @@ pub fn advance(edit wood: Wood) {
   end_activity(edit wood, edit rng)
 }
 
+// The laws are proved here for each activity, and `advance` adds the jay's move to that.
 fn end_activity(edit wood: Wood, edit rng: random.Rng) {
   claim old wood.jay is not :leaving(_, _) or wood.jay == old wood.jay
   claim accounts_for(wood.pantry.nuts, old wood.pantry.nuts)
@@ -119,7 +120,6 @@ pub fn next_month(edit wood: Wood) {
   wood.pits.clear()
   if wood.month == :september { spring.hand_down(edit wood) }
   wood.journal.push(:month_began(wood.month))
-
   prove if is_sound(old wood) and wood.month != :april { is_sound(wood) }
   if wood.month == :april { spring.begin(edit wood) }
   if wood.month == :december { winter.begin(edit wood) }
