@@ -27,8 +27,11 @@ pub spec fn is_true(event: Event, after: Wood, before: Wood) -> Bool {
     :jay_fooled => after.jay is :leaving(_, none)
     :found(kind) =>
       is_after(kind, before) and moved(kind, :buried(before.hole_of(0)), :carried, after, before)
-    :found_other(kind) => before.is_searching() and any hole in 0..before.pantry.holes.size {
-      hole != before.hole_of(0) and moved(kind, :buried(hole), :carried, after, before)
+    :found_other(kind) => before.is_searching() and any i, nut in before.pantry.nuts {
+      nut.kind == kind
+        and nut.fate is :buried(hole)
+        and hole != before.hole_of(0)
+        and after.pantry.nuts.get(i)?.fate == :carried
     }
     :found_robbed(kind) => is_after(kind, before)
       and before.pantry.holes[before.hole_of(0)].is_robbed
