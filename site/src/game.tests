@@ -1,7 +1,8 @@
 // Two windows share one wood, and one may act before it has heard what the other did.
 import json
-import test_tabs { wait }
-import ./helpers { open_on, played, saved }
+import test_tabs { becomes_true, css, wait }
+import ./art/stage { at }
+import ./helpers { click_at, open_on, played, saved, text_of }
 
 with test_tabs
 
@@ -16,4 +17,47 @@ test "when two windows end the same activity at once, the player still has time 
   expect saved(tab).move.activity == :digging
   tab.click("Whistle")
   expect saved(tab).sees_jay()
+}
+
+// Each kind of moment at which the page offers something.
+type Occasion = autumn_turn | spied_on | winter_turn | visit_over
+
+fn is_at(occasion: Occasion, wood: Wood) -> Bool {
+  match occasion {
+    :autumn_turn => wood.awaits_player(:autumn)
+    :spied_on => wood.is_spied_on()
+    :winter_turn => wood.glade.landmarks.any(it => winter.can_sweep(wood, it))
+    :visit_over => wood.move.activity == :resting
+  }
+}
+
+fn buttons_at(occasion: Occasion) -> List<Text> {
+  match occasion {
+    :autumn_turn => ["Leave nothing", "Build a cairn"]
+    :spied_on => ["Whistle", "Skip ahead"]
+    :winter_turn => ["Watch her search", css(".memories > li:first-child li:first-child button")]
+    :visit_over => ["Come back in October"]
+  }
+}
+
+// The other window has got to the same point of the next year, so the rules would allow each act.
+test "neither a button nor the clock changes a wood that this window hasn't shown" {
+  set_time_limit(2m)
+  occasion = each(Occasion.all)
+  shown = played(1, it => is_at(occasion, it))
+  newer = played(1, it => it.year == 2 and is_at(occasion, it))
+  tab = open_on(shown)
+  for button in buttons_at(occasion) {
+    tab.store(:local, "wood", json.encode(newer), is_heard: false)
+    tab.click(button)
+    if button == "Build a cairn" { click_at(tab, at(300, 590)) }
+    expect saved(tab) == newer and text_of(tab, ".calendar p") == "Year 2 · Sorrel"
+    tab.store(:local, "wood", json.encode(shown))
+  }
+
+  if year.is_busy(shown) {
+    tab.store(:local, "wood", json.encode(newer), is_heard: false)
+    expect becomes_true(4s, () => text_of(tab, ".calendar p") == "Year 2 · Sorrel")
+    expect saved(tab) == newer
+  }
 }
