@@ -15,6 +15,9 @@ import ./words
 // A forest is thrown away only after the player has said so.
 claim before game.start_new_wood() { dialog.confirm returned true }
 
+// Every other change to the saved wood is checked against the one that was shown.
+claim never uses Storage.set except [game.act, game.start_new_wood]
+
 type Reading = family | help
 
 var reading: Reading? = none

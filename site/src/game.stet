@@ -37,6 +37,13 @@ pub var clock = 0.0
 pub live is_busy = year.is_busy(@wood)
 pub live progress = min(@elapsed / pace.seconds(@wood), 1.0)
 
+// Another window may have moved the wood on before this one has heard. An act is meant for the wood
+// that was shown, so then it's dropped, and this window only catches up.
+fn act(change: pure fn(edit Wood)) {
+  shown = copy @wood
+  @saved.change(it => if it == shown { change(edit it) })
+}
+
 task keep_time {
   run while not @is_paused and not @is_held
 
@@ -61,7 +68,7 @@ fn pass(seconds: F64) {
   }
 
   if @is_busy and @progress >= 1.0 {
-    @saved.change(it => year.advance(edit it))
+    act(it => year.advance(edit it))
     start_activity()
   }
 }
@@ -81,7 +88,7 @@ pub fn toggle_hurry() { @is_hurrying = not @is_hurrying }
 
 pub fn skip_ahead() {
   if not @is_busy { return }
-  @saved.change(it => year.finish_visit(edit it))
+  act(it => year.finish_visit(edit it))
   start_activity()
 }
 
@@ -95,23 +102,23 @@ pub fn take_back() { _ = @offering.pop() }
 
 pub fn step_back() {
   foods = copy @offering
-  _ = @saved.change(it => autumn.leave(edit it, foods))
+  act(it => _ = autumn.leave(edit it, foods))
   start_activity()
 }
 
-pub fn build_cairn(spot: Spot) { _ = @saved.change(it => autumn.build_cairn(edit it, spot)) }
+pub fn build_cairn(spot: Spot) { act(it => _ = autumn.build_cairn(edit it, spot)) }
 
-pub fn whistle() { @saved.change(it => autumn.whistle(edit it)) }
+pub fn whistle() { act(it => autumn.whistle(edit it)) }
 
-pub fn sweep(id: Int) { _ = @saved.change(it => winter.sweep(edit it, id)) }
+pub fn sweep(id: Int) { act(it => _ = winter.sweep(edit it, id)) }
 
 pub fn watch() {
-  @saved.change(it => winter.watch(edit it))
+  act(it => winter.watch(edit it))
   start_activity()
 }
 
 pub fn come_back() {
-  @saved.change(it => year.next_month(edit it))
+  act(it => year.next_month(edit it))
   start_activity()
 }
 
