@@ -1,6 +1,9 @@
+import ./autumn
 import ./memory { memorize }
 import ./players { play_on }
+import ./winter
 import ./wood { Wood }
+import ./year
 
 fn grid(left: Int, right: Int, step: Int) -> List<Spot> {
   var spots = List<Spot>()
@@ -31,4 +34,25 @@ test "even when a year's holes are all dug, most of the ground is free" {
     free = spots.count(spot => used.all(memory => memory.is_far_from(spot, elbow_room, seen)))
     expect free * 2 > spots.size
   }
+}
+
+// The seventh autumn is over, for a player who leaves five hazelnuts each time and always whistles.
+fn crowded(seed: Int) -> Wood {
+  var wood = Wood(seed)
+  while wood.year < 7 or wood.month != :december {
+    autumn.whistle(edit wood)
+    year.advance(edit wood)
+    _ = autumn.leave(edit wood, List.filled(5, :nut(:hazelnut)))
+    winter.watch(edit wood)
+    year.next_month(edit wood)
+  }
+
+  wood
+}
+
+test "when the roomiest spot won't do, she doesn't dig into the stump or a stone" {
+  wood = crowded(each(3, 11))
+  holes = wood.pantry.holes.map(hole => hole.spot)
+  expect holes.filter(hole => hole.distance(stump) < 45.0) == []
+  expect holes.filter(hole => wood.glade.landmarks.any(it => it.spot.distance(hole) < 20.0)) == []
 }
