@@ -1,4 +1,5 @@
 // What one step of hers may do to the wood. Only proofs use this, and year.stet claims each law.
+import ./glade
 import ./pantry { Hole }
 import ./wood { Wood }
 
@@ -48,6 +49,14 @@ pub spec fn digs_fresh_ground(after: Wood, before: Wood) -> Bool {
   holes = after.pantry.holes
   every i in before.pantry.holes.size..holes.size {
     every j in 0..i { not holes[j].spot.is_within(36, holes[i].spot) }
+  }
+}
+
+// She carries a nut only to open ground, and not to the stump, a stone or a trunk.
+pub spec fn picks_open_ground(after: Wood, before: Wood) -> Bool {
+  if after.move.activity == :carrying {
+    not after.move.to.is_within(70, glade.stump)
+      and every seen in before.glade.sightings() { not after.move.to.is_within(30, seen.spot) }
   }
 }
 

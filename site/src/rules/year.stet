@@ -19,6 +19,7 @@ pub fn advance(edit wood: Wood) {
   claim laws.fools_the_jay(wood, old wood)
   claim laws.buries_unseen(wood, old wood)
   claim laws.keeps_holes(wood, old wood)
+  claim laws.picks_open_ground(wood, old wood)
   claim laws.digs_where_she_ran(wood, old wood)
   claim laws.finds_by_digging(wood, old wood)
   claim laws.keeps_memories(wood, old wood)
@@ -46,6 +47,7 @@ fn end_activity(edit wood: Wood, edit rng: random.Rng) {
   claim laws.fools_the_jay(wood, old wood)
   claim laws.buries_unseen(wood, old wood)
   claim laws.keeps_holes(wood, old wood)
+  claim laws.picks_open_ground(wood, old wood)
   claim laws.digs_where_she_ran(wood, old wood)
   claim laws.finds_by_digging(wood, old wood)
   claim laws.keeps_memories(wood, old wood)
