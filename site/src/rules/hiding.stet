@@ -10,13 +10,18 @@ import ./wood { porch }
 // No two holes are this close, so no place is within a sniff of both.
 pub const elbow_room = 2 * sniff_range
 
+// The ground is no good for digging this close to the stump, or to a stone or a trunk.
+const stump_reach = 70
+const landmark_reach = 30
+
+// She takes the best of the first few places, and looks further only if none of them will do.
 const places_considered = 40
-const most_second_thoughts = 1000
+const most_places = 1000
 
 // Any spot with this much space round it is as good as another.
 const ample_room = 75.0
 
-// She keeps the ground clear round the stump, and round and behind the home oak.
+// She likes to keep the ground clear round the stump, and round and behind the home oak.
 const kept_clear = [
   stump.moved(-50, 0),
   stump.moved(50, 0),
@@ -32,6 +37,8 @@ const kept_clear = [
 ]
 
 pub fn choose_spot(kind: NutKind, used: [Memory], seen: [Sighting], edit rng: Rng) -> Spot {
+  claim can_dig(result, used, seen)
+
   // Whichever hole a memory is of, the new one is clear of it.
   claim every memory in used {
     every hole: Spot {
@@ -40,20 +47,23 @@ pub fn choose_spot(kind: NutKind, used: [Memory], seen: [Sighting], edit rng: Rn
   }
 
   taken = seen.map(it => it.spot) + used.flat_map(it => it.dig_sites(seen)) + kept_clear
-  var best = anywhere(edit rng)
-  for _ in 1..places_considered {
-    spot = anywhere(edit rng)
-    if appeal(spot, kind, taken) > appeal(best, kind, taken) { best = spot }
-  }
+  var best: Spot? = none
+  for count in 1..=most_places {
+    invariant best is not some(kept) or can_dig(kept, used, seen)
 
-  // The best of those could still be too near a hole, so she looks on until her clues rule that
-  // out.
-  for _ in 0..most_second_thoughts {
-    if used.all(memory => memory.is_far_from(best, elbow_room, seen)) { return best }
-    best = anywhere(edit rng)
+    spot = anywhere(edit rng)
+    is_better = best is not some(rival) or appeal(spot, kind, taken) > appeal(rival, kind, taken)
+    if is_better and can_dig(spot, used, seen) { best = spot }
+    if count >= places_considered and best is some(chosen) { return chosen }
   }
 
   panic("the glade has no free ground")
+}
+
+fn can_dig(spot: Spot, used: [Memory], seen: [Sighting]) -> Bool {
+  not spot.is_within(stump_reach, stump)
+    and not seen.any(it => spot.is_within(landmark_reach, it.spot))
+    and used.all(memory => memory.is_far_from(spot, elbow_room, seen))
 }
 
 fn anywhere(edit rng: Rng) -> Spot {

@@ -1,4 +1,5 @@
 import ./autumn
+import ./glade { Glade }
 import ./memory { memorize }
 import ./players { play_on }
 import ./winter
@@ -16,12 +17,13 @@ fn grid(left: Int, right: Int, step: Int) -> List<Spot> {
 
 test "she'd sooner squeeze in among the stones than dig on the ground of an old hole" {
   var rng = random.new(each(0..5))
-  (holes, stones) = (grid(0, 750, 50), grid(800, 1000, 25))
+  (holes, stones) = (grid(0, 750, 50), grid(800, 1000, 50))
   corners = [Spot { x: 0, y: 0 }, Spot { x: 0, y: 640 }, Spot { x: 1000, y: 0 }]
   far = List.filled_by(3, i => Sighting { landmark: i, spot: corners[i] })
   near = List.filled_by(stones.size, i => Sighting { landmark: 3 + i, spot: stones[i] })
   spot = choose_spot(:acorn, holes.map(hole => memorize(:acorn, hole, far)), far + near, edit rng)
   expect holes.all(hole => hole.distance(spot) > 36.0)
+  expect stones.all(stone => stone.distance(spot) > 30.0)
 }
 
 test "even when a year's holes are all dug, most of the ground is free" {
@@ -55,4 +57,12 @@ test "when the roomiest spot won't do, she doesn't dig into the stump or a stone
   holes = wood.pantry.holes.map(hole => hole.spot)
   expect holes.filter(hole => hole.distance(stump) < 45.0) == []
   expect holes.filter(hole => wood.glade.landmarks.any(it => it.spot.distance(hole) < 20.0)) == []
+}
+
+test "even in a crowded glade, a third of the ground is left for digging" {
+  wood = crowded(each(0..6))
+  seen = Glade { ..wood.glade, snow: 0 }.sightings()
+  used = wood.pantry.holes.map(hole => memorize(:hazelnut, hole.spot, seen))
+  spots = grid(55, 945, 40)
+  expect spots.count(spot => can_dig(spot, used, seen)) * 3 > spots.size
 }
