@@ -91,6 +91,15 @@ test "a cairn can be built from the keyboard, and Escape calls it off" {
   expect cairns(tab) == [Spot { x: 380, y: 565 }]
 }
 
+test "holding Enter on Build a cairn doesn't build it before the player has chosen a place" {
+  tab = open_on(Wood(1))
+  tab.focus("Build a cairn")
+  tab.key_down("enter")
+  tab.key_repeat("enter")
+  tab.key_up("enter")
+  expect not saved(tab).glade.has_cairn()
+}
+
 test "stepping back drops a cairn that was only planned" {
   tab = open_on(Wood(1))
   tab.click("Build a cairn")
