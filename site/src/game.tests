@@ -1,6 +1,6 @@
-// Two windows share one wood, and one may act before it has heard what the other did.
+// The wood changes only as the player meant it to, whatever another window or a held key does.
 import json
-import test_tabs { becomes_true, css, wait }
+import test_tabs { BrowserTab, becomes_true, css, wait }
 import ./art/stage { at }
 import ./helpers { click_at, open_on, played, saved, text_of }
 
@@ -60,4 +60,26 @@ test "neither a button nor the clock changes a wood that this window hasn't show
     expect becomes_true(4s, () => text_of(tab, ".calendar p") == "Year 2 · Sorrel")
     expect saved(tab) == newer
   }
+}
+
+test "holding a key on a button does no more to the wood than pressing it once" {
+  set_time_limit(2m)
+  occasion = each(Occasion.all)
+  start = played(1, it => is_at(occasion, it))
+  tab = open_on(start)
+  for button in buttons_at(occasion) {
+    for key in ["enter", "space"] {
+      expect after_holding(tab, start, button, key, 3) == after_holding(tab, start, button, key, 0)
+    }
+  }
+}
+
+fn after_holding(tab: BrowserTab, start: Wood, button: Str, key: Str, repeats: Int) -> Wood {
+  tab.store(:local, "wood", json.encode(start))
+  tab.reload()
+  tab.focus(button)
+  tab.key_down(key)
+  for _ in 0..repeats { tab.key_repeat(key) }
+  tab.key_up(key)
+  saved(tab)
 }
