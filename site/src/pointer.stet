@@ -69,7 +69,8 @@ pub fn press(event: KeyEvent) {
     "ArrowRight" => nudge(here + at(key_step, 0))
     "ArrowUp" => nudge(here - at(0, key_step))
     "ArrowDown" => nudge(here + at(0, key_step))
-    "Enter" | " " => click(here)
+    // The key that pressed Build a cairn may still be down.
+    "Enter" | " " => if not event.repeat { click(here) }
     "Escape" => @is_building = false
     else => return
   }
