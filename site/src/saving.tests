@@ -1,6 +1,6 @@
 import json
 import random
-import test_tabs { css, wait }
+import test_tabs { css, role, wait }
 import ./helpers { ledger, open_on, played, saved, text_of }
 import ./rules/damage { damaged_save, two_years }
 import ./rules/saves
@@ -16,6 +16,18 @@ test "a save that doesn't hang together gives a new wood, and is set aside" {
   tab.click("Leave acorn")
   tab.click("Step back")
   expect ledger(tab) == "1 0 0 0 0" and tab.stored(:local, "wood.unread") == json.encode(wood)
+}
+
+test "the player is told that a save can't be read, until they play on in the new wood" {
+  tab = open_on(played(1, it => it.year == 3))
+  cut_short = json.encode(saved(tab)).first_bytes(500)
+  tab.store(:local, "wood", cut_short)
+  tab.reload()
+  wait(3s)
+  expect tab.texts(role(:alert)).any(it => it.starts_with("Your saved wood can’t be read"))
+  expect tab.stored(:local, "wood") == cut_short
+  tab.click("Leave nothing")
+  expect text_of(tab, ".alert") == "" and tab.stored(:local, "wood.unread") == cut_short
 }
 
 test "a damaged save that's loaded can be shown" {
