@@ -30,6 +30,28 @@ test "the player is told that a save can't be read, until they play on in the ne
   expect text_of(tab, ".alert") == "" and tab.stored(:local, "wood.unread") == cut_short
 }
 
+test "whatever is saved, the page either shows that wood or says that it can't" {
+  set_time_limit(2m)
+  woods = two_years(1)
+  tab = open_on(woods[0])
+  var rng = random.new(2), refused = 0
+  for _ in 0..40 {
+    damaged = damaged_save(woods, edit rng)
+    save = if rng.chance(0.2) { damaged.first_bytes(rng.below(damaged.size)) } else { damaged }
+    tab.store(:local, "wood", save)
+    if rng.chance(0.2) { tab.reload() }
+    if saves.load(save) is some(wood) {
+      expect text_of(tab, ".calendar p") == "Year {wood.year} · {wood.squirrel()}"
+      expect text_of(tab, "[role=alert]") == ""
+    } else {
+      refused += 1
+      expect text_of(tab, "[role=alert]").contains("can’t be read")
+    }
+  }
+
+  expect 10 <= refused <= 30
+}
+
 test "a damaged save that's loaded can be shown" {
   set_time_limit(2m)
   woods = two_years(1)
