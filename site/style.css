@@ -23,6 +23,7 @@ main {
 
 main > header { grid-column: 1 / -1; display: flex; flex-wrap: wrap; align-items: center; gap: 0.4rem 1.5rem }
 main > header nav { display: flex }
+main > .alert { grid-column: 1 / -1 }
 h1 { margin: 0; font-size: 1.7rem; letter-spacing: -0.01em }
 
 .window {

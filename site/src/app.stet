@@ -39,6 +39,12 @@ view Page() {
         <button class="ghost" on.click={read(:help)}><Icon name={icons.book_open}/>"Guide"</button>
       </nav>
     </header>
+    if game.is_save_unreadable {
+      <p class="alert warning" role="alert">
+        "Your saved wood can’t be read, so this is a new one. If you play on, the old save will be "
+        "set aside in this browser."
+      </p>
+    }
     <div class="window">
       <Picture/>
       <Narration/>

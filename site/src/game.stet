@@ -22,6 +22,7 @@ live saved = storage.slot(
 )
 
 pub live wood = @saved.value
+pub live is_save_unreadable = @saved.is_unreadable
 
 // What's been set out on the stump. It joins the ledger once the player leaves it there.
 pub var offering: List<Food> = []
