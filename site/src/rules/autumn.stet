@@ -24,7 +24,7 @@ pub fn can_leave(wood: Wood, offering: [Food]) -> Bool {
 
 // Puts food on the stump, and starts her off.
 pub fn leave(edit wood: Wood, offering: [Food]) -> Bool {
-  claim wood.memories == old wood.memories
+  claim wood.memories == old wood.memories and wood.pantry.holes == old wood.pantry.holes
   claim if is_sound(old wood) { is_sound(wood) }
   claim result == can_leave(old wood, offering)
   claim if not result { identical(wood, old wood) }

@@ -69,6 +69,20 @@ pub spec fn finds_by_digging(after: Wood, before: Wood) -> Bool {
   }
 }
 
+// A nut that she doesn't dig up stays in the ground to sprout, unless a jay raids that very hole.
+// She eats nothing but what she has just dug up.
+pub spec fn loses_no_nut(after: Wood, before: Wood) -> Bool {
+  every i, nut in before.pantry.nuts {
+    after.pantry.nuts.get(i) is some(now)
+      and (now.fate == nut.fate or match now.fate {
+        :stolen => before.jay is :raiding(_, hole) and nut.fate == :buried(hole)
+        :eaten => before.move.activity is :eating | :eating_other(_)
+        :sprouted => false
+        :carried | :buried(_) => true
+      })
+  }
+}
+
 // She tries the places that her memory and the landmarks give, in their order, and goes to no
 // other. Only her own nut, or its robbed hole, stops her before the last.
 pub spec fn searches_in_order(after: Wood, before: Wood) -> Bool {

@@ -22,6 +22,7 @@ pub fn advance(edit wood: Wood) {
   claim laws.picks_open_ground(wood, old wood)
   claim laws.digs_where_she_ran(wood, old wood)
   claim laws.finds_by_digging(wood, old wood)
+  claim laws.loses_no_nut(wood, old wood)
   claim laws.keeps_memories(wood, old wood)
   claim if is_sound(old wood) { is_sound(wood) }
   claim if is_sound(old wood) { laws.searches_in_order(wood, old wood) }
@@ -50,6 +51,7 @@ fn end_activity(edit wood: Wood, edit rng: random.Rng) {
   claim laws.picks_open_ground(wood, old wood)
   claim laws.digs_where_she_ran(wood, old wood)
   claim laws.finds_by_digging(wood, old wood)
+  claim laws.loses_no_nut(wood, old wood)
   claim laws.keeps_memories(wood, old wood)
   claim if is_sound(old wood) { is_sound(wood) }
   claim if is_sound(old wood) { laws.searches_in_order(wood, old wood) }
