@@ -199,6 +199,7 @@ pub fn move_jay(edit wood: Wood) {
   })
 
   claim wood.pantry.carried() == (old wood).pantry.carried()
+  claim laws.loses_no_nut(wood, old wood)
   claim laws.keeps_holes(wood, old wood) and wood.pantry.holes.size == old wood.pantry.holes.size
 
   match wood.jay {
