@@ -58,6 +58,6 @@ view Meals(count: Int) {
         </i>
       }
     </div>
-    <p>{words.prospects(count, game.wood.month)}</p>
+    <p>{words.prospects(game.wood)}</p>
   </div>
 }

@@ -3,6 +3,7 @@ import ./art/frame { Frame }
 import ./art/kits
 import ./art/stage { at, point_of }
 import ./helpers { color_at, ledger, open_on, point_at, saved, text_of }
+import ./rules/pantry { Pantry }
 import ./rules/spot { Spot }
 import ./rules/wood { Move, porch }
 
@@ -70,4 +71,25 @@ test "the mushrooms on the twigs are counted by how dry they are" {
   expect text_of(tab, ".twigs") == "Mushrooms: 2 dried, 3 drying"
   tab.click("Leave mushroom")
   expect tab.is_disabled("Leave mushroom") and not tab.is_disabled("Leave acorn")
+}
+
+// February is over, and she has eaten this many of your nuts.
+fn after_eating(meals: Int) -> Wood {
+  var wood = Wood { ..end_of_winter(), pantry: Pantry(), journal: [] }
+  for _ in 0..meals {
+    wood.pantry.receive(:acorn, 1)
+    wood.pantry.eat()
+  }
+
+  wood
+}
+
+test "a fifth kit comes at 16 meals and a sixth at 21, and all are seen in April" {
+  (meals, litter) = each((15, 4), (16, 5), (20, 5), (21, 6))
+  tab = open_on(after_eating(meals))
+  expect tab.count(css(".meals .had")) == meals and tab.count(css(".meals .had.kit")) == litter - 1
+  tab.click("Come back in April")
+  expect text_of(tab, ".meals p") == "{meals} meals, enough for {litter} kits."
+  expect text_of(tab, ".news").starts_with("Bramble has {litter} kits")
+  expect kits.of(Frame { wood: saved(tab), progress: 1.0, clock: 0.0, offering: [] }).size == litter
 }

@@ -148,14 +148,17 @@ pub fn on_twigs(hung: Twigs) -> Text {
   if parts.is_empty() { "none on the twigs" } else { parts.join(", ") }
 }
 
-pub fn prospects(meals: Int, month: Month) -> Text {
-  if month.season == :autumn {
+pub fn prospects(wood: Wood) -> Text {
+  meals = wood.meals()
+  if wood.month.season == :autumn {
     return "The better she eats in winter, the more kits in spring."
   }
 
-  so_far = "{meals.with_noun("meal", "meals")}, enough for {spring.kits_after(meals).with_noun("kit", "kits")}."
+  // A litter in an older save may have been born when four was the most.
+  kits = wood.outcome()?.kits else spring.kits_after(meals)
+  so_far = "{meals.with_noun("meal", "meals")}, enough for {kits.with_noun("kit", "kits")}."
   next = spring.meals_for_a_kit.first_where(needed => needed > meals) else return so_far
-  if month == :april { so_far } else { "{so_far} {next - meals} more for another." }
+  if wood.month == :april { so_far } else { "{so_far} {next - meals} more for another." }
 }
 
 // What the player might do now.

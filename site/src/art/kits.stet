@@ -9,8 +9,7 @@ import ./stage { Point, at, phase, point_of }
 pub data Kit { feet: Point, faces_left: Bool, stride: F64 }
 
 pub fn of(frame: Frame) -> List<Kit> {
-  if frame.wood.month != :april { return [] }
-  count = frame.wood.family.last()?.kits else 0
+  count = frame.wood.outcome()?.kits else 0
   List.filled_by(count, i => {
     angle = frame.clock * 0.6 + tau * F64(i) / F64(count)
     Kit {

@@ -8,7 +8,7 @@ import ./twigs { Twigs }
 import ./wood { Generation, Wood }
 
 // She always has one kit, and another for each of these numbers of meals that she reaches.
-pub const meals_for_a_kit = [4, 8, 11]
+pub const meals_for_a_kit = [4, 8, 11, 16, 21]
 
 pub fn kits_after(meals: Int) -> Int {
   claim 1 <= result <= 1 + meals_for_a_kit.size
@@ -86,3 +86,4 @@ pub fn hand_down(edit wood: Wood) {
 }
 
 expect [0, 3, 4, 7, 8, 10, 11, 15].map(kits_after) == [1, 1, 2, 2, 3, 3, 4, 4]
+expect [16, 20, 21, 39].map(kits_after) == [5, 5, 6, 6]

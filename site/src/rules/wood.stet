@@ -146,6 +146,11 @@ pub fn Wood.mushrooms_eaten(self) -> Int { @journal.count(event => event == :ate
 
 pub fn Wood.meals(self) -> Int { pantry.tally(@nuts_of(@year)).eaten + @mushrooms_eaten() }
 
+// How this year ended, once it's April.
+pub fn Wood.outcome(self) -> Generation? {
+  if @month == :april { @family.last() } else { none }
+}
+
 pub fn Wood.is_burying(self) -> Bool { @move.activity is :carrying | :digging }
 
 pub fn Wood.is_searching(self) -> Bool {
