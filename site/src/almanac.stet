@@ -25,9 +25,10 @@ pub view Calendar() {
 pub view Ledger() {
   live nuts = game.wood.nuts_of(game.wood.year)
   live counts = tally(@nuts)
+  live picked = @nuts.count(nut => nut.is_picked())
 
   <section class="ledger panel">
-    <h2>"This year’s nuts" <small>"{@nuts.size} given"</small></h2>
+    <h2>"This year’s nuts" <small>"{@nuts.size - @picked} given, {@picked} picked"</small></h2>
     <dl>
       <Fate name="carried" count={@counts.carried}/>
       <Fate name="buried" count={@counts.buried}/>

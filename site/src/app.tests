@@ -1,8 +1,9 @@
-import test_tabs { css, open_tab, wait }
+import test_tabs { becomes_true, css, open_tab, wait }
 import ./art/stage { at }
 import ./helpers { color_at, ledger, open_on, played, saved, text_of }
 import ./rules/autumn
 import ./rules/calendar { Month }
+import ./rules/players { bare_wood }
 import ./rules/winter
 import ./rules/wood { Wood }
 import ./rules/year
@@ -26,6 +27,7 @@ test "the stump holds five things, and the last can be taken back" {
 }
 
 test "a mushroom is drawn on the stump, and then on the highest twig" {
+  set_time_limit(2m)
   tab = open_on(Wood(1))
   (on_stump, on_twig) = (at(502, 496), at(284, 198))
   expect color_at(tab, on_stump).g > 120 and color_at(tab, on_twig).g > 120
@@ -33,23 +35,24 @@ test "a mushroom is drawn on the stump, and then on the highest twig" {
   wait(400ms)
   expect color_at(tab, on_stump).g < 80
   tab.click("Step back")
-  wait(3s)
+  expect becomes_true(30s, () => saved(tab).move.activity is :taking_up(_))
+  wait(400ms)
   expect saved(tab).twigs.count(:bare) == 6 and color_at(tab, on_stump).g > 120
   wait(7s)
   expect color_at(tab, on_stump).g > 120 and color_at(tab, on_twig).g < 80
-  expect text_of(tab, ".news") == "Bramble put away 1 mushroom."
+  expect text_of(tab, ".news") == "Bramble put away 1 nut and 1 mushroom."
 }
 
-// In wood 1, a jay follows one of the first two pine nuts, and she misses it.
+// In wood 1, a jay follows one of two pine nuts and the picked hazelnut, and she misses it.
 test "the ledger follows the nuts from the stump into the ground" {
   tab = open_on(Wood(1))
   for food in ["pine nut", "mushroom", "pine nut"] { tab.click("Leave {food}") }
   tab.click("Step back")
   expect text_of(tab, ".news") == "You leave 2 nuts and 1 mushroom, and step back."
-  expect ledger(tab) == "2 0 0 0 0" and text_of(tab, ".ledger small") == "2 given"
+  expect ledger(tab) == "3 0 0 0 0" and text_of(tab, ".ledger small") == "2 given, 1 picked"
   tab.click("Skip ahead")
-  expect ledger(tab) == "0 1 0 1 0"
-  expect text_of(tab, ".news") == "Bramble put away 2 nuts and 1 mushroom. Jays stole 1 nut."
+  expect ledger(tab) == "0 2 0 1 0"
+  expect text_of(tab, ".news") == "Bramble put away 3 nuts and 1 mushroom. Jays stole 1 nut."
 }
 
 test "a double click on Come back doesn't waste the next visit" {
@@ -65,10 +68,10 @@ test "Pause holds her still, and Hurry speeds her up" {
   tab.click("Step back")
   tab.click("Pause")
   wait(5s)
-  expect saved(tab).move.activity == :fetching
+  expect saved(tab).move.activity == :going_to_pick
   tab.click("Hurry")
   tab.click("Pause")
-  wait(4s)
+  wait(9s)
   expect tab.is_visible("Come back in October")
 }
 
@@ -88,9 +91,9 @@ test "a reload in the middle of a visit loses no nut" {
   tab.click("Step back")
   wait(2s)
   tab.reload()
-  expect ledger(tab) == "2 0 0 0 0"
+  expect ledger(tab) == "3 0 0 0 0"
   tab.click("Skip ahead")
-  expect ledger(tab) == "0 1 0 1 0"
+  expect ledger(tab) == "0 2 0 1 0"
 }
 
 test "two tabs share one wood, and can't both feed her on the same visit" {
@@ -102,9 +105,9 @@ test "two tabs share one wood, and can't both feed her on the same visit" {
   for _ in 0..2 { first.click("Leave pine nut") }
   first.click("Step back")
   wait(2s)
-  expect ledger(second) == "2 0 0 0 0" and not second.is_visible("Leave acorn")
+  expect ledger(second) == "3 0 0 0 0" and not second.is_visible("Leave acorn")
   first.click("Skip ahead")
-  expect ledger(first) == "0 1 0 1 0" and ledger(second) == "0 1 0 1 0"
+  expect ledger(first) == "0 2 0 1 0" and ledger(second) == "0 2 0 1 0"
   second.click("Come back in October")
   wait(2s)
   expect second.is_visible("Leave acorn") and second.count(css(".food b")) == 0
@@ -116,8 +119,8 @@ test "the game goes on when the browser can't save it" {
   tab.set_storage_full(true)
   for _ in 0..2 { tab.click("Leave pine nut") }
   tab.click("Step back")
-  wait(20s)
-  expect ledger(tab) == "0 1 0 1 0"
+  wait(30s)
+  expect ledger(tab) == "0 2 0 1 0"
 }
 
 test "a damaged save gives a new wood" {
@@ -138,8 +141,29 @@ test "the field notes tell what was skipped, with the latest month first" {
   expect tab.texts(css(".notes li")) == [
     "Nothing has happened yet.",
     "You leave 1 mushroom, and step back.",
+    "1 hazelnut is picked from the wild hazel.",
+    "She buries the hazelnut, 4 hops from the Egg.",
     "She hangs a mushroom on a windy twig to dry.",
   ]
+}
+
+test "a nut that she has no ground for is a meal, and the page says so" {
+  var wood = bare_wood(1)
+  while wood.move.activity != :eating_spare {
+    _ = autumn.leave(edit wood, List.filled(5, :nut(:acorn)))
+    autumn.whistle(edit wood)
+    year.next_month(edit wood)
+    year.advance(edit wood)
+  }
+
+  tab = open_on(wood)
+  line = "She finds no free ground for the acorn, so she eats it."
+  expect text_of(tab, ".news") == line and ledger(tab) == "1 14 0 0 0"
+  wait(5s)
+  expect ledger(tab) == "0 14 1 0 0" and text_of(tab, ".meals p").starts_with("1 meal,")
+  expect text_of(tab, ".news") == "Bramble put away 4 nuts. She ate 1 nut for lack of ground."
+  tab.click("Field notes")
+  expect tab.texts(css(".notes li")).has(line)
 }
 
 test "each season fits a phone" {

@@ -7,7 +7,7 @@ import ./helpers { click_at, open_on, played, saved, text_of }
 with test_tabs
 
 test "when two windows end the same activity at once, the player still has time to whistle" {
-  carrying = played(1, it => it.is_spied_on() and it.move.activity == :carrying)
+  carrying = played(9, it => it.is_spied_on() and it.move.activity == :carrying)
   var digging = copy carrying
   year.advance(edit digging)
   expect digging.is_spied_on()
@@ -44,8 +44,8 @@ fn buttons_at(occasion: Occasion) -> List<Text> {
 test "neither a button nor the clock changes a wood that this window hasn't shown" {
   set_time_limit(2m)
   occasion = each(Occasion.all)
-  shown = played(1, it => is_at(occasion, it))
-  newer = played(1, it => it.year == 2 and is_at(occasion, it))
+  shown = played(9, it => is_at(occasion, it))
+  newer = played(9, it => it.year == 2 and is_at(occasion, it))
   tab = open_on(shown)
   for button in buttons_at(occasion) {
     tab.store(:local, "wood", json.encode(newer), is_heard: false)
@@ -65,7 +65,7 @@ test "neither a button nor the clock changes a wood that this window hasn't show
 test "holding a key on a button does no more to the wood than pressing it once" {
   set_time_limit(2m)
   occasion = each(Occasion.all)
-  start = played(1, it => is_at(occasion, it))
+  start = played(9, it => is_at(occasion, it))
   tab = open_on(start)
   for button in buttons_at(occasion) {
     for key in ["enter", "space"] {

@@ -1,4 +1,4 @@
-import test_tabs { css, wait }
+import test_tabs { becomes_true, css, wait }
 import ./helpers { ledger, open_on, played, saved, text_of }
 import ./rules/wood { Wood }
 
@@ -29,6 +29,7 @@ test "the wood waits while the guide is open" {
 }
 
 test "a new wood takes the old one's place only if the player is sure" {
+  set_time_limit(2m)
   tab = open_on(played(1, it => it.year == 2 and it.move.activity == :digging))
   tab.click("Pause")
   tab.click("Guide")
@@ -40,6 +41,5 @@ test "a new wood takes the old one's place only if the player is sure" {
   expect text_of(tab, ".calendar p") == "Year 1 · Bramble" and ledger(tab) == "0 0 0 0 0"
   expect saved(tab).family.is_empty() and tab.count(css("dialog[open]")) == 0
   tab.click("Leave nothing")
-  wait(1s)
-  expect tab.is_visible("Come back in October")
+  expect becomes_true(30s, () => tab.is_visible("Come back in October"))
 }

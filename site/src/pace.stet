@@ -7,10 +7,11 @@ pub fn seconds(wood: Wood) -> F64 {
   usual = match wood.move.activity {
     :fetching | :carrying | :taking_up(_) | :seeking(_) | :heading_for(_) | :going_home =>
       0.45 + wood.move.from.distance(wood.move.to) / running_speed
+    :going_to_pick | :bringing => 0.45 + wood.move.from.distance(wood.move.to) / running_speed
     :settling if wood.month is :january | :april => 3.6
-    :digging | :probing(_) => 1.1
+    :picking | :digging | :probing(_) => 1.1
     :settling | :eating | :eating_other(_) | :puzzled => 1.6
-    :covering(_) | :recalling => 2.2
+    :covering(_) | :eating_spare | :recalling => 2.2
     :hanging(_) | :nibbling(_) => 3.0
     :waiting | :resting => 2.0
   }

@@ -33,17 +33,17 @@ test "January's gale lays a tree on the ground, where she will see it" {
 }
 
 test "each place that she digs leaves a pit, and the summary agrees with the ledger" {
-  wood = played(1, it => it.month == :december and it.move.activity == :waiting)
+  wood = played(0, it => it.month == :december and it.move.activity == :waiting)
   tab = open_on(wood)
-  expect ledger(tab) == "0 7 0 5 0"
+  expect ledger(tab) == "0 12 0 3 0"
   tab.click("Watch her search")
   tab.click("Skip ahead")
   wait(400ms)
 
-  // She looks for a third of her twelve nuts, and jays have had two of September's four.
+  // She looks for a third of her fifteen nuts, and jays have had two of September's five.
   expect text_of(tab, ".news")
-    == "Bramble ate 2 nuts and 1 mushroom. She looked in vain for 2 nuts."
-  expect ledger(tab) == "0 5 2 5 0"
+    == "Bramble ate 3 nuts and 1 mushroom. She looked in vain for 2 nuts."
+  expect ledger(tab) == "0 9 3 3 0"
   for pit in helpers.saved(tab).pits { expect color_at(tab, point_of(pit) + at(0, 1)).b < 150 }
 }
 
@@ -58,7 +58,7 @@ test "a thick forest in a snowstorm draws without a hitch" {
 }
 
 test "in a year when jays stole only acorns, they're blamed only for acorns" {
-  tab = open_on(played(30, it => it.month == :april))
+  tab = open_on(played(25, it => it.month == :april))
   tab.click("Field notes")
   notes = tab.texts(test_tabs.css(".notes li"))
   expect notes.filter(line => line.contains("steals"))

@@ -30,7 +30,7 @@ test "a whistle saves the nut, however often it's pressed" {
   expect saved(tab).journal.count(event => event == :whistled) == 1
   wait(3s)
   expect text_of(tab, ".news") == "She pats down an empty hole, with the acorn still in her mouth."
-  expect ledger(tab) == "4 0 0 0 0"
+  expect ledger(tab) == "5 0 0 0 0"
   wait(5s)
   expect saved(tab).journal.has(:jay_fooled) and not saved(tab).journal.has(:robbed(:acorn))
 }
@@ -38,11 +38,11 @@ test "a whistle saves the nut, however often it's pressed" {
 test "without a whistle, the nut is buried and then stolen" {
   tab = open_on(spied_on())
   wait(3s)
-  expect ledger(tab) == "3 1 0 0 0"
+  expect ledger(tab) == "4 1 0 0 0"
   expect text_of(tab, ".hint") == "It’s too late to whistle. The jay saw where it went."
   expect tab.attribute("Whistle", "aria-disabled") == "true"
   wait(5s)
-  expect ledger(tab) == "3 0 0 1 0"
+  expect ledger(tab) == "4 0 0 1 0"
   expect text_of(tab, ".news") == "The jay steals the acorn behind her back."
 }
 

@@ -15,7 +15,7 @@ test "a save that doesn't hang together gives a new wood, and is set aside" {
   expect text_of(tab, "[aria-current]") == "Sep" and ledger(tab) == "0 0 0 0 0"
   tab.click("Leave acorn")
   tab.click("Step back")
-  expect ledger(tab) == "1 0 0 0 0" and tab.stored(:local, "wood.unread") == json.encode(wood)
+  expect ledger(tab) == "2 0 0 0 0" and tab.stored(:local, "wood.unread") == json.encode(wood)
 }
 
 test "the player is told that a save can't be read, until they play on in the new wood" {

@@ -12,6 +12,7 @@ pub fn describe(event: Event, name: Str) -> Text {
     :left_food(0, 0) => "You leave nothing today."
     :left_food(nuts, mushrooms) =>
       "You leave {listed(amounts([(nuts, "nut"), (mushrooms, "mushroom")]))}, and step back."
+    :picked(kind, tree) => picked_from([tree], kind)
     :built_cairn => "You pile up a cairn, too tall for any snow to hide."
     :jay_landed(perch) => "A jay lands on {perch}. {name} hasn’t seen it!"
     :spotted_jay => "{name} spots the jay, and digs on as if she hadn’t."
@@ -21,6 +22,7 @@ pub fn describe(event: Event, name: Str) -> Text {
     :faked(kind) => "She pats down an empty hole, with the {kind.label} still in her mouth."
     :robbed(kind) => "The jay steals the {kind.label} behind her back."
     :jay_fooled => "The jay digs up nothing at all, and leaves in a huff."
+    :ate_spare(kind) => "She finds no free ground for the {kind.label}, so she eats it."
     :hung(twig) => "She hangs a mushroom on a {breeze_word(twigs.breezes[twig])} twig to dry."
     :molded(count) =>
       "{count.with_noun("mushroom", "mushrooms")} didn’t dry in time, and went moldy."
@@ -36,6 +38,11 @@ pub fn describe(event: Event, name: Str) -> Text {
     :spring_came(seedlings, kits) =>
       "{name} has {kits.with_noun("kit", "kits")}, and {sprouting(seedlings)}."
   }
+}
+
+fn picked_from(trees: [Text], kind: NutKind) -> Text {
+  nuts = trees.size.with_noun("{kind.label} is", "{kind.label}s are")
+  "{nuts} picked from {listed(trees)}."
 }
 
 fn one(kind: NutKind) -> Text {
@@ -101,6 +108,7 @@ pub fn news(wood: Wood) -> Text {
   if wood.move.activity is :hanging(_) { return "She carries a mushroom up the home oak." }
   if wood.move.activity is :nibbling(_) { return "She climbs up for a dried mushroom." }
   latest = events.last() else return greeting(wood)
+  if latest is :picked(kind, _) { return harvest_news(events, kind, wood) }
   if wood.move.activity is not :settling | :waiting or latest is :swept(_) {
     return describe(latest, name)
   }
@@ -112,6 +120,17 @@ pub fn news(wood: Wood) -> Text {
   } else {
     others + [describe(:felled(listed(fallen)), name)]
   }).join(" ")
+}
+
+// The notes have the whole crop as soon as you step back, but it's news once the pickers get there.
+fn harvest_news(events: [Event], kind: NutKind, wood: Wood) -> Text {
+  gift = events.first_where(event => event is :left_food(_, _))
+  if wood.move.activity == :going_to_pick and gift is some(left) {
+    return describe(left, wood.squirrel())
+  }
+
+  trees = events.filter_map(event => if event is :picked(_, tree) { some(tree) } else { none })
+  picked_from(trees, kind)
 }
 
 fn greeting(wood: Wood) -> Text {
@@ -131,7 +150,10 @@ fn summary(events: [Event], wood: Wood) -> Text {
     mushrooms = events.count(event => event is :hung(_))
     stolen = amounts([(events.count(event => event is :robbed(_)), "nut")])
     theft = if stolen.is_empty() { "" } else { " Jays stole {listed(stolen)}." }
-    "{wood.squirrel()} put away {listed(amounts([(nuts, "nut"), (mushrooms, "mushroom")]))}.{theft}"
+    spare = amounts([(events.count(event => event is :ate_spare(_)), "nut")])
+    meal = if spare.is_empty() { "" } else { " She ate {listed(spare)} for lack of ground." }
+    stores = listed(amounts([(nuts, "nut"), (mushrooms, "mushroom")]))
+    "{wood.squirrel()} put away {stores}.{meal}{theft}"
   } else {
     nuts = events.count(event => event is :found(_) | :found_other(_))
     mushrooms = events.count(event => event == :ate_mushroom)
@@ -150,7 +172,7 @@ pub fn on_twigs(hung: Twigs) -> Text {
 
 pub fn prospects(wood: Wood) -> Text {
   meals = wood.meals()
-  if wood.month.season == :autumn {
+  if wood.month.season == :autumn and meals == 0 {
     return "The better she eats in winter, the more kits in spring."
   }
 

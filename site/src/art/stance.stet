@@ -31,6 +31,8 @@ pub fn of(frame: Frame) -> Stance {
     :settling | :waiting | :resting => Stance { ..still, faces_left: false }
     :fetching | :carrying | :taking_up(_) | :seeking(_) | :heading_for(_) | :going_home =>
       running(frame)
+    :going_to_pick | :bringing => running(frame)
+    :picking => still
     :digging | :probing(_) => Stance {
       ..still,
       pose: still.pose.toward(digging(frame.clock), engaged),
@@ -40,6 +42,7 @@ pub fn of(frame: Frame) -> Stance {
       Stance { ..still, pose: still.pose.toward(digging(frame.clock * 0.5), patting) }
     }
     :eating | :eating_other(_) => Stance { ..still, pose: nibbling(frame.clock) }
+    :eating_spare => Stance { ..still, feet: footing(here), pose: nibbling(frame.clock) }
     :recalling => Stance { ..still, pose: Pose { ..still.pose, nod: -0.35 * engaged } }
     :puzzled => Stance { ..still, faces_left: move.faces_left != (0.3 < frame.progress < 0.65) }
     :hanging(twig) | :nibbling(twig) => climbing(frame, twig)
@@ -53,15 +56,17 @@ fn running(frame: Frame) -> Stance {
   ground = from.toward(to, (part + ease(part)) / 2.0)
   bounds = max(((to - from).length() / bound_length).round(), 1.0)
   speed = min(phase(frame.progress, 0, 0.1), phase(frame.progress, 1, 0.9))
-
-  // She hops up onto the stump whenever her way leads over it.
-  on_stump = ease(phase((ground - point_of(glade.stump)).length(), 90, 45))
   Stance {
     ground,
-    feet: ground + stones.stump_top * on_stump,
+    feet: footing(ground),
     pose: sitting(frame.clock).toward(bounding(part * bounds), speed),
     faces_left: move.faces_left,
   }
+}
+
+// She hops up onto the stump whenever her way leads over it.
+fn footing(ground: Point) -> Point {
+  ground + stones.stump_top * ease(phase((ground - point_of(glade.stump)).length(), 90, 45))
 }
 
 // She goes up the trunk and along the twig, pauses, and comes back the same way.
@@ -87,7 +92,7 @@ pub fn held(frame: Frame) -> Food? {
   match frame.wood.move.activity {
     :carrying | :digging => nut
     :covering(hole) if frame.wood.pantry.holes[hole].is_decoy => nut
-    :eating | :eating_other(_) if frame.progress < 0.85 => nut
+    :eating | :eating_other(_) | :eating_spare if frame.progress < 0.85 => nut
     :taking_up(_) => :mushroom
     :hanging(_) if frame.progress < 0.55 => :mushroom
     :nibbling(_) if 0.34 < frame.progress < 0.62 => :mushroom

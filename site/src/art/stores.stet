@@ -11,8 +11,11 @@ import ./stage { Point, at, phase, point_of, scale_at }
 import ./stance
 import ./stones
 
-// From the back of the stump to the front.
-const places = [at(-15, -17), at(17, -17), at(-33, -9), at(35, -9), at(1, -4)]
+// Five places from the back of the stump to the front, and six between them for a whole day's crop.
+const places = [
+  at(-15, -17), at(17, -17), at(-33, -9), at(35, -9), at(1, -4), at(1, -21), at(-17, -2),
+  at(19, -2), at(-32, 2), at(34, 2), at(0, 7),
+]
 
 pub fn stump(pen: Pen, frame: Frame) {
   pen.place(point_of(glade.stump), () => {
@@ -36,7 +39,7 @@ fn on_stump(frame: Frame) -> List<Food> {
 
   left = List.filled(wood.fresh_mushrooms, Food.mushroom)
     + wood.pantry.carried().reversed().map(kind => Food.nut(kind))
-  has_one = stance.held(frame) is not none or wood.move.activity is :hanging(_)
+  has_one = stance.held(frame) is not none or wood.move.activity is :hanging(_) | :eating_spare
   left[..left.size - (if has_one { 1 } else { 0 })]
 }
 

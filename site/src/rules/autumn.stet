@@ -1,5 +1,6 @@
 // What the player can do in autumn, and how the squirrel and the jays answer.
 import random { Rng }
+import ./crops
 import ./food { Food, NutKind }
 import ./glade { Glade }
 import ./hiding
@@ -22,7 +23,7 @@ pub fn can_leave(wood: Wood, offering: [Food]) -> Bool {
     and offering.count(food => food == :mushroom) <= wood.twigs.count(:bare)
 }
 
-// Puts food on the stump, and starts her off.
+// Puts food on the stump, with the day's crop after it, and starts her off.
 pub fn leave(edit wood: Wood, offering: [Food]) -> Bool {
   claim wood.memories == old wood.memories and wood.pantry.holes == old wood.pantry.holes
   claim if is_sound(old wood) { is_sound(wood) }
@@ -32,6 +33,7 @@ pub fn leave(edit wood: Wood, offering: [Food]) -> Bool {
     wood.pantry.nuts
       == old wood.pantry.nuts
         + food.nuts_in(offering).map(kind => pantry.Nut { kind, year: wood.year, fate: :carried })
+        + crops.harvest(old wood)
   }
 
   if not can_leave(wood, offering) { return false }
@@ -40,7 +42,14 @@ pub fn leave(edit wood: Wood, offering: [Food]) -> Bool {
   prove wood.pantry.carried().size == (old wood).pantry.carried().size + kinds.size
   wood.fresh_mushrooms = offering.size - kinds.size
   wood.journal.push(:left_food(kinds.size, wood.fresh_mushrooms))
-  fetch_next(edit wood)
+  trees = crops.due(wood)
+  for place in trees { crops.pick(edit wood, place) }
+  if trees.first() is some(hers) {
+    wood.move = wood.move.then(:going_to_pick, to: wood.glade.landmarks[hers].spot)
+  } else {
+    fetch_next(edit wood)
+  }
+
   prove if is_sound(old wood) { soundness.memories_fit(wood) }
   true
 }
@@ -95,7 +104,9 @@ pub fn pick_up(edit wood: Wood, edit rng: Rng) {
 
   if wood.pantry.carried().first() is some(kind) {
     carry_off(edit wood, kind, edit rng)
-    if wood.jay == :away and rng.chance(kind.jay_chance) { land_jay(edit wood) }
+    if wood.is_burying() and wood.jay == :away and rng.chance(kind.jay_chance) {
+      land_jay(edit wood)
+    }
   } else {
     twig = wood.twigs.breeziest_bare() else panic("a mushroom was left with no twig for it")
     wood.move = wood.move.then(:taking_up(twig), to: glade.home)
@@ -104,7 +115,21 @@ pub fn pick_up(edit wood: Wood, edit rng: Rng) {
 
 fn carry_off(edit wood: Wood, kind: NutKind, edit rng: Rng) {
   spot = hiding.choose_spot(kind, wood.memories + wood.decoys, wood.glade.sightings(), edit rng)
-  wood.move = wood.move.then(:carrying, to: spot)
+  if spot is some(free) {
+    wood.move = wood.move.then(:carrying, to: free)
+  } else {
+    wood.journal.push(:ate_spare(kind))
+    wood.move = wood.move.then(:eating_spare)
+  }
+}
+
+pub fn eat_spare(edit wood: Wood) {
+  claim if is_sound(old wood) and old wood.move.activity == :eating_spare {
+    is_sound(wood) and tell_the_truth(wood, old wood)
+  }
+
+  wood.pantry.eat()
+  fetch_next(edit wood)
 }
 
 // A jay takes the nearest perch that isn't right on top of her.

@@ -1,5 +1,6 @@
 import ./pantry { Tally, tally }
-import ./year { advance, finish_visit, is_busy }
+import ./players { bare_wood }
+import ./year { advance, finish_visit, is_busy, next_month }
 
 const acorns: List<Food> = List.filled(5, :nut(:acorn))
 
@@ -19,8 +20,8 @@ test "a jay that she never notices steals the nut, and she still remembers the p
   var wood = spied_on()
   finish_visit(edit wood)
   expect tally(wood.pantry.nuts)
-    == Tally { carried: 0, buried: 0, eaten: 0, stolen: 1, sprouted: 0 }
-  expect wood.memories.size == 1
+    == Tally { carried: 0, buried: 1, eaten: 0, stolen: 1, sprouted: 0 }
+  expect wood.memories.map(it => it.kind) == [NutKind.acorn, :hazelnut]
 }
 
 test "a whistle at the last moment makes the hole a decoy, and the nut goes elsewhere" {
@@ -28,10 +29,11 @@ test "a whistle at the last moment makes the hole a decoy, and the nut goes else
   watched = wood.move.to
   whistle(edit wood)
   finish_visit(edit wood)
-  [cache] = wood.pantry.caches() else panic("the nut should be buried")
+  [cache, picked] = wood.pantry.caches() else panic("both nuts should be buried")
   expect not cache.spot.is_within(40, watched)
   expect wood.journal.has(:faked(:acorn)) and wood.journal.has(:jay_fooled)
-  expect wood.memories.flat_map(it => it.dig_sites(wood.glade.sightings())) == [cache.spot]
+  expect wood.memories.flat_map(it => it.dig_sites(wood.glade.sightings()))
+    == [cache.spot, picked.spot]
 }
 
 test "a whistle is too late once the nut is in the ground" {
@@ -50,7 +52,7 @@ test "a player who always whistles never loses a nut" (seed: Int) {
     advance(edit wood)
   }
 
-  expect wood.pantry.caches().size == 5
+  expect wood.pantry.caches().size == 6
 }
 
 test "the stump holds five things, and each mushroom needs a twig" {
@@ -70,4 +72,32 @@ test "there's one cairn a year, and it needs open ground" {
   expect not build_cairn(edit wood, glade.home.moved(20, 0))
   expect build_cairn(edit wood, Spot { x: 300, y: 600 })
   expect not build_cairn(edit wood, Spot { x: 680, y: 610 })
+}
+
+test "with only the home oak, every visit ends, and she eats the nuts that she has no ground for" {
+  var spare = 0, after_a_decoy = 0
+  for seed in 0..20 {
+    var wood = bare_wood(seed)
+    while wood.month != :december {
+      expect leave(edit wood, acorns)
+      while is_busy(wood) {
+        was_covering = wood.move.activity is :covering(_)
+        whistle(edit wood)
+        advance(edit wood)
+        expect is_sound(wood)
+        if was_covering and wood.move.activity == :eating_spare { after_a_decoy += 1 }
+      }
+
+      next_month(edit wood)
+      finish_visit(edit wood)
+    }
+
+    eaten = wood.journal.count(event => event == :ate_spare(:acorn))
+    expect tally(wood.pantry.nuts)
+      == Tally { carried: 0, buried: 15 - eaten, eaten, stolen: 0, sprouted: 0 }
+    expect wood.meals() == eaten
+    spare += eaten
+  }
+
+  expect spare > 20 and after_a_decoy > 0
 }

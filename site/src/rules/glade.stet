@@ -11,10 +11,11 @@ pub const stump = Spot { x: 520, y: 545 }
 // The middle of a fallen trunk is this far from its roots.
 pub const half_a_log = 60
 
-// A tree of this age is tall enough for a gale to fell.
+// A tree of this age bears nuts, and is tall enough for a gale to fell.
 pub const grown_age = 2
 
-pub data Tree { kind: NutKind, age: Int }
+// `picked_in` has the year of each nut that it has given.
+pub data Tree { kind: NutKind, age: Int, picked_in: List<Int> = [] }
 pub Tree is Json
 
 // A stone's height is in paws, as the snow's depth is. A log's `reach` is negative if it fell to

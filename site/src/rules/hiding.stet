@@ -36,13 +36,16 @@ const kept_clear = [
   home.moved(0, -170),
 ]
 
-pub fn choose_spot(kind: NutKind, used: [Memory], seen: [Sighting], edit rng: Rng) -> Spot {
-  claim can_dig(result, used, seen)
+// This is none if she finds no free ground.
+pub fn choose_spot(kind: NutKind, used: [Memory], seen: [Sighting], edit rng: Rng) -> Spot? {
+  claim if result is some(found) { can_dig(found, used, seen) }
 
   // Whichever hole a memory is of, the new one is clear of it.
-  claim every memory in used {
-    every hole: Spot {
-      not memory.is_true_of(hole, seen) or not hole.is_within(elbow_room, result)
+  claim if result is some(found) {
+    every memory in used {
+      every hole: Spot {
+        not memory.is_true_of(hole, seen) or not hole.is_within(elbow_room, found)
+      }
     }
   }
 
@@ -57,7 +60,7 @@ pub fn choose_spot(kind: NutKind, used: [Memory], seen: [Sighting], edit rng: Rn
     if count >= places_considered and best is some(chosen) { return chosen }
   }
 
-  panic("the glade has no free ground")
+  none
 }
 
 fn can_dig(spot: Spot, used: [Memory], seen: [Sighting]) -> Bool {

@@ -22,6 +22,7 @@ test "she'd sooner squeeze in among the stones than dig on the ground of an old 
   far = List.filled_by(3, i => Sighting { landmark: i, spot: corners[i] })
   near = List.filled_by(stones.size, i => Sighting { landmark: 3 + i, spot: stones[i] })
   spot = choose_spot(:acorn, holes.map(hole => memorize(:acorn, hole, far)), far + near, edit rng)
+    else panic("she found no ground")
   expect holes.all(hole => hole.distance(spot) > 36.0)
   expect stones.all(stone => stone.distance(spot) > 30.0)
 }

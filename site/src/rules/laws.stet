@@ -70,13 +70,13 @@ pub spec fn finds_by_digging(after: Wood, before: Wood) -> Bool {
 }
 
 // A nut that she doesn't dig up stays in the ground to sprout, unless a jay raids that very hole.
-// She eats nothing but what she has just dug up.
+// She eats nothing but what she has just dug up, or has found no ground for.
 pub spec fn loses_no_nut(after: Wood, before: Wood) -> Bool {
   every i, nut in before.pantry.nuts {
     after.pantry.nuts.get(i) is some(now)
       and (now.fate == nut.fate or match now.fate {
         :stolen => before.jay is :raiding(_, hole) and nut.fate == :buried(hole)
-        :eaten => before.move.activity is :eating | :eating_other(_)
+        :eaten => before.move.activity is :eating | :eating_other(_) | :eating_spare
         :sprouted => false
         :carried | :buried(_) => true
       })

@@ -1,6 +1,6 @@
 // What has to have happened for each line of the field notes to be true. Only proofs use this.
 import ./food { NutKind }
-import ./pantry { Fate, Hole, Nut, sniff_range }
+import ./pantry { Fate, Hole, sniff_range }
 import ./wood { Event, Wood }
 
 // The notes have only grown, and all that they've gained is true of this step.
@@ -25,6 +25,8 @@ pub spec fn is_true(event: Event, after: Wood, before: Wood) -> Bool {
       and loot == kind
       and moved(kind, :buried(hole), :stolen, after, before)
     :jay_fooled => after.jay is :leaving(_, none)
+    :ate_spare(kind) =>
+      after.move.activity == :eating_spare and after.pantry.carried().first() == kind
     :found(kind) =>
       is_after(kind, before) and moved(kind, :buried(before.hole_of(0)), :carried, after, before)
     :found_other(kind) => before.is_searching() and any i, nut in before.pantry.nuts {
@@ -36,7 +38,7 @@ pub spec fn is_true(event: Event, after: Wood, before: Wood) -> Bool {
     :found_robbed(kind) => is_after(kind, before)
       and before.pantry.holes[before.hole_of(0)].is_robbed
       and before.pantry.holes[before.hole_of(0)].spot.is_within(sniff_range, before.move.to)
-      and before.pantry.nuts.has(Nut { kind, year: before.year, fate: :stolen })
+      and before.pantry.shows_theft(kind, before.year)
     :gave_up(kind) => is_after(kind, before) and after.move.activity == :puzzled
     :recalled(kind, _) => is_after(kind, after)
     else => true  // The other lines are only tested.

@@ -1,5 +1,5 @@
-// The truth about every nut that was ever left, and about this year's holes. Only this file can
-// change a nut's fate.
+// The truth about every nut that was ever left or picked, and about this year's holes. Only this
+// file can change a nut's fate.
 import json { Json }
 import ./food { NutKind }
 import ./spot { Spot }
@@ -10,8 +10,11 @@ pub const sniff_range = 18
 pub type Fate = carried | buried(hole: Int) | eaten | stolen | sprouted
 pub Fate is Json
 
-pub data Nut { kind: NutKind, year: Int, fate: Fate }
+// `tree` names the tree that it was picked from, and is none for a gift of the player's.
+pub data Nut { kind: NutKind, year: Int, fate: Fate, tree: Text? = none }
 pub Nut is Json
+
+pub fn Nut.is_picked(self) -> Bool { @tree is not none }
 
 // A decoy is a hole that she dug while she knew that a jay was watching.
 pub data Hole { spot: Spot, is_decoy: Bool, is_robbed: Bool = false }
@@ -44,11 +47,11 @@ pub spec fn accounts_for(after: [Nut], before: [Nut]) -> Bool {
   }
 }
 
-pub fn Pantry.receive(edit self, kind: NutKind, year: Int) {
+pub fn Pantry.receive(edit self, kind: NutKind, year: Int, tree: Text? = none) {
   claim @holes == old @holes
-  claim @nuts == old @nuts + [Nut { kind, year, fate: :carried }]
+  claim @nuts == old @nuts + [Nut { kind, year, fate: :carried, tree }]
 
-  @nuts.push(Nut { kind, year, fate: :carried })
+  @nuts.push(Nut { kind, year, fate: :carried, tree })
 }
 
 // The nuts that are on the stump or in her mouth. She deals with them in this order.
@@ -121,7 +124,11 @@ pub spec fn real_among(holes: [Hole]) -> [Int] {
 // robbed, the ledger has to show the theft.
 pub fn Pantry.had(self, hole: Int, kind: NutKind, year: Int) -> Bool {
   @nuts.all(nut => nut.fate != :buried(hole) or nut.kind == kind)
-    and (not @holes[hole].is_robbed or @nuts.has(Nut { kind, year, fate: :stolen }))
+    and (not @holes[hole].is_robbed or @shows_theft(kind, year))
+}
+
+pub fn Pantry.shows_theft(self, kind: NutKind, year: Int) -> Bool {
+  @nuts.any(nut => nut.kind == kind and nut.year == year and nut.fate == :stolen)
 }
 
 // What she turns up by digging in the snow.

@@ -1,13 +1,47 @@
 // A player for the tests of the rules, who gets through whole years.
 import random { Rng }
 import ./autumn
+import ./calendar { squirrel_name }
 import ./food { Food }
+import ./glade { Tree }
 import ./spot { Spot }
 import ./winter
-import ./wood { Wood }
+import ./wood { Generation, Wood }
 import ./year
 
 const pocket: List<Food> = [:nut(:acorn), :nut(:acorn), :nut(:hazelnut), :nut(:pine_nut), :mushroom]
+
+// With nothing but the home oak to measure from, she soon runs out of ground that she can trust.
+pub fn bare_wood(seed: Int) -> Wood {
+  var wood = Wood(seed)
+  wood.glade.landmarks.truncate(1)
+  wood
+}
+
+// It's October of year 9, after a spring with this many kits. The only trees are six oaks, which
+// sprouted in years 2 to 7, and have given 3, 1, 1, 1, 0 and 0 nuts.
+pub fn six_oaks(kits: Int) -> Wood {
+  var wood = Wood {
+    ..Wood(1),
+    year: 9,
+    month: :october,
+    journal: [:month_began(:october)],
+    family: List.filled(8, Generation { mushrooms: 0, kits }),
+  }
+
+  wood.glade.landmarks.retain(it => it.form is not :tree(_))
+  for i, given in [3, 1, 1, 1, 0, 0] {
+    oak = Tree {
+      kind: :acorn,
+      age: 6 - i,
+      picked_in: List.filled_by(given, nth => 9 - given + nth),
+    }
+
+    wood.glade.add("{squirrel_name(2 + i)}’s oak", Spot { x: 370 + 115 * i, y: 170 }, :tree(oak))
+  }
+
+  wood
+}
 
 // Does one thing at random, and mostly one that moves the year along.
 pub fn play_on(edit wood: Wood, edit rng: Rng) {

@@ -5,7 +5,7 @@ import ./hiding { elbow_room }
 import ./memory { Memory, clues_kept, most_tries }
 import ./pantry { Pantry }
 import ./spot { ground_depth, ground_width }
-import ./spring { meals_for_a_kit }
+import ./spring { most_kits }
 import ./twigs { breezes }
 import ./wood { Event, Wood }
 
@@ -24,7 +24,7 @@ pub fn parts_are_in_range(wood: Wood) -> Bool {
   wood.glade.is_sound()
     and wood.twigs.is_sound()
     and wood.journal.all(event => event is not :hung(twig) or 0 <= twig < breezes.size)
-    and wood.family.all(year => 1 <= year.kits <= 1 + meals_for_a_kit.size)
+    and wood.family.all(year => 1 <= year.kits <= most_kits)
     and wood.memories.all(is_plausible)
     and wood.decoys.all(is_plausible)
     and wood.searches_due >= 0
@@ -40,7 +40,8 @@ fn is_plausible(memory: Memory) -> Bool {
 // is left on the stump or in her mouth.
 pub fn activity_fits(wood: Wood) -> Bool {
   (nuts, mushrooms) = (wood.pantry.carried().size, wood.fresh_mushrooms)
-  if not (0 <= mushrooms <= wood.twigs.count(:bare) and nuts + mushrooms <= stump_room) {
+  if not (0 <= mushrooms <= wood.twigs.count(:bare)
+      and nuts + mushrooms <= stump_room + most_kits) {
     return false
   }
 
@@ -49,8 +50,9 @@ pub fn activity_fits(wood: Wood) -> Bool {
   match wood.move.activity {
     :settling | :going_home | :resting => nuts + mushrooms == 0
     :waiting => nuts + mushrooms == 0 and wood.month != :april
+    :going_to_pick | :picking | :bringing => is_autumn and nuts > 0
     :fetching => is_autumn and nuts + mushrooms > 0
-    :carrying | :digging => is_autumn and nuts > 0
+    :carrying | :digging | :eating_spare => is_autumn and nuts > 0
     :covering(hole) => is_autumn and 0 <= hole < wood.pantry.holes.size
     :taking_up(twig) | :hanging(twig) =>
       is_autumn and mushrooms > 0 and wood.twigs.all.get(twig) == :bare

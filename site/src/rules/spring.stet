@@ -9,9 +9,10 @@ import ./wood { Generation, Wood }
 
 // She always has one kit, and another for each of these numbers of meals that she reaches.
 pub const meals_for_a_kit = [4, 8, 11, 16, 21]
+pub const most_kits = 1 + meals_for_a_kit.size
 
 pub fn kits_after(meals: Int) -> Int {
-  claim 1 <= result <= 1 + meals_for_a_kit.size
+  claim 1 <= result <= most_kits
 
   1 + meals_for_a_kit.count(needed => meals >= needed)
 }

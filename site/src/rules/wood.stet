@@ -15,12 +15,16 @@ pub const porch = Spot { x: 235, y: 320 }
 
 // What the squirrel is doing. An activity takes effect when it ends.
 pub type Activity =
-  | settling  // The month has just begun.
-  | waiting   // It's the player's turn.
+  | settling       // The month has just begun.
+  | waiting        // It's the player's turn.
+  | going_to_pick  // Her brothers and sisters do these three with her, each at their own tree.
+  | picking
+  | bringing
   | fetching
   | carrying
   | digging
   | covering(hole: Int)
+  | eating_spare  // She has found no ground for the nut.
   | taking_up(twig: Int)
   | hanging(twig: Int)
   | recalling
@@ -62,6 +66,7 @@ pub Jay is Json
 pub type Event =
   | month_began(Month)
   | left_food(nuts: Int, mushrooms: Int)
+  | picked(kind: NutKind, tree: Text)
   | built_cairn
   | jay_landed(perch: Text)
   | spotted_jay
@@ -70,6 +75,7 @@ pub type Event =
   | faked(NutKind)
   | robbed(NutKind)
   | jay_fooled
+  | ate_spare(NutKind)
   | hung(twig: Int)
   | molded(count: Int)
   | snowed(hidden: Int)
@@ -150,6 +156,8 @@ pub fn Wood.meals(self) -> Int { pantry.tally(@nuts_of(@year)).eaten + @mushroom
 pub fn Wood.outcome(self) -> Generation? {
   if @month == :april { @family.last() } else { none }
 }
+
+pub fn Wood.is_harvesting(self) -> Bool { @move.activity is :going_to_pick | :picking | :bringing }
 
 pub fn Wood.is_burying(self) -> Bool { @move.activity is :carrying | :digging }
 

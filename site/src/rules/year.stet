@@ -1,6 +1,7 @@
 // Moves the wood along, one activity at a time.
 import random
 import ./autumn
+import ./glade
 import ./laws
 import ./notes
 import ./pantry { accounts_for }
@@ -66,10 +67,14 @@ fn end_activity(edit wood: Wood, edit rng: random.Rng) {
   match wood.move.activity {
     :waiting | :resting => {}
     :settling => wood.move = wood.move.then(if wood.month == :april { :resting } else { :waiting })
+    :going_to_pick => wood.move = wood.move.then(:picking)
+    :picking => wood.move = wood.move.then(:bringing, to: glade.stump)
+    :bringing => wood.move = wood.move.then(:fetching)
     :fetching => autumn.pick_up(edit wood, edit rng)
     :carrying => autumn.start_digging(edit wood, edit rng)
     :digging => autumn.finish_hole(edit wood)
     :covering(hole) => autumn.leave_hole(edit wood, hole, edit rng)
+    :eating_spare => autumn.eat_spare(edit wood)
     :taking_up(twig) => wood.move = wood.move.then(:hanging(twig))
     :hanging(twig) => autumn.hang(edit wood, twig)
     :recalling => winter.seek(edit wood, 0)

@@ -69,7 +69,8 @@ test "over thirty years the forest grows but never chokes, and no two holes are 
   }
 
   counts = tally(wood.pantry.nuts)
-  expect counts.eaten + counts.stolen + counts.sprouted == 30 * 12
+  picked = wood.pantry.nuts.count(nut => nut.is_picked())
+  expect counts.eaten + counts.stolen + counts.sprouted == 30 * 12 + picked
   expect counts.eaten > counts.stolen > 0 and counts.sprouted >= 30
   expect wood.glade.trees().size >= 10
 }
@@ -101,7 +102,7 @@ test "whatever the player does, and whenever, the books balance and the wood can
       :turn => next_month(edit wood)
     }
 
-    expect wood.pantry.nuts.size == given
+    expect wood.pantry.nuts.count(nut => not nut.is_picked()) == given
     expect is_busy(wood) or wood.pantry.carried().is_empty()
     expect json.try_decode<Wood>(json.encode(wood)) == wood
   }
