@@ -62,9 +62,10 @@ h1 { margin: 0; font-size: 1.7rem; letter-spacing: -0.01em }
 .controls button:not(.primary, .ghost):enabled:hover { background: var(--rule) }
 .controls button[aria-pressed="true"] { box-shadow: inset 0 0 0 2px var(--primary) !important }
 
-.narration { min-height: 4.4rem; padding: 0.65rem 1rem 0.6rem }
-.news { font: 1.2rem / 1.3 var(--font-heading) }
+.narration { display: flex; flex-wrap: wrap; align-content: start; justify-content: space-between; column-gap: 1rem; min-height: 4.4rem; padding: 0.65rem 1rem 0.6rem }
+.news { width: 100%; font: 1.2rem / 1.3 var(--font-heading) }
 .hint { color: var(--muted-foreground); font-size: 0.9rem }
+.forecast { color: light-dark(#38772f, #8fd07f); font-size: 0.9rem; font-weight: 600 }
 .urgent .hint { color: var(--primary-text); font-weight: 600 }
 
 .calendar { display: flex; flex-wrap: wrap; align-items: center; gap: 0.3rem 0.9rem; margin-inline-start: auto }

@@ -71,5 +71,6 @@ view Narration() {
         {words.hint(game.wood)}
       }
     </p>
+    if game.wood.awaits_player(:autumn) { <p class="forecast">{words.forecast(game.wood)}</p> }
   </div>
 }

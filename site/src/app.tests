@@ -141,7 +141,7 @@ test "the field notes tell what was skipped, with the latest month first" {
   expect tab.texts(css(".notes li")) == [
     "Nothing has happened yet.",
     "You leave 1 mushroom, and step back.",
-    "1 hazelnut is picked from the wild hazel.",
+    "One hazelnut is picked from the wild hazel.",
     "She buries the hazelnut, 4 hops from the Egg.",
     "She hangs a mushroom on a windy twig to dry.",
   ]

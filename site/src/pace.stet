@@ -1,13 +1,22 @@
 // How long each of the squirrel's activities takes to watch.
+import ./rules/crops
+import ./rules/glade
+import ./rules/spot { Spot }
 import ./rules/wood { Wood }
 
 const running_speed = 330.0
 
+pub fn to_run(from: Spot, to: Spot) -> F64 { 0.45 + from.distance(to) / running_speed }
+
 pub fn seconds(wood: Wood) -> F64 {
   usual = match wood.move.activity {
     :fetching | :carrying | :taking_up(_) | :seeking(_) | :heading_for(_) | :going_home =>
-      0.45 + wood.move.from.distance(wood.move.to) / running_speed
-    :going_to_pick | :bringing => 0.45 + wood.move.from.distance(wood.move.to) / running_speed
+      to_run(wood.move.from, wood.move.to)
+    // The pickers wait for whoever has furthest to go.
+    :going_to_pick | :bringing => {
+      others = crops.under_way(wood).map(tree => to_run(tree.spot, glade.stump))
+      max(to_run(wood.move.from, wood.move.to), others.max() else 0.0) + 0.4
+    }
     :settling if wood.month is :january | :april => 3.6
     :picking | :digging | :probing(_) => 1.1
     :settling | :eating | :eating_other(_) | :puzzled => 1.6

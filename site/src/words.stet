@@ -1,5 +1,6 @@
 // Puts what happens in the wood into sentences.
 import ./rules/calendar { Month, squirrel_name }
+import ./rules/crops
 import ./rules/food { NutKind }
 import ./rules/spring
 import ./rules/twigs { Twigs }
@@ -12,7 +13,7 @@ pub fn describe(event: Event, name: Str) -> Text {
     :left_food(0, 0) => "You leave nothing today."
     :left_food(nuts, mushrooms) =>
       "You leave {listed(amounts([(nuts, "nut"), (mushrooms, "mushroom")]))}, and step back."
-    :picked(kind, tree) => picked_from([tree], kind)
+    :picked(kind, tree) => "One {kind.label} is picked from {tree}."
     :built_cairn => "You pile up a cairn, too tall for any snow to hide."
     :jay_landed(perch) => "A jay lands on {perch}. {name} hasn’t seen it!"
     :spotted_jay => "{name} spots the jay, and digs on as if she hadn’t."
@@ -38,11 +39,6 @@ pub fn describe(event: Event, name: Str) -> Text {
     :spring_came(seedlings, kits) =>
       "{name} has {kits.with_noun("kit", "kits")}, and {sprouting(seedlings)}."
   }
-}
-
-fn picked_from(trees: [Text], kind: NutKind) -> Text {
-  nuts = trees.size.with_noun("{kind.label} is", "{kind.label}s are")
-  "{nuts} picked from {listed(trees)}."
 }
 
 fn one(kind: NutKind) -> Text {
@@ -130,7 +126,8 @@ fn harvest_news(events: [Event], kind: NutKind, wood: Wood) -> Text {
   }
 
   trees = events.filter_map(event => if event is :picked(_, tree) { some(tree) } else { none })
-  picked_from(trees, kind)
+  if trees is [tree] { return "She brings {one(kind)} from {tree} to the stump." }
+  "The family brings {trees.size} {kind.label}s from the {kind.tree}s to the stump."
 }
 
 fn greeting(wood: Wood) -> Text {
@@ -161,6 +158,16 @@ fn summary(events: [Event], wood: Wood) -> Text {
     loss = if missed.is_empty() { "" } else { " She looked in vain for {listed(missed)}." }
     "{wood.squirrel()} ate {listed(amounts([(nuts, "nut"), (mushrooms, "mushroom")]))}.{loss}"
   }
+}
+
+// How many nuts will be picked when the player steps back.
+pub fn forecast(wood: Wood) -> Text {
+  kind = NutKind.all.first_where(it => it.ripens == wood.month) else panic("it isn't autumn")
+  ripe = wood.glade.landmarks.count(it => crops.is_ripe(it, wood))
+  if ripe == 0 { return "No nut will come: no {kind.tree} is ripe." }
+  trees = ripe.with_noun("ripe {kind.tree}", "ripe {kind.tree}s")
+  pickers = crops.pickers(wood).with_noun("picker", "pickers")
+  "{crops.due(wood).size.with_noun("nut", "nuts")} will come: {trees}, {pickers}."
 }
 
 pub fn on_twigs(hung: Twigs) -> Text {

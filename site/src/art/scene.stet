@@ -5,6 +5,7 @@ import ../rules/spot { Spot }
 import ../rules/winter
 import ./clues { Thought }
 import ./frame { Frame }
+import ./harvest { Sibling }
 import ./home_oak
 import ./jay { Bird }
 import ./kits { Kit }
@@ -19,7 +20,7 @@ import ./tracks
 import ./weather
 
 // Whatever stands up from the ground, and so can be in front of something else.
-type Figure = landmark(index: Int) | stump | mushrooms | squirrel | kit(Kit)
+type Figure = landmark(index: Int) | stump | mushrooms | squirrel | sibling(Sibling) | kit(Kit)
 
 pub fn draw(pen: Pen, edit scenery: Scenery, frame: Frame) {
   her = stance.of(frame)
@@ -31,6 +32,7 @@ pub fn draw(pen: Pen, edit scenery: Scenery, frame: Frame) {
   stores.buried_nuts(pen, frame)
   stores.diggings(pen, frame)
   draw_figures(pen, edit scenery, frame, her)
+  harvest.ripe_nuts(pen, frame)
   if frame.wood.month == :april { show_off_seedlings(pen, edit scenery, frame) }
   if jay.of(frame) is some(bird) { spy(pen, bird, her, frame) }
   if not frame.is_calm { weather.draw(pen, frame) }
@@ -48,7 +50,8 @@ fn draw_figures(pen: Pen, edit scenery: Scenery, frame: Frame, her: Stance) {
       :landmark(i) => scenery.draw(pen, frame.wood.glade.landmarks[i], frame, kept_in_view)
       :stump => stores.stump(pen, frame)
       :mushrooms => stores.mushrooms(pen, frame)
-      :squirrel => her.draw(pen, frame)
+      :squirrel => her.draw(pen, frame.clock, stance.held(frame))
+      :sibling(sibling) => sibling.stance.draw(pen, frame.clock, sibling.holding)
       :kit(kit) => kit.draw(pen, frame)
     }
   }
@@ -127,6 +130,7 @@ fn figures(frame: Frame, squirrel: Point) -> List<(F64, Figure)> {
     found.push((point_of(landmark.spot).y, :landmark(i)))
   }
 
+  for it in harvest.siblings(frame) { found.push((it.stance.ground.y + 2.0, :sibling(it))) }
   for kit in kits.of(frame) { found.push((kit.feet.y, :kit(kit))) }
   found
 }

@@ -1,7 +1,9 @@
 // Where the squirrel is in the picture, and what she looks like, partway through an activity.
 import math { pi }
+import ../pace
 import ../rules/food { Food }
 import ../rules/glade
+import ../rules/wood { Move }
 import ./frame { Frame }
 import ./home_oak
 import ./pen { Pen }
@@ -9,11 +11,11 @@ import ./squirrel { Pose, bounding, digging, nibbling, sitting }
 import ./stage { Point, at, ease, phase, point_of, scale_at }
 import ./stones
 
-const size = 1.2
 const bound_length = 62.0
+const leap_height = 30.0
 
 // `ground` is the point of the floor that's under her, and `feet` may be above it.
-pub data Stance { ground: Point, feet: Point, pose: Pose, faces_left: Bool, tilt: F64 = 0.0 }
+pub data Stance { ground: Point, feet: Point, pose: Pose, faces_left: Bool, tilt: F64 = 0.0, size: F64 = 1.2 }
 
 pub fn of(frame: Frame) -> Stance {
   move = frame.wood.move
@@ -30,9 +32,8 @@ pub fn of(frame: Frame) -> Stance {
   match move.activity {
     :settling | :waiting | :resting => Stance { ..still, faces_left: false }
     :fetching | :carrying | :taking_up(_) | :seeking(_) | :heading_for(_) | :going_home =>
-      running(frame)
-    :going_to_pick | :bringing => running(frame)
-    :picking => still
+      running(move, frame.progress, frame.clock)
+    :going_to_pick | :picking | :bringing => harvesting(move, frame)
     :digging | :probing(_) => Stance {
       ..still,
       pose: still.pose.toward(digging(frame.clock), engaged),
@@ -49,17 +50,34 @@ pub fn of(frame: Frame) -> Stance {
   }
 }
 
-fn running(frame: Frame) -> Stance {
-  move = frame.wood.move
+// Any picker runs to a tree at the usual speed, leaps for its nut, and runs to the stump.
+pub fn harvesting(move: Move, frame: Frame) -> Stance {
+  if move.activity != :picking {
+    progress = frame.progress * pace.seconds(frame.wood) / pace.to_run(move.from, move.to)
+    return running(move, progress, frame.clock)
+  }
+
+  ground = point_of(move.to)
+  feet = ground - at(0, leap_height * (pi * phase(frame.progress, 0.15, 0.85)).sin())
+  Stance { ground, feet, pose: sitting(frame.clock), faces_left: move.faces_left }
+}
+
+// A picker gets the nut at the top of the leap.
+pub fn has_picked(frame: Frame) -> Bool {
+  activity = frame.wood.move.activity
+  activity == :bringing or (activity == :picking and frame.progress >= 0.5)
+}
+
+fn running(move: Move, progress: F64, clock: F64) -> Stance {
   (from, to) = (point_of(move.from), point_of(move.to))
-  part = phase(frame.progress, 0.04, 0.94)
+  part = phase(progress, 0.04, 0.94)
   ground = from.toward(to, (part + ease(part)) / 2.0)
   bounds = max(((to - from).length() / bound_length).round(), 1.0)
-  speed = min(phase(frame.progress, 0, 0.1), phase(frame.progress, 1, 0.9))
+  speed = min(phase(progress, 0, 0.1), phase(progress, 1, 0.9))
   Stance {
     ground,
     feet: footing(ground),
-    pose: sitting(frame.clock).toward(bounding(part * bounds), speed),
+    pose: sitting(clock).toward(bounding(part * bounds), speed),
     faces_left: move.faces_left,
   }
 }
@@ -90,6 +108,7 @@ fn climbing(frame: Frame, twig: Int) -> Stance {
 pub fn held(frame: Frame) -> Food? {
   nut = frame.wood.pantry.carried().first().map(kind => Food.nut(kind))
   match frame.wood.move.activity {
+    _ if has_picked(frame) => frame.wood.pantry.crop().first().map(it => Food.nut(it.kind))
     :carrying | :digging => nut
     :covering(hole) if frame.wood.pantry.holes[hole].is_decoy => nut
     :eating | :eating_other(_) | :eating_spare if frame.progress < 0.85 => nut
@@ -100,8 +119,8 @@ pub fn held(frame: Frame) -> Food? {
   }
 }
 
-pub fn Stance.draw(self, pen: Pen, frame: Frame) {
-  scale = size * scale_at(@ground)
+pub fn Stance.draw(self, pen: Pen, clock: F64, holding: Food?) {
+  scale = @size * scale_at(@ground)
 
   // A little light behind her keeps her from vanishing among leaves of her own color.
   pen.glow(@feet + at(if @faces_left { 16.0 } else { -16.0 }, -26), 62, "255 250 225", 0.5)
@@ -110,6 +129,6 @@ pub fn Stance.draw(self, pen: Pen, frame: Frame) {
   }
 
   pen.place(@feet, scale: scale, tilt: @tilt, mirrored: @faces_left, () => {
-    squirrel.draw(pen, @pose, frame.clock, holding: held(frame))
+    squirrel.draw(pen, @pose, clock, holding: holding)
   })
 }

@@ -11,36 +11,47 @@ import ./stage { Point, at, phase, point_of, scale_at }
 import ./stance
 import ./stones
 
-// Five places from the back of the stump to the front, and six between them for a whole day's crop.
+// Your gifts fill these from the start, and the crop fills them from the end.
 const places = [
-  at(-15, -17), at(17, -17), at(-33, -9), at(35, -9), at(1, -4), at(1, -21), at(-17, -2),
-  at(19, -2), at(-32, 2), at(34, 2), at(0, 7),
+  at(-15, -17), at(17, -17), at(-33, -9), at(35, -9), at(1, -4),
+  at(1, -23), at(44, -2), at(-43, -2), at(0, 8), at(22, 3), at(-20, 3),
 ]
 
 pub fn stump(pen: Pen, frame: Frame) {
   pen.place(point_of(glade.stump), () => {
     stones.stump(pen, frame.wood.glade.snow > 0)
-    for i, food in on_stump(frame) {
-      place = stones.stump_top + places[i]
+    for (offset, food) in on_stump(frame).sorted_by(it => it.0.y) {
+      place = stones.stump_top + offset
       pen.shadow(place + at(-1, 11), 10)
       pen.place(place, scale: 1.2, () => foods.draw(pen, food))
     }
   })
 }
 
-// What she'll take last comes first, so that nothing shifts as the stump empties.
-fn on_stump(frame: Frame) -> List<Food> {
+// What she'll take last is placed first, so that nothing shifts as the stump empties.
+pub fn on_stump(frame: Frame) -> List<(Point, Food)> {
   wood = frame.wood
   if wood.month.season != :autumn { return [] }
   if wood.move.activity == :waiting {
     mushrooms = frame.offering.filter(food => food == :mushroom)
-    return mushrooms + frame.offering.filter(food => food != :mushroom).reversed()
+    return laid_out(mushrooms + frame.offering.filter(food => food != :mushroom).reversed(), [])
   }
 
-  left = List.filled(wood.fresh_mushrooms, Food.mushroom)
-    + wood.pantry.carried().reversed().map(kind => Food.nut(kind))
-  has_one = stance.held(frame) is not none or wood.move.activity is :hanging(_) | :eating_spare
-  left[..left.size - (if has_one { 1 } else { 0 })]
+  nuts = wood.pantry.carried().reversed().map(kind => Food.nut(kind))
+  picked = wood.pantry.crop().size
+  var gifts = List.filled(wood.fresh_mushrooms, Food.mushroom) + nuts[picked..]
+  if wood.is_harvesting() { return laid_out(gifts, []) }
+  var crop: List<Food> = copy nuts[..picked]
+  if stance.held(frame) is not none or wood.move.activity is :hanging(_) | :eating_spare {
+    _ = if picked > 0 and nuts.size == picked { crop.pop() } else { gifts.pop() }
+  }
+
+  laid_out(gifts, crop)
+}
+
+fn laid_out(gifts: [Food], crop: [Food]) -> List<(Point, Food)> {
+  List.filled_by(gifts.size, i => (places[i], gifts[i]))
+    + List.filled_by(crop.size, i => (places[places.size - 1 - i], crop[i]))
 }
 
 pub fn mushrooms(pen: Pen, frame: Frame) {

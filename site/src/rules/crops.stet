@@ -27,7 +27,13 @@ pub fn due(wood: Wood) -> List<Int> {
   queue[..min(pickers(wood), queue.size)].map(it => it.2)
 }
 
-// The nuts that those trees would give.
+// The trees that the pickers are out fetching from. The first is hers.
+pub fn under_way(wood: Wood) -> List<Landmark> {
+  if not wood.is_harvesting() { return [] }
+  wood.pantry.crop().filter_map(nut => wood.glade.landmarks.first_where(it => nut.tree == it.name))
+}
+
+// The nuts that the trees which are due would give.
 pub spec fn harvest(wood: Wood) -> [Nut] {
   due(wood).filter_map(place => {
     landmark = wood.glade.landmarks[place]

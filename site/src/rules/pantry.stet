@@ -59,6 +59,9 @@ pub fn Pantry.carried(self) -> List<NutKind> {
   @nuts.filter(nut => nut.fate == :carried).map(nut => nut.kind)
 }
 
+// The picked nuts that she has yet to bury, in picking order.
+pub fn Pantry.crop(self) -> List<Nut> { @nuts.filter(nut => nut.fate == :carried and nut.is_picked()) }
+
 pub fn Pantry.caches(self) -> List<Cache> {
   @nuts.filter_map(nut => match nut.fate {
     :buried(hole) => some(Cache { kind: nut.kind, spot: @holes[hole].spot })
