@@ -85,6 +85,7 @@ fn after_eating(meals: Int) -> Wood {
 }
 
 test "a fifth kit comes at 16 meals and a sixth at 21, and all are seen in April" {
+  set_time_limit(2m)
   (meals, litter) = each((15, 4), (16, 5), (20, 5), (21, 6))
   tab = open_on(after_eating(meals))
   expect tab.count(css(".meals .had")) == meals and tab.count(css(".meals .had.kit")) == litter - 1

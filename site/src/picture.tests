@@ -1,7 +1,12 @@
-import test_tabs { wait }
+import test_tabs { BrowserTab, wait }
+import ./art/frame { Frame }
+import ./art/harvest
+import ./art/jay
+import ./art/kits
 import ./art/stage { at, point_of }
 import ./helpers { color_at, ledger, open_on, played, text_of }
-import ./rules/glade { Landmark }
+import ./rules/glade { Landmark, Tree }
+import ./rules/spot { Spot }
 import ./rules/wood { Wood }
 
 with test_tabs
@@ -65,4 +70,60 @@ test "in a year when jays stole only acorns, they're blamed only for acorns" {
     == List.filled(2, "The jay steals the acorn behind her back.")
   expect notes.filter(line => line.contains("a jay has had"))
     == List.filled(2, "This is the place, but a jay has had the acorn.")
+}
+
+// Forty grown pines, whose crowns cover most of the ground.
+fn overgrown(take wood: Wood) -> Wood {
+  for i in 0..40 {
+    spot = Spot { x: 60 + 90 * (i % 10) + 45 * (i / 10 % 2), y: 200 + 145 * (i / 10) }
+    wood.glade.add("pine {i}", spot, :tree(Tree { kind: :pine_nut, age: 5 }))
+  }
+
+  wood
+}
+
+// Whether there's plain red fur here, with no green over it.
+fn is_fur(tab: BrowserTab, point: Point) -> Bool {
+  color = color_at(tab, point)
+  color.r > 195 and color.g < 140
+}
+
+test "forty trees hide neither her, her brothers and sisters, the jay nor a hole" {
+  set_time_limit(2m)
+  wood = overgrown(played(0, it => {
+    it.year == 2 and it.month == :november and it.is_spied_on() and it.move.activity == :digging
+  }))
+
+  tab = open_on(wood)
+  frame = Frame { wood, progress: 0.2, clock: 0.0, offering: [] }
+  her = point_of(wood.move.to)
+  expect is_fur(tab, her + at(if wood.move.faces_left { 32.0 } else { -32.0 }, -18))
+  siblings = harvest.siblings(frame).map(it => it.stance)
+  expect siblings.size >= 2
+  for it in siblings {
+    expect is_fur(tab, it.feet + at(if it.faces_left { 15.0 } else { -15.0 }, -10))
+  }
+
+  bird = jay.of(frame) else panic("there's no jay")
+  expect color_at(tab, bird.feet + at(if bird.faces_left { -8.0 } else { 8.0 }, -18)).r > 180
+  holes = wood.pantry.holes.map(it => point_of(it.spot)).filter(it => (it - her).length() > 100.0)
+  expect holes.size >= 5
+  for hole in holes {
+    earth = color_at(tab, hole + at(-10, -1))
+    expect earth.r > earth.g > earth.b
+  }
+}
+
+test "forty trees don't hide her kits" {
+  wood = overgrown(played(0, it => it.month == :april and it.move.activity == :resting))
+  tab = open_on(wood)
+
+  // They chase each other round this ring, so each passes a point that's tried here.
+  ring = List.filled_by(70, i => {
+    kits.of(Frame { wood, progress: 1.0, clock: F64(i) * 0.15, offering: [] })[0].feet - at(0, 11)
+  })
+
+  seen = ring.filter(point => is_fur(tab, point))
+  litter = kits.of(Frame { wood, progress: 1.0, clock: 0.3, offering: [] })
+  expect litter.size >= 3 and litter.all(kit => seen.any(it => (it - kit.feet).length() < 45.0))
 }

@@ -15,10 +15,7 @@ import ./stance { Stance }
 const sibling_size = 0.9
 
 // They sit round the stump, where she doesn't care to dig.
-const seats = [
-  stump.moved(-84, -5), stump.moved(84, -5), stump.moved(-62, 62), stump.moved(66, 62),
-  stump.moved(14, 88),
-]
+const seats = [stump.moved(-82, -40), stump.moved(82, -40), stump.moved(-76, 62), stump.moved(80, 62), stump.moved(4, 92)]
 
 pub data Sibling { stance: Stance, holding: Food? = none }
 

@@ -23,6 +23,7 @@ pub fn of(frame: Frame) -> List<Kit> {
 pub fn Kit.draw(self, pen: Pen, frame: Frame) {
   pen.faded(phase(frame.settled(), 0.6, 0.9), () => {
     pen.place(@feet, scale: 0.66, mirrored: @faces_left, () => {
+      pen.glow(at(-22, -20), 62, "255 250 225", 0.5)
       pen.shadow(at(-14, 0), 22)
       squirrel.draw(pen, squirrel.bounding(@stride), frame.clock)
     })

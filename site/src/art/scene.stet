@@ -19,21 +19,34 @@ import ./stores
 import ./tracks
 import ./weather
 
-// Whatever stands up from the ground, and so can be in front of something else.
-type Figure = landmark(index: Int) | stump | mushrooms | squirrel | sibling(Sibling) | kit(Kit)
+// Whatever stays in one place, and can be in front of something else.
+type Fixture = landmark(index: Int) | stump | mushrooms
+
+type Squirrel = her | sibling(Sibling) | kit(Kit)
 
 pub fn draw(pen: Pen, edit scenery: Scenery, frame: Frame) {
   her = stance.of(frame)
   thought = clues.of(frame)
+  family = squirrels(frame, her)
   pen.stamp(scenery.backdrop)
-  stores.mounds(pen, frame)
-  tracks.draw(pen, frame, her.ground)
+  tracks.trail(pen, frame, her.ground)
   if thought is some(shown) { shown.draw_rings(pen, frame.wood.glade) }
+  draw_fixtures(pen, edit scenery, frame, family.map(it => it.0 - at(0, 12)))
+
+  // The rest goes over the trees, wherever it stands, so that no forest can hide it.
+  stores.mounds(pen, frame)
+  tracks.pits(pen, frame)
   stores.buried_nuts(pen, frame)
   stores.diggings(pen, frame)
-  draw_figures(pen, edit scenery, frame, her)
-  harvest.ripe_nuts(pen, frame)
   if frame.wood.month == :april { show_off_seedlings(pen, edit scenery, frame) }
+  for (_, squirrel) in family {
+    match squirrel {
+      :her => her.draw(pen, frame.clock, stance.held(frame))
+      :sibling(sibling) => sibling.stance.draw(pen, frame.clock, sibling.holding)
+      :kit(kit) => kit.draw(pen, frame)
+    }
+  }
+
   if jay.of(frame) is some(bird) { spy(pen, bird, her, frame) }
   if not frame.is_calm { weather.draw(pen, frame) }
   if thought is some(shown) { explain(pen, shown, her, frame) }
@@ -42,19 +55,17 @@ pub fn draw(pen: Pen, edit scenery: Scenery, frame: Frame) {
   if frame.cursor is some(point) { pen.hoop(point, 10, 10, 3, signs.ink) }
 }
 
-fn draw_figures(pen: Pen, edit scenery: Scenery, frame: Frame, her: Stance) {
-  kept_in_view =
-    kits.of(frame).map(kit => kit.feet) + [her.feet - at(0, 12), point_of(glade.stump) - at(0, 35)]
-  for (_, figure) in figures(frame, her.ground).sorted_by(it => it.0) {
-    match figure {
+fn draw_fixtures(pen: Pen, edit scenery: Scenery, frame: Frame, family: [Point]) {
+  kept_in_view = family + [point_of(glade.stump) - at(0, 35)]
+  for (_, fixture) in fixtures(frame).sorted_by(it => it.0) {
+    match fixture {
       :landmark(i) => scenery.draw(pen, frame.wood.glade.landmarks[i], frame, kept_in_view)
       :stump => stores.stump(pen, frame)
       :mushrooms => stores.mushrooms(pen, frame)
-      :squirrel => her.draw(pen, frame.clock, stance.held(frame))
-      :sibling(sibling) => sibling.stance.draw(pen, frame.clock, sibling.holding)
-      :kit(kit) => kit.draw(pen, frame)
     }
   }
+
+  harvest.ripe_nuts(pen, frame)
 }
 
 fn explain(pen: Pen, thought: Thought, her: Stance, frame: Frame) {
@@ -112,25 +123,26 @@ fn spy(pen: Pen, bird: Bird, her: Stance, frame: Frame) {
     signs.beacon(pen, eye, 36, 36, "#1f5fb5", frame.clock)
   }
 
+  pen.glow(eye, 46, "255 250 225", 0.7)
   bird.draw(pen, frame.clock)
   if frame.wood.sees_jay() { signs.bubble(pen, her.feet - at(0, 48), "!", "#c0341d") }
   if frame.wood.jay is :leaving(_, none) { signs.bubble(pen, eye - at(0, 22), "?", "#1f5fb5") }
 }
 
-// Each figure comes with how far forward it stands.
-fn figures(frame: Frame, squirrel: Point) -> List<(F64, Figure)> {
-  var found: List<(F64, Figure)> = [
-    // The stump counts from its back edge, so that she's in front of it while she's on top.
-    (point_of(glade.stump).y - 60.0, :stump),
-    (home_oak.foot.y + 1.0, :mushrooms),
-    (squirrel.y + 2.0, :squirrel),
-  ]
-
+// Each fixture comes with how far forward it stands.
+fn fixtures(frame: Frame) -> List<(F64, Fixture)> {
+  var found: List<(F64, Fixture)> =
+    [(point_of(glade.stump).y, :stump), (home_oak.foot.y + 1.0, :mushrooms)]
   for i, landmark in frame.wood.glade.landmarks {
     found.push((point_of(landmark.spot).y, :landmark(i)))
   }
 
-  for it in harvest.siblings(frame) { found.push((it.stance.ground.y + 2.0, :sibling(it))) }
-  for kit in kits.of(frame) { found.push((kit.feet.y, :kit(kit))) }
   found
+}
+
+// Each comes with where its feet are. They're in order from the back, but she's in front of all.
+fn squirrels(frame: Frame, her: Stance) -> List<(Point, Squirrel)> {
+  others = harvest.siblings(frame).map(it => (it.stance.feet, Squirrel.sibling(it)))
+    + kits.of(frame).map(it => (it.feet, Squirrel.kit(it)))
+  others.sorted_by(it => it.0.y) + [(her.feet, Squirrel.her)]
 }

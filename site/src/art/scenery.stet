@@ -30,7 +30,7 @@ fn Scenery.sprite(edit self, kind: NutKind, id: Int) -> Sprite {
   sprite
 }
 
-// A tree turns see-through while it's in front of any of the points that are `kept_in_view`.
+// A tree turns see-through while its crown is round any of the points that are `kept_in_view`.
 pub fn Scenery.draw(edit self, pen: Pen, landmark: Landmark, frame: Frame, kept_in_view: [Point]) {
   foot = point_of(landmark.spot)
   is_snowy = frame.wood.glade.snow > 0

@@ -74,6 +74,7 @@ pub fn mounds(pen: Pen, frame: Frame) {
   if frame.wood.month.season != :autumn { return }
   for hole in frame.wood.pantry.holes {
     center = point_of(hole.spot)
+    pen.oval(center, 18, 8.5, "rgb(245 228 165 / 0.8)")
     pen.oval(center + at(0, 1), 15, 6, "rgb(70 50 28 / 0.45)")
     pen.oval(center - at(0, 1), 12, 5, "#7d5a38")
     if hole.is_robbed { pen.oval(center - at(0, 1), 8, 3.4, "#2e1f14") }
@@ -84,7 +85,8 @@ pub fn mounds(pen: Pen, frame: Frame) {
 pub fn buried_nuts(pen: Pen, frame: Frame) {
   for cache in frame.wood.pantry.caches() {
     center = point_of(cache.spot)
-    pen.faded(if frame.wood.glade.snow > 0 { 0.6 } else { 0.95 }, () => {
+    if frame.wood.glade.snow > 0 { pen.oval(center - at(0, 3), 12, 10, "rgb(244 246 253 / 0.9)") }
+    pen.faded(if frame.wood.glade.snow > 0 { 0.8 } else { 0.95 }, () => {
       pen.place(center - at(0, 3), scale: 0.72, tilt: 0.5, () => foods.nut(pen, cache.kind))
     })
   }

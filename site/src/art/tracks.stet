@@ -8,7 +8,7 @@ import ./stage { Point, at, point_of }
 const stride = 34.0
 
 // `her` is where she has got to.
-pub fn draw(pen: Pen, frame: Frame, her: Point) {
+pub fn trail(pen: Pen, frame: Frame, her: Point) {
   if frame.wood.month.season != :winter { return }
   var from = point_of(porch)
   for pit in frame.wood.pits {
@@ -17,6 +17,9 @@ pub fn draw(pen: Pen, frame: Frame, her: Point) {
   }
 
   if frame.wood.move.activity is :seeking(_) | :probing(_) { footprints(pen, from, her) }
+}
+
+pub fn pits(pen: Pen, frame: Frame) {
   for pit in frame.wood.pits {
     center = point_of(pit)
     pen.oval(center + at(0, 1), 18, 7.5, snow_shade)
