@@ -115,3 +115,21 @@ test "if she turns up another nut on the way to her own, the page says so and co
   tab.click("Skip ahead")
   expect ledger(tab) == "0 0 2 0 0" and text_of(tab, ".news") == "Bramble ate 2 nuts."
 }
+
+test "the labels of three landmarks that stand close together can all be seen" {
+  var place = Glade { landmarks: [], next_id: 0 }
+  for i in 0..3 { place.add("Stone {i}", low.moved(0, 4 * i), :stone(4)) }
+  place.add("the home oak", glade.home, :home_oak)
+  var wood = Wood { seed: 0, glade: place }
+  bury(edit wood, :acorn, Spot { x: 750, y: 300 })
+  tab = open_on(wood)
+  tab.hover(css(".memories .nut"))
+  wait(400ms)
+
+  // Each label's color shows at its top, and again 18 or more below that.
+  column = List.filled_by(40, i => color_at(tab, point_of(low) + at(8, 2.0 * F64(i) - 20.0)))
+  for (red, green) in [(0xc2, 0x18), (0x00, 0x79), (0x51, 0x45)] {
+    top = column.find_where(it => it.r == red and it.g == green) else panic("it's covered")
+    expect column[top + 9..].any(it => it.r == red and it.g == green)
+  }
+}

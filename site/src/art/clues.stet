@@ -4,12 +4,12 @@ import ../rules/memory { Memory }
 import ../rules/spot { hops }
 import ./frame { Frame }
 import ./pen { Pen }
-import ./signs
+import ./signs { Area }
 import ./stage { Point, at, ease, phase, point_of, slant }
 
 // The list beside the picture gives each clue the same color.
 pub const colors: [Literal; 3] = ["#c2185b", "#00796b", "#5145cd"]
-const lost_color = "#6b7280"
+const lost_color: Literal = "#6b7280"
 
 // `spread` is how far the rings have grown, and `opacity` how much they show.
 pub data Thought { memory: Memory, spread: F64 = 1.0, opacity: F64 = 1.0 }
@@ -59,20 +59,30 @@ pub fn Thought.draw_sites(self, pen: Pen, glade: Glade, her: Point) {
   }
 }
 
-// This part goes over everything.
-pub fn Thought.draw_tags(self, pen: Pen, glade: Glade) {
-  pen.faded(
-    @opacity,
-    () => for i, clue in @memory.clues {
-      landmark = glade.find(clue.landmark) else continue
-      below = point_of(landmark.seen_at()) + at(0, 20)
-      distance = hops(clue.distance()).with_noun("hop", "hops")
-      if glade.hides(landmark) {
-        signs.tag(pen, below, "hidden", color: lost_color)
-      } else {
-        words = if landmark.form is :log(_, _) { "{distance}, but it fell" } else { distance }
-        signs.tag(pen, below, words, color: colors[i])
-      }
-    },
-  )
+// This part goes over everything, so each label keeps clear of her and of the others.
+pub fn Thought.draw_tags(self, pen: Pen, glade: Glade, her: Area) {
+  var taken: List<Area> = [her]
+  var labels = List<(Point, Text, Literal)>()
+  for i, clue in @memory.clues {
+    landmark = glade.find(clue.landmark) else continue
+    foot = point_of(landmark.seen_at())
+    distance = hops(clue.distance()).with_noun("hop", "hops")
+    words: Text = match landmark.form {
+      _ if glade.hides(landmark) => "hidden"
+      :log(_, _) => "{distance}, but it fell"
+      else => distance
+    }
+
+    color = if glade.hides(landmark) { lost_color } else { colors[i] }
+    area = signs.tag_area(pen, foot + at(0, 20), words).clear_of(taken)
+    taken.push(area)
+    labels.push((area.center, words, color))
+
+    // A thread ties the label to its landmark, in case it has had to move.
+    pen.faded(@opacity, () => pen.line(foot, area.center, 1.5, color))
+  }
+
+  pen.faded(@opacity, () => {
+    for (center, words, color) in labels { signs.tag(pen, center, words, color: color) }
+  })
 }

@@ -72,7 +72,11 @@ fn explain(pen: Pen, thought: Thought, her: Stance, frame: Frame) {
   // The rings show faintly through the trees, or a thick forest would hide them.
   pen.faded(0.3, () => thought.draw_rings(pen, frame.wood.glade))
   thought.draw_sites(pen, frame.wood.glade, her.ground)
-  thought.draw_tags(pen, frame.wood.glade)
+
+  // The labels make room where she's going, so that they stay still while she runs.
+  move = frame.wood.move
+  body = point_of(move.to) + at(if move.faces_left { 25.0 } else { -25.0 }, -32)
+  thought.draw_tags(pen, frame.wood.glade, signs.Area { center: body, half: at(45, 38) })
   if frame.wood.move.activity == :puzzled {
     signs.bubble(pen, her.feet - at(0, 56), "?", signs.ink)
   }

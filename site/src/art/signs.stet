@@ -6,20 +6,54 @@ import ./stage { Point, at }
 pub const ink = "#33261c"
 pub const paper = "#fffaf0"
 
-// A few words in a rounded box, which is nudged so as to stay inside the picture.
-pub fn tag(pen: Pen, center: Point, words: Str, color: Str = ink) {
-  // The words don't shrink as much as the picture does, so that they can be read on a phone.
-  scale = (760.0 / F64(pen.context.canvas.client_width)).clamp(1, 2)
-  pen.context.font = "600 14px system-ui, sans-serif"
-  half = pen.context.measure_text(words).width / 2.0
-  margin = at(half + 16.0, 16) * scale
-  middle =
-    at(min(max(center.x, margin.x), stage.width - margin.x), min(center.y, stage.height - margin.y))
+// A part of the picture, which reaches `half` to either side of its center.
+pub data Area { center: Point, half: Point }
 
-  pen.place(middle, scale: scale, () => {
+fn Area.overlaps(self, other: Area) -> Bool {
+  (gap, reach) = (@center - other.center, @half + other.half)
+  gap.x.abs() < reach.x and gap.y.abs() < reach.y
+}
+
+// The nearest place straight above or below that's inside the picture, and covers none of `taken`.
+pub fn Area.clear_of(self, taken: [Area]) -> Area {
+  var heights: List<F64> = [@center.y]
+  for other in taken {
+    apart = @half.y + other.half.y + 1.0
+    heights.extend([other.center.y + apart, other.center.y - apart])
+  }
+
+  heights
+      .filter(y => @half.y <= y <= stage.height - @half.y)
+      .sorted_by(y => (y - @center.y).abs())
+      .map(y => Area { ..self, center: at(@center.x, y) })
+      .first_where(area => not taken.any(other => area.overlaps(other)))
+    else panic("a few tags can't fill the picture's height")
+}
+
+// A few words in a rounded box.
+pub fn tag(pen: Pen, center: Point, words: Str, color: Str = ink) {
+  middle = tag_area(pen, center, words).center
+  half = measure(pen, words) / 2.0
+  pen.place(middle, scale: tag_scale(pen), () => {
     pen.line(at(2.0 - half, 0), at(half - 2.0, 0), 22, color)
     write(pen, at(0, 0), words, paper)
   })
+}
+
+// What a tag covers. It's nudged so as to stay inside the picture.
+pub fn tag_area(pen: Pen, center: Point, words: Str) -> Area {
+  half = at(measure(pen, words) / 2.0 + 10.0, 12) * tag_scale(pen)
+  x = min(max(center.x, half.x), stage.width - half.x)
+  Area { center: at(x, min(center.y, stage.height - half.y)), half }
+}
+
+// The words don't shrink as much as the picture does, so that they can be read on a phone.
+fn tag_scale(pen: Pen) -> F64 { (760.0 / F64(pen.context.canvas.client_width)).clamp(1, 2) }
+
+// This leaves the pen set to a tag's font.
+fn measure(pen: Pen, words: Str) -> F64 {
+  pen.context.font = "600 14px system-ui, sans-serif"
+  pen.context.measure_text(words).width
 }
 
 // A speech bubble with one character in it, whose tip is at `tip`.
