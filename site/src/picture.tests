@@ -91,7 +91,7 @@ fn is_fur(tab: BrowserTab, point: Point) -> Bool {
 test "forty trees hide neither her, her brothers and sisters, the jay nor a hole" {
   set_time_limit(2m)
   wood = overgrown(played(0, it => {
-    it.year == 2 and it.month == :november and it.is_spied_on() and it.move.activity == :digging
+    it.year >= 2 and it.month == :november and it.is_spied_on() and it.move.activity == :digging
   }))
 
   tab = open_on(wood)
