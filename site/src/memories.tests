@@ -133,3 +133,37 @@ test "the labels of three landmarks that stand close together can all be seen" {
     expect column[top + 9..].any(it => it.r == red and it.g == green)
   }
 }
+
+test "the page says that her distances cross only when they do" {
+  crossing = "She digs where her remembered distances cross."
+  guessing = "When a memory has no two rings that meet, she can only guess."
+  var two_rings = snowed_in(), no_rings = snowed_in(), rings_apart = snowed_in()
+  two_rings.glade.swept = 0
+  no_rings.glade.landmarks[2].form = :stone(2)
+
+  // The log's middle is 322 from Low, which is too far for rings of 100 and 200 to meet.
+  rings_apart.glade.swept = 0
+  rings_apart.glade.landmarks[2].form = :log(:acorn, 60)
+  (wood, hint) = each(
+    (two_rings, crossing),
+    (snowed_in(), guessing),
+    (rings_apart, guessing),
+    (no_rings, "With no landmark to count from, she has nowhere to dig."),
+  )
+
+  tab = open_on(wood)
+  expect (text_of(tab, ".hint") == crossing) == (hint == crossing)
+  tab.click("Watch her search")
+  expect text_of(tab, ".hint") == hint
+}
+
+test "nor does it say so while she fetches a mushroom" {
+  var wood = Wood { ..Wood(1), month: :december, mushrooms_due: 1 }
+  wood.twigs.hang(0)
+  wood.twigs.air_for_a_month()
+  tab = open_on(wood)
+  before = text_of(tab, ".hint")
+  tab.click("Watch her search")
+  expect before == "Whatever is still under the snow in spring will sprout."
+  expect text_of(tab, ".hint") == before
+}

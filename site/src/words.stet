@@ -205,9 +205,23 @@ pub fn hint(wood: Wood) -> Str {
     (_, :autumn) => "Keep an eye out for jays."
     (:waiting, :winter) if wood.glade.landmarks.any(it => winter.can_sweep(wood, it)) =>
       "You may brush the snow off one landmark, or leave her to it and hope for trees."
-    (:resting, :winter) => "Whatever is still under the snow in spring will sprout."
-    (_, :winter) => "She digs where her remembered distances cross."
+    (:waiting, :winter) if wood.searches_due > 0 => search_hint(wood, wood.searches_due)
+    (_, :winter) if wood.is_searching() => search_hint(wood, 1)
+    (_, :winter) => "Whatever is still under the snow in spring will sprout."
     (_, :spring) => "Every new tree is a landmark for her young."
+  }
+}
+
+// How she'll fare with her next few memories.
+fn search_hint(wood: Wood, count: Int) -> Str {
+  seen = wood.glade.sightings()
+  next = wood.memories[..min(count, wood.memories.size)]
+  if next.all(memory => memory.has_crossing(seen)) {
+    "She digs where her remembered distances cross."
+  } else if next.all(memory => memory.rings(seen).is_empty()) {
+    "With no landmark to count from, she has nowhere to dig."
+  } else {
+    "When a memory has no two rings that meet, she can only guess."
   }
 }
 

@@ -86,6 +86,8 @@ pub fn Memory.dig_sites(self, seen: [Sighting]) -> List<Spot> {
   sites[..min(most_tries, sites.size)]
 }
 
+pub fn Memory.has_crossing(self, seen: [Sighting]) -> Bool { not all_crossings(@rings(seen)).is_empty() }
+
 fn agreement(rings: [Ring], spot: Spot) -> Int { rings.count(ring => ring.passes(spot)) }
 
 fn all_crossings(rings: [Ring]) -> List<Spot> {
