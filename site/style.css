@@ -156,7 +156,7 @@ dialog { --background: var(--paper); --card: var(--paper); background: var(--pap
 dialog h2 { font: 700 1.5rem var(--font-heading) }
 dialog p { margin: 0.6rem 0 }
 dialog footer { display: flex; justify-content: end; gap: 0.5rem; margin-top: 1rem }
-dialog.family { width: 52rem; max-width: calc(100vw - 2rem) }
+dialog.record { width: 58rem; max-width: calc(100vw - 2rem) }
 dialog.help { width: 38rem; max-width: calc(100vw - 2rem) }
 .help h2 { outline: none }
 .help p { color: inherit }

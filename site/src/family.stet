@@ -10,12 +10,14 @@ import ./rules/wood { Wood }
 data Row {
   year: Int,
   name: Text,
-  nuts: Int,
+  given: Int,
+  picked: Int,
   eaten: Int,
   stolen: Int,
   sprouted: Int,
   mushrooms: Int,
   kits: Int,
+  is_wild: Bool,
 }
 
 pub Row is fields.Fields
@@ -27,12 +29,14 @@ fn rows_of(wood: Wood) -> List<Row> {
     Row {
       year: i + 1,
       name: squirrel_name(i + 1),
-      nuts: nuts.size,
+      given: nuts.count(nut => not nut.is_picked()),
+      picked: nuts.count(nut => nut.is_picked()),
       eaten: counts.eaten,
       stolen: counts.stolen,
       sprouted: counts.sprouted,
       mushrooms: wood.family[i].mushrooms,
       kits: wood.family[i].kits,
+      is_wild: wood.family[i].is_wild,
     }
   })
 }
@@ -42,7 +46,8 @@ pub view Family(on.close) {
   live columns = [
     data_table.column("name", "Squirrel"),
     data_table.column("year", "Year", numeric: true),
-    data_table.column("nuts", "Nuts", numeric: true),
+    data_table.column("given", "Given", numeric: true),
+    data_table.column("picked", "Picked", numeric: true),
     data_table.column("eaten", "Eaten", numeric: true),
     data_table.column("stolen", "Stolen", numeric: true),
     data_table.column("sprouted", "Sprouted", numeric: true),
@@ -51,7 +56,7 @@ pub view Family(on.close) {
   ]
   live table = data_table.table(@rows, row => "{row.year}", @columns)
 
-  <dialog.Dialog class="family" aria-label="The family" on.close={on.close()}>
+  <dialog.Dialog class="record" aria-label="The family" on.close={on.close()}>
     <h2>"The family"</h2>
     if @rows.is_empty() {
       <p>"Bramble is the first of her line. Her year will be written here in the spring."</p>
@@ -60,7 +65,12 @@ pub view Family(on.close) {
         "So far they have raised {@rows.sum(row => row.kits).with_noun("kit", "kits")} and planted "
         "{@rows.sum(row => row.sprouted).with_noun("tree", "trees")}."
       </p>
-      <data_table.Table table={@table} label="Each year"/>
+      <data_table.Table table={@table} label="Each year">
+        view cell(row, field) {
+          "{@table.cell_text(row, field)}"
+          if field == "name" and row.is_wild { " " <span class="badge success">"Wild year"</span> }
+        }
+      </data_table.Table>
       if @table.page_count > 1 { <data_table.Footer table={@table}/> }
     }
     <footer><button autofocus on.click={on.close()}>"Close"</button></footer>

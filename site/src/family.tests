@@ -3,9 +3,14 @@ import ./art/frame { Frame }
 import ./art/kits
 import ./art/stage { at, point_of }
 import ./helpers { color_at, ledger, open_on, point_at, saved, text_of }
+import ./rules/autumn
+import ./rules/food { Food, NutKind }
+import ./rules/glade { Tree }
 import ./rules/pantry { Pantry }
 import ./rules/spot { Spot }
-import ./rules/wood { Move, porch }
+import ./rules/winter
+import ./rules/wood { Generation, Move, porch }
+import ./rules/year
 
 with test_tabs
 
@@ -59,7 +64,7 @@ test "her daughter starts a new ledger, and the family's record keeps the old on
   tab.click("Leave acorn")
   tab.click("Step back")
   tab.click("Family")
-  expect tab.texts(css("tbody :is(td, th)")) == ["Bramble", "1", "7", "4", "1", "2", "5", "3"]
+  expect tab.texts(css("tbody :is(td, th)")) == ["Bramble", "1", "7", "0", "4", "1", "2", "5", "3"]
   expect text_of(tab, ".totals") == "So far they have raised 3 kits and planted 2 trees."
 }
 
@@ -93,4 +98,50 @@ test "a fifth kit comes at 16 meals and a sixth at 21, and all are seen in April
   expect text_of(tab, ".meals p") == "{meals} meals, enough for {litter} kits."
   expect text_of(tab, ".news").starts_with("Bramble has {litter} kits")
   expect kits.of(Frame { wood: saved(tab), progress: 1.0, clock: 0.0, offering: [] }).size == litter
+}
+
+// February is over in year 9 of a wood with four pickers and this many grown trees. The player has
+// whistled at every jay, and left nothing but `gift` in November.
+fn living_off(trees: Int, gift: [Food], seed: Int) -> Wood {
+  var wood = Wood {
+    ..Wood(seed),
+    year: 9,
+    family: List.filled(8, Generation { mushrooms: 0, kits: 4 }),
+  }
+
+  for i in 0..trees - 3 {
+    tree = Tree { kind: NutKind.all[i % 3], age: 3 }
+    wood.glade.add("tree {i}", Spot { x: 90 + 100 * i, y: 330 + 270 * (i % 2) }, :tree(tree))
+  }
+
+  loop {
+    _ = autumn.leave(edit wood, if wood.month == :november { gift } else { [] })
+    autumn.whistle(edit wood)
+    winter.watch(edit wood)
+    year.advance(edit wood)
+    if wood.month == :february and wood.move.activity == :resting { return wood }
+
+    // A lone mushroom gets the breeziest twig, so it takes some help to make it go moldy.
+    wood.twigs.spoil_damp()
+    year.next_month(edit wood)
+  }
+}
+
+test "with no food left, 11 meals make a wild year, but not 10, nor 12 and a moldy mushroom" {
+  set_time_limit(2m)
+  (meals, mushrooms, is_wild) = each((11, 0, true), (10, 0, false), (12, 1, false))
+  gift = List.filled(mushrooms, Food.mushroom)
+  var seed = 0
+  while living_off(meals, gift, seed).meals() != meals { seed += 1 }
+  wood = living_off(meals, gift, seed)
+  expect wood.twigs.count(:moldy) == mushrooms
+  tab = open_on(wood)
+  tab.click("Come back in April")
+  expect text_of(tab, ".news").starts_with("A wild year! Myrtle has 4 kits") == is_wild
+  for label in ["Skip ahead", "Come back in September", "Family"] { tab.click(label) }
+  expect text_of(tab, ".news").starts_with("This is Fern")
+  (mark, litter) = (if is_wild { " Wild year" } else { "" }, if meals == 10 { 3 } else { 4 })
+  expect text_of(tab, "tbody tr:last-child :is(td, th)")
+    == "Myrtle{mark}|9|0|{meals}|{meals}|0|0|0|{litter}"
+  expect tab.count(css("tbody .badge")) == if is_wild { 1 } else { 0 }
 }

@@ -39,11 +39,18 @@ pub view Help(on.close) {
 
   <dialog.Dialog class="help" aria-label="How it works" on.close={on.close()}>
     <h2 tabindex="-1" autofocus>"How it works"</h2>
+    <p class="goal">
+      <b class="spring">"Your goal is a wild year, "</b>
+      "when you leave no food at all and she still has four kits or more, which takes 11 meals. "
+      "Whistles, brushing and cairns are allowed."
+    </p>
     <p>
       <b class="autumn">"In autumn, "</b>
       "leave food on the stump. She hangs mushrooms up to dry, and buries each nut where she can "
       "count the hops to three landmarks. If she knows that a jay is watching, she only pretends to "
-      "bury it, so whistle when she hasn’t noticed one."
+      "bury it, so whistle when she hasn’t noticed one. Each grown tree offers a nut a year too: "
+      "hazels in September, oaks in October and pines in November. When you step back, she and "
+      "her brothers and sisters pick one each."
     </p>
     <p>
       <b class="winter">"In winter, "</b>

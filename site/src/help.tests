@@ -43,3 +43,10 @@ test "a new wood takes the old one's place only if the player is sure" {
   tab.click("Leave nothing")
   expect becomes_true(30s, () => tab.is_visible("Come back in October"))
 }
+
+test "the guide gives a wild year as the goal" {
+  tab = open_on(Wood(1))
+  tab.click("Guide")
+  expect text_of(tab, ".goal")
+    .starts_with("Your goal is a wild year, when you leave no food at all")
+}

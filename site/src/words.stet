@@ -104,6 +104,7 @@ pub fn news(wood: Wood) -> Text {
   if wood.move.activity is :hanging(_) { return "She carries a mushroom up the home oak." }
   if wood.move.activity is :nibbling(_) { return "She climbs up for a dried mushroom." }
   latest = events.last() else return greeting(wood)
+  if wood.is_celebrating() { return "A wild year! {describe(latest, name)}" }
   if latest is :picked(kind, _) { return harvest_news(events, kind, wood) }
   if wood.move.activity is not :settling | :waiting or latest is :swept(_) {
     return describe(latest, name)
@@ -208,6 +209,7 @@ pub fn hint(wood: Wood) -> Str {
     (:waiting, :winter) if wood.searches_due > 0 => search_hint(wood, wood.searches_due)
     (_, :winter) if wood.is_searching() => search_hint(wood, 1)
     (_, :winter) => "Whatever is still under the snow in spring will sprout."
+    _ if wood.is_celebrating() => "You left no food at all, and the forest fed the family."
     (_, :spring) => "Every new tree is a landmark for her young."
   }
 }

@@ -11,6 +11,9 @@ import ./wood { Generation, Wood }
 pub const meals_for_a_kit = [4, 8, 11, 16, 21]
 pub const most_kits = 1 + meals_for_a_kit.size
 
+// A year is wild if she has this many kits or more, though the player left no food at all.
+const kits_for_a_wild_year = 4
+
 pub fn kits_after(meals: Int) -> Int {
   claim 1 <= result <= most_kits
 
@@ -39,7 +42,8 @@ pub fn begin(edit wood: Wood) {
   wood.glade.thaw()
   plant(edit wood.glade, forgotten, wood.squirrel())
   kits = kits_after(wood.meals())
-  wood.family.push(Generation { mushrooms: wood.mushrooms_eaten(), kits })
+  is_wild = kits >= kits_for_a_wild_year and not wood.was_fed()
+  wood.family.push(Generation { mushrooms: wood.mushrooms_eaten(), kits, is_wild })
   wood.twigs = Twigs()
   wood.journal.push(:spring_came(forgotten.size, kits))
   prove wood.pantry.carried().size == (old wood).pantry.carried().size

@@ -92,7 +92,7 @@ pub type Event =
 pub Event is Json
 
 // How a year ended. What became of its nuts is in the pantry.
-pub data Generation { mushrooms: Int, kits: Int }
+pub data Generation { mushrooms: Int, kits: Int, is_wild: Bool = false }
 pub Generation is Json
 
 pub data Wood {
@@ -150,12 +150,21 @@ pub fn Wood.nuts_of(self, year: Int) -> List<Nut> { @pantry.nuts.filter(nut => n
 
 pub fn Wood.mushrooms_eaten(self) -> Int { @journal.count(event => event == :ate_mushroom) }
 
+// Whether the player has left any food this year, whatever became of it. Mushrooms aren't in the
+// ledger, so those are looked for in the notes.
+pub fn Wood.was_fed(self) -> Bool {
+  @pantry.nuts.any(nut => nut.year == @year and not nut.is_picked())
+    or @journal.any(event => event is :left_food(_, mushrooms) and mushrooms > 0)
+}
+
 pub fn Wood.meals(self) -> Int { pantry.tally(@nuts_of(@year)).eaten + @mushrooms_eaten() }
 
 // How this year ended, once it's April.
 pub fn Wood.outcome(self) -> Generation? {
   if @month == :april { @family.last() } else { none }
 }
+
+pub fn Wood.is_celebrating(self) -> Bool { @outcome()?.is_wild == true }
 
 pub fn Wood.is_harvesting(self) -> Bool { @move.activity is :going_to_pick | :picking | :bringing }
 
