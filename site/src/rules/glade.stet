@@ -14,8 +14,9 @@ pub const half_a_log = 60
 // A tree of this age bears nuts, and is tall enough for a gale to fell.
 pub const grown_age = 2
 
-// `picked_in` has the year of each nut that it has given.
-pub data Tree { kind: NutKind, age: Int, picked_in: List<Int> = [] }
+// `parent` names the tree that its nut was picked from, if it was. `picked_in` has the year of each
+// nut that it has given.
+pub data Tree { kind: NutKind, age: Int, parent: Text? = none, picked_in: List<Int> = [] }
 pub Tree is Json
 
 // A stone's height is in paws, as the snow's depth is. A log's `reach` is negative if it fell to
@@ -26,12 +27,17 @@ pub Form is Json
 pub data Landmark { id: Int, name: Text, spot: Spot, form: Form }
 pub Landmark is Json
 
+// A tree as it was when it fell, which is remembered after its log has rotted away.
+pub data Fallen { id: Int, name: Text, tree: Tree, year: Int }
+pub Fallen is Json
+
 pub data Glade {
   landmarks: List<Landmark>,
   next_id: Int,
   snow: Int = 0,
   // The landmark that the player has brushed clear since the last snowfall.
   swept: Int? = none,
+  fallen: List<Fallen> = [],
 }
 
 pub Glade is Json
@@ -119,7 +125,7 @@ pub fn Glade.has_cairn(self) -> Bool { @landmarks.any(it => it.form == :cairn) }
 
 // A gale fells more trees in a crowded glade, which keeps the forest from choking. It spares the
 // last two grown trees, and returns the names of those that fell.
-pub fn Glade.blow(edit self, edit rng: random.Rng) -> List<Text> {
+pub fn Glade.blow(edit self, year: Int, edit rng: random.Rng) -> List<Text> {
   claim if (old self).is_sound() { @is_sound() }
 
   grown = @landmarks.filter(it => it.form is :tree(tree) and tree.age >= grown_age)
@@ -128,6 +134,7 @@ pub fn Glade.blow(edit self, edit rng: random.Rng) -> List<Text> {
   for edit landmark in @landmarks {
     if landmark.form is :tree(tree) and doomed.has(landmark) {
       reach = if landmark.spot.x > stump.x { -half_a_log } else { half_a_log }
+      @fallen.push(Fallen { id: landmark.id, name: landmark.name, tree, year })
       landmark.form = :log(tree.kind, reach)
     }
   }

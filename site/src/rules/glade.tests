@@ -35,13 +35,13 @@ test "one hidden landmark can be swept, until it snows again" {
 
 test "a felled tree is seen in the wrong place, and is gone by spring" {
   var glade = fresh(), rng = random.new(2)
-  [name] = glade.blow(edit rng) else panic("one tree should fall")
+  [name] = glade.blow(1, edit rng) else panic("one tree should fall")
   log = glade.landmarks.first_where(it => it.name == name) else panic("it should lie there")
   sighting = glade.sightings().first_where(it => it.landmark == log.id) else panic("it's hidden")
   expect sighting.spot.distance(log.spot) == 60.0
   glade.thaw()
   expect glade.find(log.id) is none and glade.trees().size == 2
-  expect glade.blow(edit rng).is_empty()
+  expect glade.blow(1, edit rng).is_empty()
 }
 
 test "a gale thins a crowded glade, and spares the saplings" {
@@ -53,6 +53,6 @@ test "a gale thins a crowded glade, and spares the saplings" {
     }))
   }
 
-  fallen = glade.blow(edit rng)
+  fallen = glade.blow(1, edit rng)
   expect fallen.size == 4 and not fallen.has("age 1")
 }

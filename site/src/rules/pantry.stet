@@ -20,8 +20,8 @@ pub fn Nut.is_picked(self) -> Bool { @tree is not none }
 pub data Hole { spot: Spot, is_decoy: Bool, is_robbed: Bool = false }
 pub Hole is Json
 
-// A buried nut, and where it lies.
-pub data Cache { kind: NutKind, spot: Spot }
+// A buried nut, where it lies, and any tree that it was picked from.
+pub data Cache { kind: NutKind, spot: Spot, tree: Text? = none }
 
 pub type Pantry { pub readonly nuts: List<Nut> = [], pub readonly holes: List<Hole> = [] }
   // Every buried nut is in a hole, and no decoy ever has one in it.
@@ -64,7 +64,7 @@ pub fn Pantry.crop(self) -> List<Nut> { @nuts.filter(nut => nut.fate == :carried
 
 pub fn Pantry.caches(self) -> List<Cache> {
   @nuts.filter_map(nut => match nut.fate {
-    :buried(hole) => some(Cache { kind: nut.kind, spot: @holes[hole].spot })
+    :buried(hole) => some(Cache { kind: nut.kind, spot: @holes[hole].spot, tree: nut.tree })
     else => none
   })
 }

@@ -1,8 +1,8 @@
 // A player for the tests of the rules, who gets through whole years.
 import random { Rng }
 import ./autumn
-import ./calendar { squirrel_name }
-import ./food { Food }
+import ./calendar { Month, squirrel_name }
+import ./food { Food, NutKind }
 import ./glade { Tree }
 import ./spot { Spot }
 import ./winter
@@ -62,4 +62,28 @@ pub fn play_on(edit wood: Wood, edit rng: Rng) {
     _ = autumn.leave(edit wood, handful)
     winter.watch(edit wood)
   }
+}
+
+// Plays on as someone who leaves nothing and never helps, until a visit in this month is over.
+pub fn left_alone(take wood: Wood, until: Month) -> Wood {
+  loop {
+    year.next_month(edit wood)
+    year.finish_visit(edit wood)
+    _ = autumn.leave(edit wood, [])
+    winter.watch(edit wood)
+    year.finish_visit(edit wood)
+    if wood.month == until { return wood }
+  }
+}
+
+// The first February is over, in a wood where nothing was left. She has forgotten the acorn and no
+// other nut, and the gale has felled the crooked oak.
+pub fn orphaned_acorn() -> Wood {
+  for seed in 0..300 {
+    wood = left_alone(Wood(seed), :february)
+    is_forgotten = wood.pantry.caches().map(it => it.kind) == [NutKind.acorn]
+    if is_forgotten and wood.journal.has(:felled("the crooked oak")) { return wood }
+  }
+
+  panic("it never happened")
 }

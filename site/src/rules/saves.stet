@@ -16,6 +16,7 @@ pub fn load(text: Str) -> Wood? {
 pub fn has_room_to_count(wood: Wood) -> Bool {
   [wood.steps, wood.year, wood.searches_due, wood.glade.next_id].all(is_modest)
     and wood.glade.landmarks.all(it => it.form is not :tree(tree) or is_modest(tree.age))
+    and wood.glade.fallen.all(it => is_modest(it.year) and is_modest(it.tree.age))
 }
 
 fn is_modest(count: Int) -> Bool { 0 <= count <= highest_count }

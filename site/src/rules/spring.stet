@@ -59,20 +59,20 @@ fn plant(edit glade: Glade, forgotten: [Cache], squirrel: Str) {
   for i, cache in forgotten {
     nth = 1 + forgotten[..i].count(other => other.kind == cache.kind)
     name = tree_name(squirrel, cache.kind, nth)
-    glade.add(name, cache.spot, :tree(Tree { kind: cache.kind, age: 0 }))
+    glade.add(name, cache.spot, :tree(Tree { kind: cache.kind, age: 0, parent: cache.tree }))
   }
 }
 
 spec fn is_seedling_of(landmark: Landmark, cache: Cache) -> Bool {
-  landmark.spot == cache.spot and landmark.form == :tree(Tree { kind: cache.kind, age: 0 })
+  landmark.spot == cache.spot and landmark.form == :tree(Tree { kind: cache.kind, age: 0, parent: cache.tree })
 }
 
-// Each nut that was in the ground is now a seedling of its own kind, just where it lay.
+// Each nut that was in the ground is now a seedling of its own kind and parent, just where it lay.
 pub spec fn have_come_up(after: Wood, before: Wood) -> Bool {
   every nut in before.pantry.nuts {
     if nut.fate is :buried(hole) {
       any landmark in after.glade.landmarks {
-        is_seedling_of(landmark, Cache { kind: nut.kind, spot: before.pantry.holes[hole].spot })
+        is_seedling_of(landmark, Cache { kind: nut.kind, spot: before.pantry.holes[hole].spot, tree: nut.tree })
       }
     }
   }

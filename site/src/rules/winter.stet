@@ -28,7 +28,7 @@ pub fn begin_month(edit wood: Wood, edit rng: Rng) {
   wood.glade.snow_on(depth)
   wood.journal.push(:snowed(wood.glade.landmarks.count(it => wood.glade.hides(it))))
   if wood.month == :january {
-    for name in wood.glade.blow(edit rng) { wood.journal.push(:felled(name)) }
+    for name in wood.glade.blow(wood.year, edit rng) { wood.journal.push(:felled(name)) }
   }
 
   // She spreads her stores evenly over the months that are left.

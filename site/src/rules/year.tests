@@ -34,7 +34,8 @@ test "each forgotten nut comes up where it lay, as its own kind of tree" (seed: 
   forgotten = wood.pantry.caches()
   next_month(edit wood)
   seedlings = wood.glade.landmarks.filter_map(it => match it.form {
-    :tree(tree) if tree.age == 0 => some(pantry.Cache { kind: tree.kind, spot: it.spot })
+    :tree(tree) if tree.age == 0 =>
+      some(pantry.Cache { kind: tree.kind, spot: it.spot, tree: tree.parent })
     else => none
   })
 
