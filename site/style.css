@@ -37,6 +37,22 @@ h1 { margin: 0; font-size: 1.7rem; letter-spacing: -0.01em }
 
 #glade { display: block; width: 100%; aspect-ratio: 1000 / 620; outline-offset: -3px }
 
+.plaque:not(:empty) {
+  position: absolute;
+  inset: 0.6rem 0.6rem auto auto;
+  max-width: min(20rem, 75%);
+  padding: 0.4rem 0.7rem;
+  border-radius: 10px;
+  background: var(--paper);
+  box-shadow: 0 0 0 1px var(--rule);
+  font-size: 0.84rem;
+  line-height: 1.35;
+  pointer-events: none;
+}
+
+.plaque b { display: block; font: 700 1.15em var(--font-heading) }
+.plaque b::first-letter { text-transform: uppercase }
+
 .controls { display: flex; flex-wrap: wrap; align-items: center; gap: 0.5rem; padding: 0 0.9rem 0.9rem }
 .controls button { min-height: 2.9rem }
 .main { margin-inline-start: auto; min-width: 8.5rem; font-size: 1rem }
@@ -153,12 +169,11 @@ p { margin: 0 }
 .meals i.had { background: var(--primary); color: var(--primary-foreground) }
 
 dialog { --background: var(--paper); --card: var(--paper); background: var(--paper) }
-dialog h2 { font: 700 1.5rem var(--font-heading) }
+dialog h2 { outline: none; font: 700 1.5rem var(--font-heading) }
 dialog p { margin: 0.6rem 0 }
 dialog footer { display: flex; justify-content: end; gap: 0.5rem; margin-top: 1rem }
 dialog.record { width: 58rem; max-width: calc(100vw - 2rem) }
 dialog.help { width: 38rem; max-width: calc(100vw - 2rem) }
-.help h2 { outline: none }
 .help p { color: inherit }
 .help b { color: light-dark(var(--tint), color-mix(in srgb, var(--tint) 50%, white)) }
 .help .shortcuts { columns: 2 12rem; column-gap: 2rem; display: block }
@@ -182,6 +197,7 @@ dialog.help { width: 38rem; max-width: calc(100vw - 2rem) }
   .calendar li { padding: 0.15rem 0.3rem; font-size: 0.7rem }
   .narration { min-height: 6.6rem; padding-inline: 0.75rem }
   .news { font-size: 1.05rem }
+  .plaque:not(:empty) { inset: 0.3rem 0.3rem auto auto; padding: 0.25rem 0.5rem; font-size: 0.72rem }
   .controls { padding-inline: 0.6rem }
   .controls > button { flex: 1 }
   .pocket { width: 100%; gap: 0.3rem }

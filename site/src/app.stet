@@ -5,6 +5,7 @@ import widgets/tooltips
 import ./almanac { Calendar, Ledger }
 import ./controls { Controls }
 import ./family { Family }
+import ./forest_record { Forest, Plaque }
 import ./game
 import ./help { Help }
 import ./notebook { Notebook }
@@ -18,7 +19,7 @@ claim before game.start_new_wood() { dialog.confirm returned true }
 // Every other change to the saved wood is checked against the one that was shown.
 claim never uses Storage.set except [game.act, game.start_new_wood]
 
-type Reading = family | help
+type Reading = family | forest | help
 
 var reading: Reading? = none
 var keys = shortcuts.Listener()
@@ -35,7 +36,8 @@ view Page() {
       <h1>"The Squirrel’s Pantry"</h1>
       <Calendar/>
       <nav>
-        <button class="ghost" on.click={read(:family)}><Icon name={icons.trees}/>"Family"</button>
+        <button class="ghost" on.click={read(:family)}><Icon name={icons.squirrel}/>"Family"</button>
+        <button class="ghost" on.click={read(:forest)}><Icon name={icons.trees}/>"Forest"</button>
         <button class="ghost" on.click={read(:help)}><Icon name={icons.book_open}/>"Guide"</button>
       </nav>
     </header>
@@ -47,6 +49,7 @@ view Page() {
     }
     <div class="window">
       <Picture/>
+      <Plaque/>
       <Narration/>
       <Controls/>
     </div>
@@ -55,6 +58,7 @@ view Page() {
       <Notebook/>
     </aside>
     if @reading == :family { <Family on.close={read(none)}/> }
+    if @reading == :forest { <Forest on.close={read(none)}/> }
     if @reading == :help { <Help on.close={read(none)}/> }
     <dialog.ConfirmDialog/>
     <tooltips.Tooltips/>

@@ -2,6 +2,7 @@
 import ./art/frame { Frame }
 import ./art/jay
 import ./art/stage { Point, at, point_of, spot_under }
+import ./art/trees
 import ./game
 import ./rules/glade { Landmark }
 import ./rules/memory { Memory }
@@ -11,6 +12,9 @@ import ./rules/winter
 const landmark_reach = 46.0
 const nut_reach = 24.0
 const jay_reach = 60.0
+
+// This close to a landmark's foot, it's meant even if a tree's crown is there too.
+const foot_reach = 20.0
 
 const key_step = 20.0
 const first_position = at(400, 460)
@@ -39,6 +43,8 @@ live studied: Memory? = if @chosen is some(chosen) and game.wood.memories.has(ch
   memory_at(@position)
 }
 
+pub live named: Landmark? = if @studied is none { @landmark } else { none }
+
 pub live is_over_a_control =
   @is_building or (@landmark is some(it) and winter.can_sweep(game.wood, it))
 
@@ -49,7 +55,7 @@ pub fn this_frame() -> Frame {
     clock: game.clock,
     offering: game.offering,
     studied: @studied,
-    named: if @studied is none { @landmark } else { none },
+    named: @named,
     is_calm: Window.matches_media("(prefers-reduced-motion: reduce)"),
     cursor: if @is_moved_by_keys { @position } else { none },
     planned_cairn: if @is_building { spot_under(@position else first_position) } else { none },
@@ -105,7 +111,20 @@ pub fn click(point: Point) {
 fn landmark_at(pointed: Point?) -> Landmark? {
   point = try pointed
   nearest = try game.wood.glade.landmarks.min_by(it => gap(it, point).to_int_clamped())
-  if gap(nearest, point) <= landmark_reach { nearest } else { none }
+  is_near = gap(nearest, point) <= landmark_reach
+  if gap(nearest, point) <= foot_reach or (is_near and winter.can_sweep(game.wood, nearest)) {
+    return nearest
+  }
+
+  crowns = game.wood.glade.landmarks.filter(it => is_in_crown(point, it))
+  if crowns.max_by(it => it.spot.y) is some(foremost) { return foremost }
+  if is_near { nearest } else { none }
+}
+
+fn is_in_crown(point: Point, place: Landmark) -> Bool {
+  :tree(tree) = place.form else return false
+  foot = point_of(place.spot)
+  trees.is_in_crown(tree, (point - foot) / stage.scale_at(foot))
 }
 
 fn gap(place: Landmark, point: Point) -> F64 {

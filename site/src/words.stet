@@ -2,6 +2,7 @@
 import ./rules/calendar { Month, squirrel_name }
 import ./rules/crops
 import ./rules/food { NutKind }
+import ./rules/forest { Entry }
 import ./rules/spring
 import ./rules/twigs { Twigs }
 import ./rules/winter
@@ -169,6 +170,19 @@ pub fn forecast(wood: Wood) -> Text {
   trees = ripe.with_noun("ripe {kind.tree}", "ripe {kind.tree}s")
   pickers = crops.pickers(wood).with_noun("picker", "pickers")
   "{crops.due(wood).size.with_noun("nut", "nuts")} will come: {trees}, {pickers}."
+}
+
+pub fn parent(tree: Text?) -> Text { tree else "your gift" }
+
+pub fn life_of(tree: Entry) -> Text {
+  start: Text = match tree.origin {
+    :first => "One of the first three trees."
+    :sprouted(year, from) => "Sprouted in year {year}, from {parent(from)}."
+  }
+
+  nuts = tree.given.with_noun("nut", "nuts")
+  fell = tree.fell else return "{start} It has given {nuts}."
+  "{start} It gave {nuts}, and fell in year {fell}."
 }
 
 pub fn on_twigs(hung: Twigs) -> Text {

@@ -2,6 +2,7 @@
 import random { Rng }
 import ../rules/calendar { Month }
 import ../rules/food { NutKind }
+import ../rules/glade { Tree }
 import ./palette { bark, leaf_colors, leafiness, snow, sunlit_bark }
 import ./pen { Pen, Sprite, roll, scatter }
 import ./stage { Point, at, heading }
@@ -15,6 +16,18 @@ pub table growth(age: Int) -> F64 {
   2    => 0.7
   3    => 0.87
   else => 1.0
+}
+
+// The point is measured from the tree's foot.
+pub fn is_in_crown(tree: Tree, point: Point) -> Bool {
+  (height, wide, tall) = match tree.kind {
+    :acorn => (105.0, 75.0, 55.0)
+    :hazelnut => (75.0, 75.0, 48.0)
+    :pine_nut => (100.0, 42.0, 82.0)
+  }
+
+  offset = point / growth(tree.age) + at(0, height)
+  at(offset.x / wide, offset.y / tall).length() <= 1.0
 }
 
 pub fn paint(kind: NutKind, seed: Int, month: Month) -> Sprite {
