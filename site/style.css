@@ -7,6 +7,7 @@
   --radius: 10px;
   --page: light-dark(#f3ead9, #1d1915);
   --paper: light-dark(#fffaf0, #2a241e);
+  --leaf: light-dark(#38772f, #8fd07f);
   --rule: light-dark(#e2d4ba, #453b30);
 }
 
@@ -81,7 +82,7 @@ h1 { margin: 0; font-size: 1.7rem; letter-spacing: -0.01em }
 .narration { display: flex; flex-wrap: wrap; align-content: start; justify-content: space-between; column-gap: 1rem; min-height: 4.4rem; padding: 0.65rem 1rem 0.6rem }
 .news { width: 100%; font: 1.2rem / 1.3 var(--font-heading) }
 .hint { color: var(--muted-foreground); font-size: 0.9rem }
-.forecast { color: light-dark(#38772f, #8fd07f); font-size: 0.9rem; font-weight: 600 }
+.forecast { color: var(--leaf); font-size: 0.9rem; font-weight: 600 }
 .urgent .hint { color: var(--primary-text); font-weight: 600 }
 
 .calendar { display: flex; flex-wrap: wrap; align-items: center; gap: 0.3rem 0.9rem; margin-inline-start: auto }
@@ -126,7 +127,7 @@ aside { display: flex; flex-direction: column; gap: 0.75rem; contain: size }
 .buried { --tint: light-dark(#6f4a2b, #cfa67f) }
 .eaten { --tint: light-dark(#b34a1a, #f39662) }
 .stolen { --tint: light-dark(#2c68b0, #86b6f0) }
-.sprouted { --tint: light-dark(#38772f, #8fd07f) }
+.sprouted { --tint: var(--leaf) }
 
 @media (prefers-reduced-motion: no-preference) {
   .ledger :not(.zero) > dd { animation: pop 0.4s ease-out }
@@ -155,10 +156,24 @@ p { margin: 0 }
 .spoiled i { opacity: 0.3 }
 #glade.pointing { cursor: pointer }
 
-.notes { padding: 0 0.5rem; font-size: 0.86rem }
-.notes h3 { margin: 0.5rem 0 0.2rem; font: 700 1rem var(--font-heading) }
-.notes ul { margin: 0; padding-inline-start: 1rem }
-.notes li { margin: 0.15rem 0 }
+.notes, .story { padding: 0 0.5rem; font-size: 0.86rem }
+:is(.notes, .story) h3 { margin: 0.5rem 0 0.2rem; font: 700 1rem var(--font-heading) }
+:is(.notes, .story) ul { margin: 0; padding-inline-start: 1rem }
+:is(.notes, .story) li { margin: 0.15rem 0 }
+.story .lead { margin-top: 0.4rem; font: 1.1rem / 1.3 var(--font-heading) }
+.story b { color: var(--leaf); font-weight: 600 }
+
+.story .wild {
+  display: flex;
+  align-items: center;
+  gap: 0.5rem;
+  margin-top: 0.3rem;
+  padding: 0.55rem 0.7rem;
+  border-radius: 10px;
+  background: #3d7a35;
+  color: white;
+  font-weight: 600;
+}
 
 .twigs, .meals p { font-size: 0.82rem }
 .twigs { margin-top: 0.55rem }

@@ -41,6 +41,9 @@ test "in spring the buried nuts sprout where they lay, and nine meals make three
   tab.click("Come back in April")
   wait(4s)
   expect ledger(tab) == "0 0 4 1 2"
+  expect text_of(tab, ".story .lead") == "Bramble ate 9 meals, and has 3 kits."
+  expect text_of(tab, ".story li")
+    == "Bramble’s pine, from your gift|Bramble’s 2nd pine, from your gift"
   expect text_of(tab, ".news")
     == "Bramble has 3 kits, and the 2 nuts that she forgot have sprouted."
   expect color_at(tab, point_of(forgotten) - at(0.5, 4)).g < 120
@@ -138,6 +141,7 @@ test "with no food left, 11 meals make a wild year, but not 10, nor 12 and a mol
   tab = open_on(wood)
   tab.click("Come back in April")
   expect text_of(tab, ".news").starts_with("A wild year! Myrtle has 4 kits") == is_wild
+  expect text_of(tab, ".story").starts_with("A wild year!") == is_wild
   for label in ["Skip ahead", "Come back in September", "Family"] { tab.click(label) }
   expect text_of(tab, ".news").starts_with("This is Fern")
   (mark, litter) = (if is_wild { " Wild year" } else { "" }, if meals == 10 { 3 } else { 4 })

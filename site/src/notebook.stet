@@ -2,6 +2,7 @@
 import widgets/tabs
 import ./game
 import ./memories { Memories }
+import ./story { Story }
 import ./words
 
 table Leaf | title: Str {
@@ -12,6 +13,15 @@ table Leaf | title: Str {
 pub view Notebook() {
   var open = Leaf.memory
 
+  // She remembers nothing by April, so the year's story takes that leaf, and opens by itself.
+  live outcome = game.wood.outcome()
+
+  task open_story {
+    run while @outcome is not none
+
+    @open = :memory
+  }
+
   <section class="notebook panel">
     <tabs.Tabs
       id="notebook"
@@ -20,11 +30,13 @@ pub view Notebook() {
       selected={@open}
       on.select={@open = value}
     >
-      view label(leaf) { {leaf.title} }
+      view label(leaf) {
+        if leaf == :memory and @outcome is not none { "Her year" } else { {leaf.title} }
+      }
     </tabs.Tabs>
     <tabs.Panel id="notebook">
       match @open {
-        :memory => <Memories/>
+        :memory => if @outcome is some(outcome) { <Story outcome={outcome}/> } else { <Memories/> }
         :notes => <Notes/>
       }
     </tabs.Panel>

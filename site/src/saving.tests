@@ -65,6 +65,9 @@ test "a damaged save that's loaded can be shown" {
       if woods.has(wood) { continue }
       tab.store(:local, "wood", save)
       wait(400ms)
+
+      // April opens the year's story by itself.
+      if wood.month == :april and leaf == "Field notes" { tab.click(leaf) }
       expect text_of(tab, ".calendar p") == "Year {wood.year} · {wood.squirrel()}"
     }
   }

@@ -174,6 +174,10 @@ pub fn forecast(wood: Wood) -> Text {
 
 pub fn parent(tree: Text?) -> Text { tree else "your gift" }
 
+pub fn falls(trees: [Text]) -> Text {
+  if trees.is_empty() { "No tree fell." } else { "In January, {listed(trees)} fell." }
+}
+
 pub fn life_of(tree: Entry) -> Text {
   start: Text = match tree.origin {
     :first => "One of the first three trees."
