@@ -59,7 +59,7 @@ const first_landmarks: List<(Text, Int, Int, Form)> = [
 pub fn Glade.is_sound(self) -> Bool {
   @landmarks.any(it => it.form == :home_oak) and @landmarks.all(it => match it.form {
     :stone(height) => 1 <= height <= 4
-    :log(_, reach) => -half_a_log <= reach <= half_a_log
+    :log(_, reach) => -half_a_log <= reach <= half_a_log and @has_fallen(it.id)
     :home_oak | :cairn | :tree(_) => true
   })
 }
@@ -120,6 +120,8 @@ pub fn Glade.sweep(edit self, id: Int) -> Bool {
 pub fn Glade.has_room_at(self, spot: Spot) -> Bool {
   not spot.is_within(70, stump) and not @landmarks.any(it => it.spot.is_within(40, spot))
 }
+
+pub fn Glade.has_fallen(self, id: Int) -> Bool { @fallen.any(it => it.id == id) }
 
 pub fn Glade.has_cairn(self) -> Bool { @landmarks.any(it => it.form == :cairn) }
 
