@@ -1,4 +1,4 @@
-// Her kits, who chase each other round her in spring.
+// Her kits, who chase each other in spring. They keep in front of her, so that she hides none.
 import math { tau }
 import ../rules/wood { porch }
 import ./frame { Frame }
@@ -13,7 +13,7 @@ pub fn of(frame: Frame) -> List<Kit> {
   List.filled_by(count, i => {
     angle = frame.clock * 0.6 + tau * F64(i) / F64(count)
     Kit {
-      feet: point_of(porch) + at(30.0 + 115.0 * angle.sin(), 22.0 + 42.0 * angle.cos()),
+      feet: point_of(porch) + at(30.0 + 135.0 * angle.sin(), 72.0 + 42.0 * angle.cos()),
       faces_left: angle.cos() < 0.0,
       stride: frame.clock * 2.4 + F64(i) * 0.37,
     }
