@@ -189,6 +189,27 @@ dialog p { margin: 0.6rem 0 }
 dialog footer { display: flex; justify-content: end; gap: 0.5rem; margin-top: 1rem }
 dialog.record { width: 58rem; max-width: calc(100vw - 2rem) }
 dialog.help { width: 38rem; max-width: calc(100vw - 2rem) }
+
+/* Both records look like leaves of the notebook. The rows scroll, so that Close stays in sight. */
+.record .rows { max-height: max(12rem, 100dvh - 20rem); border: 1px solid var(--rule); border-radius: 12px; background: var(--paper) }
+.record .rows + div { margin-top: 0.6rem }
+.record :is(tr, td, th) { border-color: var(--rule) }
+.record footer button { background: var(--page); box-shadow: inset 0 0 0 1px var(--rule) }
+.record thead th { background: var(--page); color: var(--foreground); font: 700 0.95rem var(--font-heading) }
+.record thead button { color: inherit; font: inherit }
+.record tbody tr { --row-background: var(--paper) }
+.record tbody tr:nth-child(even) { --row-background: color-mix(in srgb, var(--page) 45%, var(--paper)) }
+.record tbody tr:has(.badge) { --row-background: color-mix(in srgb, var(--leaf) 14%, var(--paper)) }
+.record tbody tr > :first-child { font: 700 1rem var(--font-heading) }
+.record .badge { background: #3d7a35; color: white; font-family: var(--font-sans) }
+.record :is(.eaten, .stolen, .sprouted) { color: var(--tint); font-weight: 600 }
+
+/* On a narrow screen the rows are cards, which need their own padding for their labels. */
+@media (min-width: 49rem) {
+  .record .rows { margin: 0; padding: 0 }
+  .record :is(td, th) { padding-inline: 0.8rem }
+}
+
 .help p { color: inherit }
 .help b { color: light-dark(var(--tint), color-mix(in srgb, var(--tint) 50%, white)) }
 .help .shortcuts { columns: 2 12rem; column-gap: 2rem; display: block }

@@ -65,10 +65,17 @@ pub view Family(on.close) {
         "So far they have raised {@rows.sum(row => row.kits).with_noun("kit", "kits")} and planted "
         "{@rows.sum(row => row.sprouted).with_noun("tree", "trees")}."
       </p>
-      <data_table.Table table={@table} label="Each year">
+      <data_table.Table table={@table} label="Each year" class="rows">
         view cell(row, field) {
-          "{@table.cell_text(row, field)}"
-          if field == "name" and row.is_wild { " " <span class="badge success">"Wild year"</span> }
+          // A fate has the color that the ledger gives it.
+          <span
+            class.eaten={field == "eaten"}
+            class.stolen={field == "stolen"}
+            class.sprouted={field == "sprouted"}
+          >
+            {@table.cell_text(row, field)}
+          </span>
+          if field == "name" and row.is_wild { " " <span class="badge">"Wild year"</span> }
         }
       </data_table.Table>
       if @table.page_count > 1 { <data_table.Footer table={@table}/> }

@@ -43,7 +43,12 @@ pub view Forest(on.close) {
       "{(@rows.size - @standing).with_noun("has", "have")} fallen. "
       "They have given {@rows.sum(row => row.given).with_noun("nut", "nuts")}."
     </p>
-    <data_table.Table table={@table} label="Each tree" empty="No tree has sprouted yet.">
+    <data_table.Table
+      table={@table}
+      label="Each tree"
+      class="rows"
+      empty="No tree has sprouted yet."
+    >
       view cell(row, field) {
         text = @table.cell_text(row, field)
         <span class.muted={row.fell is not none or text.is_empty()}>
