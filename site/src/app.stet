@@ -36,7 +36,9 @@ view Page() {
       <h1>"The Squirrel’s Pantry"</h1>
       <Calendar/>
       <nav>
-        <button class="ghost" on.click={read(:family)}><Icon name={icons.squirrel}/>"Family"</button>
+        <button class="ghost" on.click={read(:family)}>
+          <Icon name={icons.squirrel}/>"Family"
+        </button>
         <button class="ghost" on.click={read(:forest)}><Icon name={icons.trees}/>"Forest"</button>
         <button class="ghost" on.click={read(:help)}><Icon name={icons.book_open}/>"Guide"</button>
       </nav>

@@ -165,11 +165,11 @@ fn summary(events: [Event], wood: Wood) -> Text {
 // How many nuts will be picked when the player steps back.
 pub fn forecast(wood: Wood) -> Text {
   kind = NutKind.all.first_where(it => it.ripens == wood.month) else panic("it isn't autumn")
-  ripe = wood.glade.landmarks.count(it => crops.is_ripe(it, wood))
+  ripe = crops.count_ripe(wood.glade, wood.month, wood.year)
   if ripe == 0 { return "No nut will come: no {kind.tree} is ripe." }
   trees = ripe.with_noun("ripe {kind.tree}", "ripe {kind.tree}s")
   pickers = crops.pickers(wood).with_noun("picker", "pickers")
-  "{crops.due(wood).size.with_noun("nut", "nuts")} will come: {trees}, {pickers}."
+  "{crops.expected(wood).with_noun("nut", "nuts")} will come: {trees}, {pickers}."
 }
 
 pub fn parent(tree: Text?) -> Text { tree else "your gift" }

@@ -15,7 +15,10 @@ import ./stance { Stance }
 const sibling_size = 0.9
 
 // They sit round the stump, where she doesn't care to dig.
-const seats = [stump.moved(-82, -40), stump.moved(82, -40), stump.moved(-76, 62), stump.moved(80, 62), stump.moved(4, 92)]
+const seats = [
+  stump.moved(-82, -40), stump.moved(82, -40), stump.moved(-76, 62), stump.moved(80, 62),
+  stump.moved(4, 92),
+]
 
 pub data Sibling { stance: Stance, holding: Food? = none }
 
@@ -60,7 +63,8 @@ pub fn hook_of(tree: Landmark) -> Point {
 
 // A nut joins the ledger when you step back, but it hangs on its tree until the picker gets there.
 pub fn ripe_nuts(pen: Pen, frame: Frame) {
-  var ripe = frame.wood.glade.landmarks.filter(it => crops.is_ripe(it, frame.wood))
+  var ripe =
+    frame.wood.glade.landmarks.filter(it => crops.is_ripe(it, frame.wood.month, frame.wood.year))
   if not stance.has_picked(frame) { ripe.append(crops.under_way(frame.wood)) }
   for landmark in ripe {
     :tree(tree) = landmark.form else continue

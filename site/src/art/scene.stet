@@ -135,8 +135,10 @@ fn spy(pen: Pen, bird: Bird, her: Stance, frame: Frame) {
 
 // Each fixture comes with how far forward it stands.
 fn fixtures(frame: Frame) -> List<(F64, Fixture)> {
-  var found: List<(F64, Fixture)> =
-    [(point_of(glade.stump).y, :stump), (home_oak.foot.y + 1.0, :mushrooms)]
+  var found: List<(F64, Fixture)> = [
+    (point_of(glade.stump).y, :stump),
+    (home_oak.foot.y + 1.0, :mushrooms),
+  ]
   for i, landmark in frame.wood.glade.landmarks {
     found.push((point_of(landmark.spot).y, :landmark(i)))
   }

@@ -15,7 +15,14 @@ const bound_length = 62.0
 const leap_height = 30.0
 
 // `ground` is the point of the floor that's under her, and `feet` may be above it.
-pub data Stance { ground: Point, feet: Point, pose: Pose, faces_left: Bool, tilt: F64 = 0.0, size: F64 = 1.2 }
+pub data Stance {
+  ground: Point,
+  feet: Point,
+  pose: Pose,
+  faces_left: Bool,
+  tilt: F64 = 0.0,
+  size: F64 = 1.2,
+}
 
 pub fn of(frame: Frame) -> Stance {
   move = frame.wood.move

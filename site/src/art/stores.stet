@@ -85,7 +85,10 @@ pub fn mounds(pen: Pen, frame: Frame) {
 pub fn buried_nuts(pen: Pen, frame: Frame) {
   for cache in frame.wood.pantry.caches() {
     center = point_of(cache.spot)
-    if frame.wood.glade.snow > 0 { pen.oval(center - at(0, 3), 12, 10, "rgb(244 246 253 / 0.9)") }
+    if frame.wood.glade.snow > 0 {
+      pen.oval(center - at(0, 3), 12, 10, "rgb(244 246 253 / 0.9)")
+    }
+
     pen.faded(if frame.wood.glade.snow > 0 { 0.8 } else { 0.95 }, () => {
       pen.place(center - at(0, 3), scale: 0.72, tilt: 0.5, () => foods.nut(pen, cache.kind))
     })

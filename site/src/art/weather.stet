@@ -57,14 +57,18 @@ fn butterflies(pen: Pen, clock: F64) {
     turn = clock * roll(edit rng, 0.4, 0.9) + F64(i)
     spread = 1.5 + 4.0 * (clock * 7.0 + F64(i)).sin().abs()
     color = ["#ffd23f", "#ff7fb0", "#6fb7ff"][i % 3]
-    pen.place(center + at(50.0 * turn.sin(), 28.0 * (turn * 1.7).cos()), tilt: 0.5 * turn.cos(), () => {
-      for side in [-1.0, 1.0] {
-        pen.oval(at(side * spread, -3), spread, 6, color, tilt: side * 0.4)
-        pen.oval(at(side * spread * 0.7, 4), spread * 0.7, 4, color)
-      }
+    pen.place(
+      center + at(50.0 * turn.sin(), 28.0 * (turn * 1.7).cos()),
+      tilt: 0.5 * turn.cos(),
+      () => {
+        for side in [-1.0, 1.0] {
+          pen.oval(at(side * spread, -3), spread, 6, color, tilt: side * 0.4)
+          pen.oval(at(side * spread * 0.7, 4), spread * 0.7, 4, color)
+        }
 
-      pen.line(at(0, -5), at(0, 6), 1.6, palette.bark)
-    })
+        pen.line(at(0, -5), at(0, 6), 1.6, palette.bark)
+      },
+    )
   }
 }
 

@@ -1,6 +1,6 @@
 // What the player can do in autumn, and how the squirrel and the jays answer.
 import random { Rng }
-import ./crops
+import ./crops { Pick }
 import ./food { Food, NutKind }
 import ./glade { Glade }
 import ./hiding
@@ -29,12 +29,24 @@ pub fn leave(edit wood: Wood, offering: [Food]) -> Bool {
   claim if is_sound(old wood) { is_sound(wood) }
   claim result == can_leave(old wood, offering)
   claim if not result { identical(wood, old wood) }
+
+  // The ledger gains your nuts, and then as many as were foretold, each from a ripe tree.
+  spec with_gifts = old wood.pantry.nuts
+    + food.nuts_in(offering).map(kind => pantry.Nut { kind, year: old wood.year, fate: :carried })
   claim if result {
-    wood.pantry.nuts
-      == old wood.pantry.nuts
-        + food.nuts_in(offering).map(kind => pantry.Nut { kind, year: wood.year, fate: :carried })
-        + crops.harvest(old wood)
+    wood.pantry.nuts.size >= with_gifts.size and wood.pantry.nuts[..with_gifts.size] == with_gifts
   }
+
+  claim if result and is_sound(old wood) {
+    wood.pantry.nuts.size == with_gifts.size + crops.expected(old wood)
+  }
+
+  claim every i in with_gifts.size..wood.pantry.nuts.size {
+    crops.is_freshly_picked(wood.pantry.nuts[i], wood, old wood)
+  }
+
+  claim crops.give_once(wood.glade, old wood.glade, wood.month, wood.year)
+  claim if crops.add_up(old wood) { crops.add_up(wood) }
 
   if not can_leave(wood, offering) { return false }
   kinds = food.nuts_in(offering)
@@ -42,16 +54,51 @@ pub fn leave(edit wood: Wood, offering: [Food]) -> Bool {
   prove wood.pantry.carried().size == (old wood).pantry.carried().size + kinds.size
   wood.fresh_mushrooms = offering.size - kinds.size
   wood.journal.push(:left_food(kinds.size, wood.fresh_mushrooms))
-  trees = crops.due(wood)
-  for place in trees { crops.pick(edit wood, place) }
-  if trees.first() is some(hers) {
-    wood.move = wood.move.then(:going_to_pick, to: wood.glade.landmarks[hers].spot)
+  hands = crops.pickers(wood)
+  picks = crops.pick(edit wood.glade, wood.month, wood.year, hands)
+  bring_in(edit wood, picks)
+  if picks.first() is some(hers) {
+    wood.move = wood.move.then(:going_to_pick, to: hers.spot)
   } else {
     fetch_next(edit wood)
   }
 
+  prove if is_sound(old wood) { soundness.parts_are_in_range(wood) }
+  prove if is_sound(old wood) { soundness.activity_fits(wood) }
+  prove if is_sound(old wood) { soundness.jay_fits(wood) }
+  prove every sighting in (old wood).glade.sightings() { wood.glade.sightings().has(sighting) }
+  prove every it: Memory {
+    every hole: Spot {
+      if it.is_true_of(hole, (old wood).glade.sightings()) {
+        it.is_true_of(hole, wood.glade.sightings())
+      }
+    }
+  }
+
   prove if is_sound(old wood) { soundness.memories_fit(wood) }
+  prove if is_sound(old wood) { soundness.ground_is_known(wood) }
   true
+}
+
+// Enters the day's crop in the ledger and the notes.
+fn bring_in(edit wood: Wood, picks: [Pick]) {
+  claim identical(wood, Wood { ..old wood, pantry: wood.pantry, journal: wood.journal })
+  claim wood.journal == old wood.journal + picks.map(it => Event.picked(it.kind, it.tree))
+  claim wood.pantry.holes == old wood.pantry.holes
+  claim wood.pantry.nuts
+    == old wood.pantry.nuts + picks.map(it => pantry.Nut {
+      kind: it.kind,
+      year: wood.year,
+      fate: :carried,
+      tree: it.tree,
+    })
+
+  claim wood.pantry.carried().size == (old wood).pantry.carried().size + picks.size
+
+  for pick in picks {
+    wood.pantry.receive(pick.kind, wood.year, tree: pick.tree)
+    wood.journal.push(:picked(pick.kind, pick.tree))
+  }
 }
 
 // A cairn is a landmark that no snow can hide. The player has stones for one a year.
@@ -124,6 +171,8 @@ fn carry_off(edit wood: Wood, kind: NutKind, edit rng: Rng) {
 }
 
 pub fn eat_spare(edit wood: Wood) {
+  spec is_last = (old wood).pantry.carried().size <= 1 and old wood.fresh_mushrooms == 0
+  claim (wood.move.activity == :going_home) == is_last
   claim if is_sound(old wood) and old wood.move.activity == :eating_spare {
     is_sound(wood) and tell_the_truth(wood, old wood)
   }

@@ -123,6 +123,14 @@ pub fn Glade.has_room_at(self, spot: Spot) -> Bool {
 
 pub fn Glade.has_fallen(self, id: Int) -> Bool { @fallen.any(it => it.id == id) }
 
+pub spec fn Glade.nuts_given(self) -> Int {
+  @landmarks.sum(given_by) + @fallen.sum(it => it.tree.picked_in.size)
+}
+
+spec fn given_by(landmark: Landmark) -> Int {
+  if landmark.form is :tree(tree) { tree.picked_in.size } else { 0 }
+}
+
 pub fn Glade.has_cairn(self) -> Bool { @landmarks.any(it => it.form == :cairn) }
 
 // A gale fells more trees in a crowded glade, which keeps the forest from choking. It spares the

@@ -86,7 +86,9 @@ pub fn Memory.dig_sites(self, seen: [Sighting]) -> List<Spot> {
   sites[..min(most_tries, sites.size)]
 }
 
-pub fn Memory.has_crossing(self, seen: [Sighting]) -> Bool { not all_crossings(@rings(seen)).is_empty() }
+pub fn Memory.has_crossing(self, seen: [Sighting]) -> Bool {
+  not all_crossings(@rings(seen)).is_empty()
+}
 
 fn agreement(rings: [Ring], spot: Spot) -> Int { rings.count(ring => ring.passes(spot)) }
 

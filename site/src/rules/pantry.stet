@@ -60,7 +60,9 @@ pub fn Pantry.carried(self) -> List<NutKind> {
 }
 
 // The picked nuts that she has yet to bury, in picking order.
-pub fn Pantry.crop(self) -> List<Nut> { @nuts.filter(nut => nut.fate == :carried and nut.is_picked()) }
+pub fn Pantry.crop(self) -> List<Nut> {
+  @nuts.filter(nut => nut.fate == :carried and nut.is_picked())
+}
 
 pub fn Pantry.caches(self) -> List<Cache> {
   @nuts.filter_map(nut => match nut.fate {
@@ -175,6 +177,7 @@ pub fn Pantry.unearth(edit self, spot: Spot) -> NutKind? {
 }
 
 pub fn Pantry.eat(edit self) {
+  claim @carried().size == max((old self).carried().size - 1, 0)
   claim accounts_for(@nuts, old @nuts)
 
   if @nuts.find_where(nut => nut.fate == :carried) is some(next) { @nuts[next].fate = :eaten }

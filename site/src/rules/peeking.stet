@@ -44,6 +44,7 @@ pub fn on_a_step(take a: Wood, take b: Wood) -> ProofOnly<Bool> {
   // The prover needs the hard cases one at a time.
   prove if activity is :fetching { look_alike(a, b) }
   prove if activity is :covering(_) { look_alike(a, b) }
+  prove if activity is :eating_spare { look_alike(a, b) }
   prove if activity is :digging { look_alike(a, b) }
   prove if activity is :probing(_) { look_alike(a, b) }
   prove if activity is :eating | :eating_other(_) | :puzzled { look_alike(a, b) }
@@ -75,6 +76,8 @@ pub fn as_food_is_left(take a: Wood, take b: Wood, offering: [Food]) -> ProofOnl
   if as_she_knows_it(a) != as_she_knows_it(b) or not feel_alike(a, b) { return proof_only(true) }
   _ = autumn.leave(edit a, offering)
   _ = autumn.leave(edit b, offering)
+  prove identical(a.glade, b.glade)
+  prove a.move == b.move
   proof_only(look_alike(a, b))
 }
 

@@ -64,7 +64,8 @@ fn plant(edit glade: Glade, forgotten: [Cache], squirrel: Str) {
 }
 
 spec fn is_seedling_of(landmark: Landmark, cache: Cache) -> Bool {
-  landmark.spot == cache.spot and landmark.form == :tree(Tree { kind: cache.kind, age: 0, parent: cache.tree })
+  landmark.spot == cache.spot
+    and landmark.form == :tree(Tree { kind: cache.kind, age: 0, parent: cache.tree })
 }
 
 // Each nut that was in the ground is now a seedling of its own kind and parent, just where it lay.
@@ -72,7 +73,11 @@ pub spec fn have_come_up(after: Wood, before: Wood) -> Bool {
   every nut in before.pantry.nuts {
     if nut.fate is :buried(hole) {
       any landmark in after.glade.landmarks {
-        is_seedling_of(landmark, Cache { kind: nut.kind, spot: before.pantry.holes[hole].spot, tree: nut.tree })
+        is_seedling_of(landmark, Cache {
+          kind: nut.kind,
+          spot: before.pantry.holes[hole].spot,
+          tree: nut.tree,
+        })
       }
     }
   }
