@@ -112,6 +112,7 @@ pub fn can_build_cairn(wood: Wood, spot: Spot) -> Bool {
 
 pub fn build_cairn(edit wood: Wood, spot: Spot) -> Bool {
   claim identical(wood, Wood { ..old wood, glade: wood.glade, journal: wood.journal })
+  claim if crops.add_up(old wood) { crops.add_up(wood) }
   claim if is_sound(old wood) { is_sound(wood) }
 
   if not can_build_cairn(wood, spot) { return false }

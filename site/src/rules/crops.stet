@@ -143,3 +143,10 @@ spec fn has_given(now: Landmark, was: Landmark, month: Month, year: Int) -> Bool
 pub spec fn add_up(wood: Wood) -> Bool { wood.glade.nuts_given() == count_picked(wood.pantry.nuts) }
 
 pub spec fn count_picked(nuts: [Nut]) -> Int { nuts.count(nut => nut.is_picked()) }
+
+// year.stet claims both conditions of each step and each turn of the month, so those keep the sum.
+pub proof fn still_add_up(after: Wood, before: Wood) {
+  require pantry.accounts_for(after.pantry.nuts, before.pantry.nuts)
+  require after.glade == before.glade or after.glade.nuts_given() == before.glade.nuts_given()
+  claim add_up(after) == add_up(before)
+}

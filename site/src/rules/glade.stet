@@ -136,12 +136,15 @@ pub fn Glade.has_cairn(self) -> Bool { @landmarks.any(it => it.form == :cairn) }
 // A gale fells more trees in a crowded glade, which keeps the forest from choking. It spares the
 // last two grown trees, and returns the names of those that fell.
 pub fn Glade.blow(edit self, year: Int, edit rng: random.Rng) -> List<Text> {
+  claim @nuts_given() == (old self).nuts_given()
   claim if (old self).is_sound() { @is_sound() }
 
   grown = @landmarks.filter(it => it.form is :tree(tree) and tree.age >= grown_age)
   count = if grown.size <= 2 { 0 } else { 1 + max(grown.size - 10, 0) / 2 }
   doomed = rng.sample(grown, count)
   for edit landmark in @landmarks {
+    invariant @nuts_given() == (old self).nuts_given()
+
     if landmark.form is :tree(tree) and doomed.has(landmark) {
       reach = if landmark.spot.x > stump.x { -half_a_log } else { half_a_log }
       @fallen.push(Fallen { id: landmark.id, name: landmark.name, tree, year })
@@ -154,11 +157,14 @@ pub fn Glade.blow(edit self, year: Int, edit rng: random.Rng) -> List<Text> {
 
 // The snow melts, the frost has tumbled the cairn, the logs rot away and each tree is a year older.
 pub fn Glade.thaw(edit self) {
+  claim @nuts_given() == (old self).nuts_given()
   claim if (old self).is_sound() { @is_sound() }
 
   @snow_on(0)
   @landmarks.retain(it => it.form is not :cairn | :log(_, _))
   for edit landmark in @landmarks {
+    invariant @nuts_given() == (old self).nuts_given()
+
     if edit landmark.form is :tree(tree) { tree.age += 1 }
   }
 }

@@ -27,7 +27,14 @@ pub fn begin(edit wood: Wood) {
   }
 
   claim have_come_up(wood, old wood)
+  claim wood.glade.nuts_given() == (old wood).glade.nuts_given()
   claim not wood.pantry.nuts.any(nut => nut.fate is :buried(_))
+
+  // A year isn't called wild if she has under four kits, or if even one of its nuts was a gift.
+  claim if wood.family.last()?.is_wild == true {
+    (wood.family.last()?.kits else 0) >= 4
+      and every nut in wood.pantry.nuts { nut.year != wood.year or nut.tree is not none }
+  }
 
   // The calendar has turned, but the rest of the wood is as February left it.
   claim if is_sound(Wood { ..old wood, month: :february })
@@ -51,6 +58,7 @@ pub fn begin(edit wood: Wood) {
 
 fn plant(edit glade: Glade, forgotten: [Cache], squirrel: Str) {
   claim if (old glade).is_sound() { glade.is_sound() }
+  claim glade.nuts_given() == (old glade).nuts_given()
   claim glade.landmarks.size == old glade.landmarks.size + forgotten.size
   claim every i, cache in forgotten {
     is_seedling_of(glade.landmarks[old glade.landmarks.size + i], cache)

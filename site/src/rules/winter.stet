@@ -1,6 +1,7 @@
 // The snow, the gale, and her search for what she put by.
 import random { Rng }
 import ./calendar { Month }
+import ./crops
 import ./glade { Landmark }
 import ./notes { tell_the_truth }
 import ./soundness { is_sound }
@@ -52,6 +53,7 @@ pub fn can_sweep(wood: Wood, landmark: Landmark) -> Bool {
 }
 
 pub fn sweep(edit wood: Wood, id: Int) -> Bool {
+  claim if crops.add_up(old wood) { crops.add_up(wood) }
   claim wood.memories == old wood.memories
   claim if is_sound(old wood) { is_sound(wood) }
   claim identical(wood.pantry, old wood.pantry)
@@ -63,6 +65,7 @@ pub fn sweep(edit wood: Wood, id: Int) -> Bool {
 }
 
 pub fn watch(edit wood: Wood) {
+  claim if crops.add_up(old wood) { crops.add_up(wood) }
   claim wood.memories == old wood.memories
   claim if is_sound(old wood) { is_sound(wood) and tell_the_truth(wood, old wood) }
   claim identical(wood.pantry, old wood.pantry)

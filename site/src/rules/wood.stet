@@ -2,6 +2,7 @@
 import json { Json }
 import random
 import ./calendar { Month, Year }
+import ./crops
 import ./food { Food, NutKind }
 import ./glade { Glade }
 import ./memory { Memory }
@@ -123,6 +124,7 @@ pub Wood is Json
 
 pub fn Wood.new(seed: Int) -> Wood {
   claim is_sound(result)
+  claim crops.add_up(result)
 
   var rng = random.new(seed)
   Wood { seed, glade: Glade(edit rng) }

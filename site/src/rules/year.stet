@@ -109,6 +109,8 @@ pub fn next_month(edit wood: Wood) {
     spring.have_come_up(wood, old wood)
   }
 
+  claim wood.glade.nuts_given() == (old wood).glade.nuts_given()
+  claim wood.month.season != :autumn or wood.glade == old wood.glade
   claim wood.month == :september or wood.memories == old wood.memories
   claim if is_sound(old wood) { is_sound(wood) }
   claim accounts_for(wood.pantry.nuts, old wood.pantry.nuts)
