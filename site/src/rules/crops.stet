@@ -52,6 +52,7 @@ pub fn pick(edit glade: Glade, month: Month, year: Int, hands: Int) -> List<Pick
 
   var picks = List<Pick>()
   while picks.size < hands and next_in_line(glade.landmarks, month, year) is some(place) {
+    // The claims hold after each picker, since a tree that's picked stops being ripe.
     invariant give_once(glade, old glade, month, year)
     invariant every it in picks {
       is_off_a_tree(it.kind, it.tree, glade, old glade, month, year)

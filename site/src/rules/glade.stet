@@ -143,6 +143,7 @@ pub fn Glade.blow(edit self, year: Int, edit rng: random.Rng) -> List<Text> {
   count = if grown.size <= 2 { 0 } else { 1 + max(grown.size - 10, 0) / 2 }
   doomed = rng.sample(grown, count)
   for edit landmark in @landmarks {
+    // A tree's count goes with it into `fallen`.
     invariant @nuts_given() == (old self).nuts_given()
 
     if landmark.form is :tree(tree) and doomed.has(landmark) {
@@ -163,6 +164,7 @@ pub fn Glade.thaw(edit self) {
   @snow_on(0)
   @landmarks.retain(it => it.form is not :cairn | :log(_, _))
   for edit landmark in @landmarks {
+    // No count rots with a log, since that's in `fallen` already.
     invariant @nuts_given() == (old self).nuts_given()
 
     if edit landmark.form is :tree(tree) { tree.age += 1 }
