@@ -19,6 +19,7 @@ pub fn describe(event: Event, name: Str) -> Text {
     :jay_landed(perch) => "A jay lands on {perch}. {name} hasn’t seen it!"
     :spotted_jay => "{name} spots the jay, and digs on as if she hadn’t."
     :whistled => "You whistle. {name} spots the jay, and pretends that she hasn’t."
+    :clapped => "You clap, and the jay flies off."
     :buried(kind, nearest, hops) =>
       "She buries the {kind.label}, {hops.with_noun("hop", "hops")} from {nearest}."
     :faked(kind) => "She pats down an empty hole, with the {kind.label} still in her mouth."

@@ -22,7 +22,7 @@ pub data Bird {
 pub fn of(frame: Frame) -> Bird? {
   wood = frame.wood
   match wood.jay {
-    :away => none
+    :away | :remembered => none
     :watching(perch, _) | :lurking(perch, _) => {
       seat = seat_on(try wood.glade.find(perch))
       landed = if wood.move.activity == :carrying { phase(frame.progress, 0, 0.7) } else { 1.0 }

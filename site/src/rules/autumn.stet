@@ -127,13 +127,25 @@ pub fn build_cairn(edit wood: Wood, spot: Spot) -> Bool {
 pub fn whistle(edit wood: Wood) {
   claim wood.memories == old wood.memories
   claim if is_sound(old wood) { is_sound(wood) and tell_the_truth(wood, old wood) }
-  claim wood.sees_jay() == (old wood.jay is :watching(_, _))
+  claim wood.sees_jay() == (old wood.jay is :watching(_, _) | :remembered)
   claim identical(wood.pantry, old wood.pantry)
 
   if wood.jay is :watching(perch, false) {
     wood.jay = :watching(perch, true)
     wood.journal.push(:whistled)
   }
+}
+
+pub fn can_clap(wood: Wood) -> Bool {
+  not wood.has_clapped and wood.jay is :watching(_, _) | :lurking(_, _) | :raiding(_, _)
+}
+
+// Drives off a jay that has yet to dig. The player has one clap on each visit.
+pub fn clap(edit wood: Wood) {
+  if not can_clap(wood) { return }
+  wood.jay = if wood.sees_jay() { :remembered } else { :away }
+  wood.has_clapped = true
+  wood.journal.push(:clapped)
 }
 
 fn fetch_next(edit wood: Wood) {
@@ -223,6 +235,7 @@ pub fn finish_hole(edit wood: Wood) {
   }
 
   if wood.jay is :watching(perch, _) { wood.jay = :lurking(perch, hole) }
+  if wood.jay == :remembered { wood.jay = :away }
   wood.move = wood.move.then(:covering(hole))
 
   // A new hole touches all that makes a wood sound, so the prover takes the parts in turn.
@@ -278,7 +291,7 @@ pub fn move_jay(edit wood: Wood) {
   claim laws.keeps_holes(wood, old wood) and wood.pantry.holes.size == old wood.pantry.holes.size
 
   match wood.jay {
-    :away | :watching(_, _) => {}
+    :away | :watching(_, _) | :remembered => {}
     :lurking(perch, hole) => wood.jay = :raiding(perch, hole)
     :raiding(_, hole) => {
       loot = wood.pantry.rob(hole)

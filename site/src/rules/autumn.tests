@@ -1,6 +1,7 @@
 import ./pantry { Tally, tally }
 import ./players { bare_wood }
 import ./year { advance, finish_visit, is_busy, next_month }
+import ./winter
 
 const acorns: List<Food> = List.filled(5, :nut(:acorn))
 
@@ -53,6 +54,71 @@ test "a player who always whistles never loses a nut" (seed: Int) {
   }
 
   expect wood.pantry.caches().size == 6
+}
+
+test "a clap saves the nut as she digs, as she covers it and as the jay raids, but no later" {
+  steps = each(0..=3)
+  var wood = spied_on()
+  watched = wood.move.to
+  for _ in 0..steps { advance(edit wood) }
+  before = copy wood
+  clap(edit wood)
+  is_in_time = steps < 3
+  expect wood.pantry == before.pantry and wood.move == before.move
+  expect if is_in_time { wood.journal == before.journal + [:clapped] } else { wood == before }
+  finish_visit(edit wood)
+  expect wood.pantry.caches().any(it => it.spot == watched and it.kind == :acorn) == is_in_time
+  expect wood.journal.has(:robbed(:acorn)) != is_in_time
+}
+
+test "if she has seen the jay that's clapped away, she still leaves that hole empty" {
+  var wood = spied_on()
+  watched = wood.move.to
+  whistle(edit wood)
+  clap(edit wood)
+  expect is_sound(wood)
+  advance(edit wood)
+  expect wood.journal[wood.journal.size - 3..] == [Event.whistled, :clapped, :faked(:acorn)]
+  expect is_sound(wood) and wood.jay == :away
+  finish_visit(edit wood)
+  [cache, _] = wood.pantry.caches() else panic("both nuts should be buried")
+  expect not cache.spot.is_within(40, watched) and not wood.journal.has(:jay_fooled)
+}
+
+test "a player who never stops clapping claps once on each visit that has a jay" (seed: Int) {
+  var wood = Wood(seed)
+  while wood.year == 1 {
+    start = wood.journal.size
+    _ = leave(edit wood, acorns)
+    while is_busy(wood) {
+      clap(edit wood)
+      advance(edit wood)
+    }
+
+    visit = wood.journal[start..]
+    expect visit.count(it => it == :clapped) == min(visit.count(it => it is :jay_landed(_)), 1)
+    winter.watch(edit wood)
+    finish_visit(edit wood)
+    next_month(edit wood)
+    finish_visit(edit wood)
+  }
+}
+
+test "an unused clap doesn't keep" {
+  var wood = Wood(1)
+  expect leave(edit wood, acorns)
+  finish_visit(edit wood)
+  next_month(edit wood)
+  finish_visit(edit wood)
+  expect leave(edit wood, acorns)
+  while is_busy(wood) {
+    clap(edit wood)
+    advance(edit wood)
+  }
+
+  october = wood.journal[(wood.journal.find(:month_began(:october)) else 0)..]
+  expect october.count(it => it is :jay_landed(_)) >= 2
+    and wood.journal.count(it => it == :clapped) == 1
 }
 
 test "the stump holds five things, and each mushroom needs a twig" {

@@ -6,7 +6,7 @@ import ./wood { Wood }
 
 const fields: List<Text> = [
   "year", "month", "glade", "pantry", "twigs", "fresh_mushrooms", "memories", "decoys",
-  "searches_due", "mushrooms_due", "move", "jay", "journal", "family",
+  "searches_due", "mushrooms_due", "move", "jay", "has_clapped", "journal", "family",
 ]
 
 const odd_numbers = [

@@ -47,6 +47,8 @@ pub fn six_oaks(kits: Int) -> Wood {
 pub fn play_on(edit wood: Wood, edit rng: Rng) {
   if wood.is_spied_on() and rng.chance(0.25) {
     autumn.whistle(edit wood)
+  } else if autumn.can_clap(wood) and rng.chance(0.1) {
+    autumn.clap(edit wood)
   } else if year.is_busy(wood) {
     year.advance(edit wood)
   } else if wood.move.activity == :resting {

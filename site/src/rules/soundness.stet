@@ -66,18 +66,17 @@ pub fn activity_fits(wood: Wood) -> Bool {
 }
 
 // A jay watches only while there's a hole to see. If the notes say that she spotted it, then either
-// she still has her eye on it, or their next line is that she left the hole empty.
+// she still has it in mind, or their next line but for a clap is that she left the hole empty.
 pub fn jay_fits(wood: Wood) -> Bool {
   is_in_place = match wood.jay {
     :away => true
-    :watching(_, _) => wood.is_burying()
+    :watching(_, _) | :remembered => wood.is_burying()
     :lurking(_, hole) | :raiding(_, hole) | :leaving(hole, _) =>
       wood.month.season == :autumn and 0 <= hole < wood.pantry.holes.size
   }
 
-  is_in_place
-    and warnings_were_heeded(wood.journal)
-    and (wood.sees_jay() or not ends_in_warning(wood.journal))
+  lines = wood.journal.filter(event => event != :clapped)
+  is_in_place and warnings_were_heeded(lines) and (wood.sees_jay() or not ends_in_warning(lines))
 }
 
 fn is_warning(event: Event) -> Bool { event is :spotted_jay | :whistled }

@@ -61,6 +61,7 @@ pub type Jay =
   | lurking(perch: Int, hole: Int)
   | raiding(perch: Int, hole: Int)
   | leaving(hole: Int, loot: NutKind?)
+  | remembered  // It has been clapped away, but she had seen it, and her hole is still open.
 
 pub Jay is Json
 
@@ -72,6 +73,7 @@ pub type Event =
   | jay_landed(perch: Text)
   | spotted_jay
   | whistled
+  | clapped
   | buried(kind: NutKind, nearest: Text, hops: Int)
   | faked(NutKind)
   | robbed(NutKind)
@@ -115,6 +117,8 @@ pub data Wood {
   pits: List<Spot> = [],
   move: Move = Move { activity: :waiting, from: porch, to: porch },
   jay: Jay = :away,
+  // Whether the player has used this visit's clap.
+  has_clapped: Bool = false,
   // What has happened this year.
   journal: List<Event> = [:month_began(:september)],
   family: List<Generation> = [],
@@ -176,7 +180,8 @@ pub fn Wood.is_searching(self) -> Bool {
   @move.activity is :recalling | :seeking(_) | :probing(_) | :eating | :eating_other(_) | :puzzled
 }
 
-pub fn Wood.sees_jay(self) -> Bool { @jay is :watching(_, true) }
+// Once she has seen a jay, it counts for that hole even if it's clapped away.
+pub fn Wood.sees_jay(self) -> Bool { @jay is :watching(_, true) | :remembered }
 
 pub fn Wood.is_spied_on(self) -> Bool { @jay is :watching(_, false) }
 

@@ -128,6 +128,7 @@ pub fn next_month(edit wood: Wood) {
   wood.month = wood.month.next()
   wood.move = wood.move.then(:settling)
   wood.jay = :away
+  wood.has_clapped = false
   wood.pits.clear()
   if wood.month == :september { spring.hand_down(edit wood) }
   wood.journal.push(:month_began(wood.month))

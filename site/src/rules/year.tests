@@ -76,7 +76,16 @@ test "over thirty years the forest grows but never chokes, and no two holes are 
   expect wood.glade.trees().size >= 10
 }
 
-type Input = give(List<Food>) | cairn(Spot) | whistle | sweep(u8) | watch | step(u8) | skip | turn
+type Input =
+  | give(List<Food>)
+  | cairn(Spot)
+  | whistle
+  | clap
+  | sweep(u8)
+  | watch
+  | step(u8)
+  | skip
+  | turn
 
 test "whatever the player does, and whenever, the books balance and the wood can be saved" (
   seed: Int,
@@ -96,6 +105,7 @@ test "whatever the player does, and whenever, the books balance and the wood can
       }
       :cairn(spot) => _ = autumn.build_cairn(edit wood, spot)
       :whistle => autumn.whistle(edit wood)
+      :clap => autumn.clap(edit wood)
       :sweep(id) => _ = winter.sweep(edit wood, id)
       :watch => winter.watch(edit wood)
       :step(count) => for _ in 0..count % 8 { advance(edit wood) }
