@@ -54,12 +54,17 @@ h1 { margin: 0; font-size: 1.7rem; letter-spacing: -0.01em }
 .plaque b { display: block; font: 700 1.15em var(--font-heading) }
 .plaque b::first-letter { text-transform: uppercase }
 
-.controls { display: flex; flex-wrap: wrap; align-items: center; gap: 0.5rem; padding: 0 0.9rem 0.9rem }
+.controls { display: flex; flex-wrap: wrap; align-items: center; gap: 0.35rem; padding: 0 0.75rem 0.9rem }
 .controls button { min-height: 2.9rem }
-.main { margin-inline-start: auto; min-width: 8.5rem; font-size: 1rem }
 
-.pocket { display: flex; align-items: center; gap: 0.4rem }
-.food { position: relative; gap: 0.25rem; padding-inline: 0.45rem 0.7rem }
+/* Clap stays beside the main button when the row wraps, and shrinks to leave the pocket room. */
+.calls { display: flex; flex: 1; justify-content: end; gap: inherit }
+.calls button { padding-inline: 0.6rem; font-size: 1rem }
+.clap { flex: 1 0 auto; max-width: 7.5rem }
+.main { min-width: 7.5rem }
+
+.pocket { display: flex; align-items: center; gap: 0.3rem }
+.food { position: relative; gap: 0.15rem; padding-inline: 0.3rem 0.55rem }
 .food span::first-letter { text-transform: uppercase }
 .food-icon { flex: none; width: 1.75rem; height: 1.75rem }
 
@@ -74,9 +79,9 @@ h1 { margin: 0; font-size: 1.7rem; letter-spacing: -0.01em }
   line-height: 1.25rem;
 }
 
-.main[aria-disabled="true"] { opacity: 0.55; cursor: default }
+.controls [aria-disabled="true"] { opacity: 0.55; cursor: default }
 .controls button:not(.primary, .ghost) { background: var(--page); box-shadow: inset 0 0 0 1px var(--rule) }
-.controls button:not(.primary, .ghost):enabled:hover { background: var(--rule) }
+.controls button:not(.primary, .ghost, .clap[aria-disabled="true"]):enabled:hover { background: var(--rule) }
 .controls button[aria-pressed="true"] { box-shadow: inset 0 0 0 2px var(--primary) !important }
 
 .narration { display: flex; flex-wrap: wrap; align-content: start; justify-content: space-between; column-gap: 1rem; min-height: 4.4rem; padding: 0.65rem 1rem 0.6rem }
@@ -236,6 +241,7 @@ dialog.help { width: 38rem; max-width: calc(100vw - 2rem) }
   .plaque:not(:empty) { inset: 0.3rem 0.3rem auto auto; padding: 0.25rem 0.5rem; font-size: 0.72rem }
   .controls { padding-inline: 0.6rem }
   .controls > button { flex: 1 }
+  .calls button { flex: 1 0 auto; max-width: none }
   .pocket { width: 100%; gap: 0.3rem }
   .controls .food { flex: 1; flex-direction: column; gap: 0; height: auto; padding: 0.3rem 0; font-size: 0.75rem }
 }

@@ -57,14 +57,17 @@ pub view Controls() {
       </button>
     }
     if game.is_busy { <Playback/> }
-    <button
-      class="main"
-      class.primary={@is_cue_ready and @cue != :leave_nothing}
-      aria-disabled={not @is_cue_ready}
-      on.click={follow_cue()}
-    >
-      {@cue_label}
-    </button>
+    <div class="calls">
+      <button class="clap" aria-disabled={not game.can_clap} on.click={game.clap()}>"Clap"</button>
+      <button
+        class="main"
+        class.primary={@is_cue_ready and @cue != :leave_nothing}
+        aria-disabled={not @is_cue_ready}
+        on.click={follow_cue()}
+      >
+        {@cue_label}
+      </button>
+    </div>
   </div>
 }
 

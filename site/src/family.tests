@@ -104,8 +104,8 @@ test "a fifth kit comes at 16 meals and a sixth at 21, and all are seen in April
 }
 
 // February is over in year 9 of a wood with four pickers and this many grown trees. The player has
-// whistled at every jay, and left nothing but `gift` in November.
-fn living_off(trees: Int, gift: [Food], seed: Int) -> Wood {
+// whistled at every jay that they didn't clap away, and left nothing but `gift` in November.
+fn living_off(trees: Int, gift: [Food], seed: Int, claps: Bool = false) -> Wood {
   var wood = Wood {
     ..Wood(seed),
     year: 9,
@@ -119,6 +119,7 @@ fn living_off(trees: Int, gift: [Food], seed: Int) -> Wood {
 
   loop {
     _ = autumn.leave(edit wood, if wood.month == :november { gift } else { [] })
+    if claps { autumn.clap(edit wood) }
     autumn.whistle(edit wood)
     winter.watch(edit wood)
     year.advance(edit wood)
@@ -148,4 +149,18 @@ test "with no food left, 11 meals make a wild year, but not 10, nor 12 and a mol
   expect text_of(tab, "tbody tr:last-child :is(td, th)")
     == "Myrtle{mark}|9|0|{meals}|{meals}|0|0|0|{litter}"
   expect tab.count(css("tbody .badge")) == if is_wild { 1 } else { 0 }
+}
+
+test "a year of 11 meals is wild with a clap in each autumn month" {
+  set_time_limit(2m)
+  for seed in 0..200 {
+    wood = living_off(11, [], seed, claps: true)
+    if wood.meals() != 11 or wood.journal.count(event => event == :clapped) != 3 { continue }
+    tab = open_on(wood)
+    tab.click("Come back in April")
+    expect text_of(tab, ".news").starts_with("A wild year! Myrtle has 4 kits")
+    return
+  }
+
+  panic("no such year was played")
 }

@@ -35,8 +35,12 @@ var is_held = false
 var elapsed = 0.0
 pub var clock = 0.0
 
+// A jay draws her activity out. This keeps it as long after a clap, so that she doesn't bolt.
+var seconds_before_clap: F64? = none
+
 pub live is_busy = year.is_busy(@wood)
-pub live progress = min(@elapsed / pace.seconds(@wood), 1.0)
+pub live can_clap = autumn.can_clap(@wood)
+pub live progress = min(@elapsed / (@seconds_before_clap else pace.seconds(@wood)), 1.0)
 
 // Another window may have moved the wood on before this one has heard. An act is meant for the wood
 // that was shown, so then it's dropped, and this window only catches up.
@@ -76,6 +80,7 @@ fn pass(seconds: F64) {
 
 fn start_activity() {
   @elapsed = 0.0
+  @seconds_before_clap = none
   @offering.clear()
   if not @is_busy { @is_paused = false }
 }
@@ -110,6 +115,12 @@ pub fn step_back() {
 pub fn build_cairn(spot: Spot) { act(it => _ = autumn.build_cairn(edit it, spot)) }
 
 pub fn whistle() { act(it => autumn.whistle(edit it)) }
+
+pub fn clap() {
+  if not @can_clap { return }
+  @seconds_before_clap = pace.seconds(@wood)
+  act(it => autumn.clap(edit it))
+}
 
 pub fn sweep(id: Int) { act(it => _ = winter.sweep(edit it, id)) }
 

@@ -34,7 +34,7 @@ fn is_at(occasion: Occasion, wood: Wood) -> Bool {
 fn buttons_at(occasion: Occasion) -> List<Text> {
   match occasion {
     :autumn_turn => ["Leave nothing", "Build a cairn"]
-    :spied_on => ["Whistle", "Skip ahead"]
+    :spied_on => ["Whistle", "Clap", "Skip ahead"]
     :winter_turn => ["Watch her search", css(".memories > li:first-child li:first-child button")]
     :visit_over => ["Come back in October"]
   }

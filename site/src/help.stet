@@ -4,7 +4,7 @@ import widgets/shortcuts { Command }
 import ./game
 import ./rules/food { Food }
 
-pub type Shortcut = offer(Food) | whistle | pause
+pub type Shortcut = offer(Food) | whistle | clap | pause
 
 pub const commands = [
   Command { id: Shortcut.offer(:nut(:acorn)), label: "Leave an acorn", keys: "1" },
@@ -12,6 +12,7 @@ pub const commands = [
   Command { id: Shortcut.offer(:nut(:pine_nut)), label: "Leave a pine nut", keys: "3" },
   Command { id: Shortcut.offer(:mushroom), label: "Leave a mushroom", keys: "4" },
   Command { id: Shortcut.whistle, label: "Whistle", keys: "w" },
+  Command { id: Shortcut.clap, label: "Clap", keys: "c" },
   Command { id: Shortcut.pause, label: "Pause", keys: "p" },
 ]
 
@@ -19,6 +20,7 @@ pub fn run(shortcut: Shortcut) {
   match shortcut {
     :offer(food) => game.offer(food)
     :whistle => game.whistle()
+    :clap => game.clap()
     :pause => game.toggle_pause()
   }
 }
@@ -42,7 +44,7 @@ pub view Help(on.close) {
     <p class="goal">
       <b class="spring">"Your goal is a wild year, "</b>
       "when you leave no food at all and she still has four kits or more, which takes 11 meals. "
-      "Whistles, brushing and cairns are allowed."
+      "Whistles, claps, brushing and cairns are allowed."
     </p>
     <p>
       <b class="autumn">"In autumn, "</b>
@@ -51,6 +53,11 @@ pub view Help(on.close) {
       "bury it, so whistle when she hasn’t noticed one. Each grown tree offers a nut a year too: "
       "hazels in September, oaks in October and pines in November. When you step back, she and "
       "her brothers and sisters pick one each."
+    </p>
+    <p class="clapping">
+      <b class="autumn">"Once on each autumn visit, "</b>
+      "you can clap a jay away, from when it lands until it has dug into the hole. It flies off "
+      "with nothing, and she carries on. An unused clap doesn’t keep."
     </p>
     <p>
       <b class="winter">"In winter, "</b>

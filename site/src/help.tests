@@ -50,3 +50,10 @@ test "the guide gives a wild year as the goal" {
   expect text_of(tab, ".goal")
     .starts_with("Your goal is a wild year, when you leave no food at all")
 }
+
+test "the guide explains the clap, and allows it in a wild year" {
+  tab = open_on(Wood(1))
+  tab.click("Guide")
+  expect text_of(tab, ".clapping").starts_with("Once on each autumn visit, you can clap a jay away")
+  expect text_of(tab, ".goal").ends_with("Whistles, claps, brushing and cairns are allowed.")
+}

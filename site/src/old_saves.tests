@@ -1,14 +1,17 @@
-// The saves in old_saves/ were written by the last build in which trees didn't bear.
+// The saves in old_saves/ were written by the last build in which trees didn't bear, but for
+// lurking.json, which is from the last without claps.
 import test_tabs { BrowserTab, css }
 import ./helpers { ledger, open_on, saved, text_of }
 import ./rules/players { left_alone }
 import ./rules/wood { Generation, Wood }
+import ./rules/pantry
 
 with test_tabs
 
 const october: Str = embed "old_saves/october.json"
 const under_way: Str = embed "old_saves/under_way.json"
 const february: Str = embed "old_saves/february.json"
+const lurking: Str = embed "old_saves/lurking.json"
 
 fn open_old(save: Str) -> BrowserTab {
   tab = open_on(Wood(1))
@@ -65,4 +68,13 @@ test "a litter that was born when four was the most is still told as four" {
   tab = open_on(wood)
   expect text_of(tab, ".meals p") == "16 meals, enough for 4 kits."
   expect text_of(tab, ".story .lead") == "Bramble ate 16 meals, and has 4 kits."
+}
+
+test "a save in which a jay is waiting to raid an acorn has its clap, which saves the acorn" {
+  tab = open_old(lurking)
+  expect ledger(tab) == "4 6 0 0 0" and text_of(tab, ".ledger small") == "8 given, 2 picked"
+  tab.click("Clap")
+  expect ledger(tab) == "4 6 0 0 0"
+  tab.click("Skip ahead")
+  expect saved(tab).pantry.nuts[5] == pantry.Nut { kind: :acorn, year: 1, fate: :buried(6) }
 }

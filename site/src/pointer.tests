@@ -39,7 +39,7 @@ test "without a whistle, the nut is buried and then stolen" {
   tab = open_on(spied_on())
   wait(3s)
   expect ledger(tab) == "4 1 0 0 0"
-  expect text_of(tab, ".hint") == "It’s too late to whistle. The jay saw where it went."
+  expect text_of(tab, ".hint") == "It’s too late to whistle, but you can still clap the jay away."
   expect tab.attribute("Whistle", "aria-disabled") == "true"
   wait(5s)
   expect ledger(tab) == "4 0 0 1 0"

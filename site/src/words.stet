@@ -1,4 +1,5 @@
 // Puts what happens in the wood into sentences.
+import ./rules/autumn
 import ./rules/calendar { Month, squirrel_name }
 import ./rules/crops
 import ./rules/food { NutKind }
@@ -218,6 +219,8 @@ pub fn hint(wood: Wood) -> Str {
     (_, :autumn) if wood.is_spied_on() => "Quick, whistle to warn her!"
     (:covering(hole), _) if wood.jay is :lurking(_, _) => if wood.pantry.holes[hole].is_decoy {
       "The jay thinks that it saw a nut go in."
+    } else if autumn.can_clap(wood) {
+      "It’s too late to whistle, but you can still clap the jay away."
     } else {
       "It’s too late to whistle. The jay saw where it went."
     }

@@ -1,0 +1,177 @@
+import test_tabs { BrowserTab, becomes_true, css, open_tab, wait }
+import ./helpers { ledger, open_on, played, saved, text_of }
+import ./rules/autumn
+import ./rules/food { NutKind }
+import ./rules/pantry { Cache }
+import ./rules/wood { Wood }
+import ./rules/year
+import ./rules/spot { Spot }
+
+with test_tabs
+
+const clap_line = "You clap, and the jay flies off."
+
+// The first September in which the first jay comes to this, and another is still to land even if
+// that one is clapped away.
+fn first_jay(is_there: fn(Wood) -> Bool) -> Wood {
+  for seed in 0..500 {
+    wood = played(seed, it => it.month != :september or is_there(it))
+    if wood.month != :september or landings(wood) != 1 { continue }
+    var clapped = copy wood, ignored = copy wood
+    autumn.clap(edit clapped)
+    year.finish_visit(edit clapped)
+    year.finish_visit(edit ignored)
+    if landings(clapped) > 1 and landings(ignored) > 1 { return wood }
+  }
+
+  panic("it never happened")
+}
+
+fn landings(wood: Wood) -> Int { wood.journal.count(event => event is :jay_landed(_)) }
+
+fn claps(tab: BrowserTab) -> Int { saved(tab).journal.count(event => event == :clapped) }
+
+fn is_dimmed(tab: BrowserTab) -> Bool { tab.attribute("Clap", "aria-disabled") == "true" }
+
+// She never saw the jay, and is covering her second nut.
+fn covering_a_hazelnut() -> Wood {
+  first_jay(it => it.jay is :lurking(_, 1) and it.journal.last() is some(:buried(:hazelnut, _, _)))
+}
+
+fn is_kept(kind: NutKind, spot: Spot, wood: Wood) -> Bool {
+  wood.pantry.caches().has(Cache { kind, spot })
+    and wood.memories.any(it => it.kind == kind and it.is_true_of(spot, wood.glade.sightings()))
+}
+
+fn expect_no_clap(tab: BrowserTab) {
+  before = saved(tab)
+  expect is_dimmed(tab)
+  tab.press("c")
+  tab.click("Clap")
+  expect saved(tab) == before
+}
+
+fn wait_for_a_jay(tab: BrowserTab) { expect becomes_true(60s, () => saved(tab).is_spied_on()) }
+
+test "a clap as she carries an acorn lets her bury it where she was going" {
+  wood = first_jay(it => it.is_spied_on() and it.pantry.holes.is_empty())
+  tab = open_on(wood)
+  expect saved(tab).move.activity == :carrying and not is_dimmed(tab)
+  tab.double_click("Clap")
+  expect text_of(tab, ".news") == clap_line and ledger(tab) == "5 0 0 0 0" and is_dimmed(tab)
+  expect becomes_true(10s, () => saved(tab).move.activity == :fetching)
+  expect ledger(tab) == "4 1 0 0 0" and saved(tab).pantry.holes.size == 1
+  tab.click("Skip ahead")
+  expect is_kept(:acorn, wood.move.to, saved(tab))
+  tab.click("Field notes")
+  expect tab.texts(css(".notes li")).count(line => line == clap_line) == 1
+}
+
+test "C saves a hazelnut as she covers it, or as the jay flies down, even while paused" {
+  set_time_limit(2m)
+  (is_raiding, is_paused) = (each(false, true), each(false, true))
+  wood = covering_a_hazelnut()
+  tab = open_on(wood)
+  expect text_of(tab, ".hint") == "It’s too late to whistle, but you can still clap the jay away."
+  if is_raiding {
+    wait(2600ms)
+    expect saved(tab).jay is :raiding(_, 1)
+  }
+
+  if is_paused { tab.press("p") }
+  tab.press("c")
+  expect text_of(tab, ".news") == clap_line and ledger(tab) == "3 2 0 0 0"
+  tab.click("Skip ahead")
+  expect is_kept(:hazelnut, wood.move.to, saved(tab))
+}
+
+test "a jay that has the hazelnut keeps it, and the clap is left for the next jay" {
+  set_time_limit(2m)
+  tab = open_on(covering_a_hazelnut())
+  expect becomes_true(10s, () => saved(tab).jay == :leaving(1, :hazelnut))
+  expect_no_clap(tab)
+  expect ledger(tab) == "3 1 0 1 0"
+  wait_for_a_jay(tab)
+  tab.press("c")
+  expect claps(tab) == 1
+}
+
+test "neither a reload nor another tab gives a clap back, but October does" {
+  set_time_limit(2m)
+  tab = open_on(covering_a_hazelnut())
+  tab.click("Clap")
+  tab.reload()
+  wait_for_a_jay(tab)
+  tab.click("Pause")
+  expect_no_clap(tab)
+  other = open_tab("/")
+  expect_no_clap(other)
+  other.close()
+  tab.click("Whistle")
+  expect saved(tab).sees_jay()
+  for label in ["Skip ahead", "Come back in October", "Skip ahead"] { tab.click(label) }
+  for _ in 0..5 { tab.press("1") }
+  for label in ["Step back", "Hurry"] { tab.click(label) }
+  wait_for_a_jay(tab)
+  tab.press("c")
+  wait_for_a_jay(tab)
+  expect_no_clap(tab)
+  expect claps(tab) == 2
+}
+
+test "two tabs that clap at the same jay clap once" {
+  first = open_on(covering_a_hazelnut())
+  second = open_tab("/")
+  for tab in [first, second] { tab.press("c") }
+  expect claps(first) == 1 and is_dimmed(first) and is_dimmed(second)
+}
+
+test "once the clap is used, the page only says that it's too late to whistle" {
+  tab = open_on(Wood { ..covering_a_hazelnut(), has_clapped: true })
+  expect text_of(tab, ".hint") == "It’s too late to whistle. The jay saw where it went."
+}
+
+test "a clap with no jay about changes nothing, and costs nothing" {
+  set_time_limit(2m)
+  tab = open_on(Wood(1))
+  for _ in 0..5 { tab.press("1") }
+  expect_no_clap(tab)
+  expect text_of(tab, ".food b") == "5"
+  tab.click("Step back")
+  expect_no_clap(tab)
+  wait_for_a_jay(tab)
+  tab.press("c")
+  expect claps(tab) == 1
+  expect_no_clap(open_on(played(1, it => it.month == :january and it.is_searching())))
+}
+
+test "nobody claps by copying text, from behind the guide, or during Skip ahead" {
+  tab = open_on(covering_a_hazelnut())
+  tab.press("ctrl+c")
+  tab.click("Guide")
+  tab.press("c")
+  tab.click("Close")
+  tab.click("Skip ahead")
+  expect claps(tab) == 0 and saved(tab).journal.has(:robbed(:hazelnut))
+}
+
+// With a jay watching she digs for three seconds, and with none for about one.
+test "she digs on at the same pace, however often C is pressed" {
+  tab = open_on(first_jay(it => it.is_spied_on() and it.move.activity == :digging))
+  wait(1s)
+  for _ in 0..2 { tab.press("c") }
+  wait(1s)
+  expect saved(tab).move.activity == :digging
+  wait(1s)
+  expect saved(tab).move.activity is :covering(_)
+}
+
+test "Clap is beside Whistle at every width" {
+  tab = open_on(covering_a_hazelnut())
+  for width in [320, 360, 420, 480, 800, 1366] {
+    tab.resize(width, 740)
+    (clap, whistle) = (tab.bounding_box("Clap"), tab.bounding_box("Whistle"))
+    expect clap.y == whistle.y and 0.0 < whistle.x - clap.x - clap.width < 10.0
+    expect not tab.overflows_horizontally(css("html"))
+  }
+}
