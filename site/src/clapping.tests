@@ -1,5 +1,8 @@
 import test_tabs { BrowserTab, becomes_true, css, open_tab, wait }
-import ./helpers { ledger, open_on, played, saved, text_of }
+import ./art/frame { Frame, Getaway }
+import ./art/jay
+import ./art/stage { Point, at }
+import ./helpers { color_at, ledger, open_on, played, saved, text_of }
 import ./rules/autumn
 import ./rules/food { NutKind }
 import ./rules/pantry { Cache }
@@ -174,4 +177,30 @@ test "Clap is beside Whistle at every width" {
     expect clap.y == whistle.y and 0.0 < whistle.x - clap.x - clap.width < 10.0
     expect not tab.overflows_horizontally(css("html"))
   }
+}
+
+// Whether the bright blue of a jay's wing is over these feet.
+fn has_jay(tab: BrowserTab, feet: Point) -> Bool {
+  [-4.0, 0.0, 4.0].any(x => [-26.0, -22.0, -18.0].any(y => {
+    color = color_at(tab, feet + at(x, y))
+    color.r < 120 and color.b > 200
+  }))
+}
+
+test "the jay is seen to fly off from its perch or from the hole, even while paused" {
+  set_time_limit(2m)
+  var wood = covering_a_hazelnut()
+  if each(false, true) { year.advance(edit wood) }
+  from = jay.of(Frame { wood, progress: 0.8, clock: 0.0, offering: [] })?.feet else panic("no jay")
+  tab = open_on(wood)
+  wait(1400ms)
+  tab.press("p")
+  wait(200ms)
+  expect has_jay(tab, from)
+  tab.press("c")
+  wait(600ms)
+  on_its_way = jay.fleeing(Getaway { from, seconds: 0.6 })?.feet else panic("it has gone")
+  expect on_its_way.y < from.y - 50.0 and has_jay(tab, on_its_way) and not has_jay(tab, from)
+  wait(2s)
+  expect not has_jay(tab, on_its_way) and not has_jay(tab, from)
 }

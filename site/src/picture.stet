@@ -1,5 +1,7 @@
 // The canvas.
 import browser
+import ./art/frame { Getaway }
+import ./art/jay
 import ./art/pen { Pen, Sprite }
 import ./art/scene
 import ./art/scenery { Scenery }
@@ -31,8 +33,12 @@ fn animate(canvas: HTMLCanvasElement) {
   pen = Pen { context: canvas.get_context("2d") else return }
   var scenery = Scenery(game.wood.month)
   var last_month: Sprite? = none
+  var getaway: Getaway? = none
+  var now = 0.0, last_frame = 0.0
   loop {
-    frame = pointer.this_frame()
+    var frame = pointer.this_frame()
+    getaway = jay.track(getaway, frame, (now - last_frame) / 1000.0)
+    if frame.wood.has_clapped { frame.getaway = getaway }
     if scenery.month != frame.wood.month {
       last_month = snapshot(canvas)
       scenery = Scenery(frame.wood.month)
@@ -47,7 +53,8 @@ fn animate(canvas: HTMLCanvasElement) {
       }
     })
 
-    _ = await Window.next_frame()
+    last_frame = now
+    now = await Window.next_frame()
   }
 }
 

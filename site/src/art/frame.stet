@@ -5,6 +5,9 @@ import ../rules/spot { Spot }
 import ../rules/wood { Wood }
 import ./stage { Point }
 
+// Where a jay was last drawn before a clap, and how long ago that was.
+pub data Getaway { from: Point, seconds: F64 = 0.0 }
+
 // All that one frame of the picture depends on.
 pub data Frame {
   wood: Wood,
@@ -20,6 +23,7 @@ pub data Frame {
   // Where the arrow keys are pointing.
   cursor: Point? = none,
   planned_cairn: Spot? = none,
+  getaway: Getaway? = none,
   // Whether the player has asked their device for less motion.
   is_calm: Bool = false,
 }

@@ -2,7 +2,7 @@
 import ../rules/food { NutKind }
 import ../rules/glade { Landmark }
 import ./foods
-import ./frame { Frame }
+import ./frame { Frame, Getaway }
 import ./home_oak
 import ./palette { earth }
 import ./pen { Pen }
@@ -10,6 +10,8 @@ import ./stage { Point, at, ease, phase, point_of, scale_at }
 import ./stones
 import ./stores
 import ./trees
+
+const getaway_seconds = 1.4
 
 pub data Bird {
   feet: Point,
@@ -41,6 +43,18 @@ pub fn of(frame: Frame) -> Bird? {
       Bird { ..flight(from, sky_above(from), frame.progress), loot }
     }
   }
+}
+
+// A clap takes the jay out of the wood at once, so the picture keeps its own track of where it was.
+// That goes by real seconds, so that it flies off even while the wood is paused.
+pub fn track(last: Getaway?, frame: Frame, seconds: F64) -> Getaway? {
+  if not frame.wood.has_clapped { return Getaway { from: (try of(frame)).feet } }
+  last.map(it => Getaway { ..it, seconds: it.seconds + seconds })
+}
+
+pub fn fleeing(getaway: Getaway) -> Bird? {
+  if getaway.seconds >= getaway_seconds { return none }
+  flight(getaway.from, sky_above(getaway.from), getaway.seconds / getaway_seconds)
 }
 
 fn flight(from: Point, to: Point, part: F64) -> Bird {

@@ -48,6 +48,11 @@ pub fn draw(pen: Pen, edit scenery: Scenery, frame: Frame) {
   }
 
   if jay.of(frame) is some(bird) { spy(pen, bird, her, frame) }
+  if frame.getaway is some(getaway) and jay.fleeing(getaway) is some(bird) {
+    draw_jay(pen, bird, getaway.seconds)
+  }
+
+  if frame.wood.sees_jay() { signs.bubble(pen, her.feet - at(0, 48), "!", "#c0341d") }
   if not frame.is_calm { weather.draw(pen, frame) }
   if thought is some(shown) { explain(pen, shown, her, frame) }
   invitations(pen, frame)
@@ -119,7 +124,7 @@ fn invitations(pen: Pen, frame: Frame) {
   }
 }
 
-// The jay, and whether she has seen it.
+// The jay, and whether it's spying on her.
 fn spy(pen: Pen, bird: Bird, her: Stance, frame: Frame) {
   eye = bird.feet - at(0, 22)
   if frame.wood.is_spied_on() and not bird.is_flying {
@@ -127,10 +132,13 @@ fn spy(pen: Pen, bird: Bird, her: Stance, frame: Frame) {
     signs.beacon(pen, eye, 36, 36, "#1f5fb5", frame.clock)
   }
 
-  pen.glow(eye, 46, "255 250 225", 0.7)
-  bird.draw(pen, frame.clock)
-  if frame.wood.sees_jay() { signs.bubble(pen, her.feet - at(0, 48), "!", "#c0341d") }
+  draw_jay(pen, bird, frame.clock)
   if frame.wood.jay is :leaving(_, none) { signs.bubble(pen, eye - at(0, 22), "?", "#1f5fb5") }
+}
+
+fn draw_jay(pen: Pen, bird: Bird, clock: F64) {
+  pen.glow(bird.feet - at(0, 22), 46, "255 250 225", 0.7)
+  bird.draw(pen, clock)
 }
 
 // Each fixture comes with how far forward it stands.
