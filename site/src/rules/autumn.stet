@@ -29,6 +29,7 @@ pub fn leave(edit wood: Wood, offering: [Food]) -> Bool {
   claim if is_sound(old wood) { is_sound(wood) }
   claim result == can_leave(old wood, offering)
   claim if not result { identical(wood, old wood) }
+  claim laws.lets_a_clap_stand(wood, old wood)
 
   // The ledger gains your nuts, and then as many as were foretold, each from a ripe tree.
   spec with_gifts = old wood.pantry.nuts
@@ -129,6 +130,7 @@ pub fn whistle(edit wood: Wood) {
   claim if is_sound(old wood) { is_sound(wood) and tell_the_truth(wood, old wood) }
   claim wood.sees_jay() == (old wood.jay is :watching(_, _) | :remembered)
   claim identical(wood.pantry, old wood.pantry)
+  claim laws.lets_a_clap_stand(wood, old wood)
 
   if wood.jay is :watching(perch, false) {
     wood.jay = :watching(perch, true)
@@ -142,6 +144,30 @@ pub fn can_clap(wood: Wood) -> Bool {
 
 // Drives off a jay that has yet to dig. The player has one clap on each visit.
 pub fn clap(edit wood: Wood) {
+  // A clap is used up if it drives a jay off, and otherwise changes nothing at all.
+  spec has_target = old wood.jay is not :away | :remembered | :leaving(_, _)
+  claim if has_target and not old wood.has_clapped {
+    wood.has_clapped and wood.journal == old wood.journal + [:clapped]
+  } else {
+    identical(wood, old wood)
+  }
+
+  // It never touches the ledger, what she's doing or what she knows.
+  claim wood.sees_jay() == (old wood).sees_jay() and identical(wood, Wood {
+    ..old wood,
+    jay: wood.jay,
+    has_clapped: wood.has_clapped,
+    journal: wood.journal,
+  })
+
+  // It saves every hole so far, and the one that she was about to dig.
+  claim if wood.has_clapped and not old wood.has_clapped {
+    (every hole in 0..wood.pantry.holes.size { laws.is_out_of_reach(hole, wood) })
+      and (not wood.is_burying() or laws.is_out_of_reach(wood.pantry.holes.size, wood))
+  }
+
+  claim if is_sound(old wood) { is_sound(wood) and tell_the_truth(wood, old wood) }
+
   if not can_clap(wood) { return }
   wood.jay = if wood.sees_jay() { :remembered } else { :away }
   wood.has_clapped = true

@@ -83,6 +83,28 @@ pub spec fn loses_no_nut(after: Wood, before: Wood) -> Bool {
   }
 }
 
+// No jay is after this hole, which she has dug or is about to dig.
+pub spec fn is_out_of_reach(hole: Int, wood: Wood) -> Bool {
+  match wood.jay {
+    :watching(_, _) => hole < wood.pantry.holes.size
+    :lurking(_, wanted) | :raiding(_, wanted) if wanted == hole => false
+    else => hole < wood.pantry.holes.size or (hole == wood.pantry.holes.size and wood.is_burying())
+  }
+}
+
+// A clap isn't given back, and no jay comes back for a hole that's out of reach, or robs it.
+pub spec fn lets_a_clap_stand(after: Wood, before: Wood) -> Bool {
+  after.has_clapped == before.has_clapped
+    and (every hole: Int {
+      not is_out_of_reach(hole, before) or is_out_of_reach(hole, after)
+    })
+    and every i, nut in before.pantry.nuts {
+      if nut.fate is :buried(hole) and is_out_of_reach(hole, before) {
+        after.pantry.nuts.get(i)?.fate != :stolen
+      }
+    }
+}
+
 // She tries the places that her memory and the landmarks give, in their order, and goes to no
 // other. Only her own nut, or its robbed hole, stops her before the last.
 pub spec fn searches_in_order(after: Wood, before: Wood) -> Bool {

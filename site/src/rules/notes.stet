@@ -16,6 +16,7 @@ pub spec fn is_true(event: Event, after: Wood, before: Wood) -> Bool {
   match event {
     :jay_landed(_) => after.is_spied_on()
     :spotted_jay | :whistled => after.sees_jay()
+    :clapped => after.has_clapped and not before.has_clapped and after.jay is :away | :remembered
     :faked(kind) => after.pantry.holes.last() == Hole { spot: before.move.to, is_decoy: true }
       and after.pantry.carried() == before.pantry.carried()
       and before.pantry.carried().first() == kind

@@ -95,3 +95,12 @@ pub fn as_the_player_helps(take a: Wood, take b: Wood, landmark: Int?) -> ProofO
 
   proof_only(look_alike(a, b))
 }
+
+pub fn as_the_player_claps(take a: Wood, take b: Wood) -> ProofOnly<Bool> {
+  claim result
+
+  if as_she_knows_it(a) != as_she_knows_it(b) { return proof_only(true) }
+  autumn.clap(edit a)
+  autumn.clap(edit b)
+  proof_only(look_alike(a, b))
+}

@@ -3,6 +3,7 @@ import random { Rng }
 import ./calendar { Month }
 import ./crops
 import ./glade { Landmark }
+import ./laws
 import ./notes { tell_the_truth }
 import ./soundness { is_sound }
 import ./wood { Wood, porch }
@@ -57,6 +58,7 @@ pub fn sweep(edit wood: Wood, id: Int) -> Bool {
   claim wood.memories == old wood.memories
   claim if is_sound(old wood) { is_sound(wood) }
   claim identical(wood.pantry, old wood.pantry)
+  claim laws.lets_a_clap_stand(wood, old wood)
 
   landmark = wood.glade.find(id) else return false
   if not can_sweep(wood, landmark) or not wood.glade.sweep(id) { return false }
@@ -69,6 +71,7 @@ pub fn watch(edit wood: Wood) {
   claim wood.memories == old wood.memories
   claim if is_sound(old wood) { is_sound(wood) and tell_the_truth(wood, old wood) }
   claim identical(wood.pantry, old wood.pantry)
+  claim laws.lets_a_clap_stand(wood, old wood)
   claim wood.move == old wood.move or wood.move.activity is not :seeking(_) | :probing(_)
 
   if wood.awaits_player(:winter) { look_for_food(edit wood) }

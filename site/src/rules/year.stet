@@ -25,6 +25,7 @@ pub fn advance(edit wood: Wood) {
   claim laws.finds_by_digging(wood, old wood)
   claim laws.loses_no_nut(wood, old wood)
   claim laws.keeps_memories(wood, old wood)
+  claim laws.lets_a_clap_stand(wood, old wood)
   claim if is_sound(old wood) { is_sound(wood) }
   claim if is_sound(old wood) { laws.searches_in_order(wood, old wood) }
   claim if is_sound(old wood) { laws.digs_fresh_ground(wood, old wood) }
@@ -54,6 +55,7 @@ fn end_activity(edit wood: Wood, edit rng: random.Rng) {
   claim laws.finds_by_digging(wood, old wood)
   claim laws.loses_no_nut(wood, old wood)
   claim laws.keeps_memories(wood, old wood)
+  claim laws.lets_a_clap_stand(wood, old wood)
   claim if is_sound(old wood) { is_sound(wood) }
   claim if is_sound(old wood) { laws.searches_in_order(wood, old wood) }
   claim if is_sound(old wood) { laws.digs_fresh_ground(wood, old wood) }
@@ -91,15 +93,33 @@ fn end_activity(edit wood: Wood, edit rng: random.Rng) {
 // Plays the rest of the visit at once.
 pub fn finish_visit(edit wood: Wood) {
   claim if is_sound(old wood) { is_sound(wood) }
+  claim wood.has_clapped == old wood.has_clapped
   claim wood.pantry.nuts.size == old wood.pantry.nuts.size
   claim every i, nut in old wood.pantry.nuts {
     nut.fate is :carried | :buried(_) or wood.pantry.nuts[i] == nut
   }
 
+  // A nut that no jay is after, as none is after a clap, is still there when an autumn visit ends.
+  claim if is_sound(old wood) and old wood.month.season == :autumn {
+    every i, nut in old wood.pantry.nuts {
+      if nut.fate is :buried(hole) and laws.is_out_of_reach(hole, old wood) {
+        wood.pantry.nuts[i] == nut
+      }
+    }
+  }
+
   // Nothing is left on the stump or in her mouth.
   claim if is_sound(old wood) { not wood.pantry.nuts.any(nut => nut.fate == :carried) }
 
-  while is_busy(wood) { advance(edit wood) }
+  while is_busy(wood) {
+    // The month stays autumn, when she digs nothing up, and each step lets a clap stand.
+    invariant wood.month == old wood.month
+    invariant laws.lets_a_clap_stand(wood, old wood)
+      or not is_sound(old wood)
+      or wood.month.season != :autumn
+
+    advance(edit wood)
+  }
 }
 
 // Turns the calendar to the next visit, once this one is over.
@@ -107,6 +127,13 @@ pub fn next_month(edit wood: Wood) {
   claim if old wood.move.activity == :resting { wood.month == (old wood).month.next() }
   claim if old wood.month == :february and wood.month == :april {
     spring.have_come_up(wood, old wood)
+  }
+
+  // Only a new visit brings a new clap, and no jay waits over from the last.
+  claim if wood.month == old wood.month {
+    identical(wood, old wood)
+  } else {
+    not wood.has_clapped and wood.jay == :away
   }
 
   claim wood.glade.nuts_given() == (old wood).glade.nuts_given()
