@@ -1,9 +1,11 @@
 // Ways to set a scene, and to read it back, for the page's tests.
 import json
+import math { tau }
 import test_tabs { BrowserTab, TestColor, css, open_blank_tab, wait }
-import ./art/stage { Point }
+import ./art/stage { Point, at, heading, point_of }
 import ./rules/autumn
 import ./rules/food { Food }
+import ./rules/memory { Memory }
 import ./rules/winter
 import ./rules/wood { Wood }
 import ./rules/year
@@ -42,6 +44,9 @@ pub fn played(seed: Int, is_there: fn(Wood) -> Bool) -> Wood {
   wood
 }
 
+// Five landmarks can be brushed, and there's an acorn just behind the Hedgehog.
+pub fn january_wood() -> Wood { played(3, it => it.month == :january and it.awaits_player(:winter)) }
+
 pub fn text_of(tab: BrowserTab, selector: Str) -> Text { tab.texts(css(selector)).join("|") }
 
 // The figures for carried, buried, eaten, stolen and sprouted.
@@ -65,4 +70,21 @@ pub fn click_at(tab: BrowserTab, point: Point) {
   point_at(tab, point)
   tab.pointer_down()
   tab.pointer_up()
+}
+
+pub fn tap_at(tab: BrowserTab, point: Point) {
+  pixel = on_screen(tab, point)
+  tab.finger_down(css("#glade"), pixel.x, pixel.y)
+  tab.finger_up()
+}
+
+// Whether the next frame has this memory's rings. Each clue's color is far darker than snow, and
+// a ring is looked for at a dozen places, since something may stand in front of it.
+pub fn shows_rings(tab: BrowserTab, wood: Wood, memory: Memory) -> Bool {
+  wait(400ms)
+  ring = memory.rings(wood.glade.sightings()).first() else panic("it has no ring to show")
+  places = List.filled_by(12, i => heading(tau * F64(i) / 12.0) * ring.radius)
+    .map(it => point_of(ring.center) + at(it.x, it.y * stage.slant))
+    .filter(it => 0.0 < it.x < stage.width and stage.horizon < it.y < stage.height)
+  places.count(it => color_at(tab, it).g < 150) * 2 > places.size
 }
