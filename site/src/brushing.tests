@@ -1,7 +1,12 @@
 // Looking at a nut never spends the brush, and a tap on a hump does.
+import json
 import test_tabs { BrowserTab, css }
-import ./art/stage { at }
-import ./helpers { click_at, january_wood, open_on, saved, shows_rings, tap_at, text_of }
+import ./art/stage { Point, at, point_of }
+import ./helpers { click_at, january_wood, open_on, played, saved, shows_rings, tap_at, text_of }
+import ./rules/glade { Landmark }
+import ./rules/spot { Spot }
+import ./rules/winter
+import ./rules/wood { Wood }
 
 with test_tabs
 
@@ -41,4 +46,61 @@ test "after a look at that acorn, one tap still brushes a hump" {
   expect text_of(tab, ".news") == "You brush the snow off {name}."
   for label in ["Watch her search", "Skip ahead"] { tab.click(label) }
   expect text_of(tab, ".meals p").starts_with("{meals} meals,")
+}
+
+// How near the middle of a hump that can be brushed is to the nearest of these spots.
+fn least_gap(wood: Wood, spots: [Spot]) -> Int {
+  gaps = humps(wood).flat_map(hump => spots.map(it => (point_of(it) - middle_of(hump)).length()))
+  (gaps.min() else stage.width).to_int_clamped()
+}
+
+fn humps(wood: Wood) -> List<Landmark> {
+  wood.glade.landmarks.filter(it => winter.can_sweep(wood, it))
+}
+
+fn middle_of(hump: Landmark) -> Point { point_of(hump.spot) - at(0, 5) }
+
+// Each winter visit of a wood's first eight years, as it opens.
+fn winter_visits(seed: Int) -> List<Wood> {
+  var visits = List<Wood>()
+  _ = played(seed, it => {
+    if it.awaits_player(:winter) { visits.push(it) }
+    it.year > 8
+  })
+
+  visits
+}
+
+// Whatever may be drawn next to a hump.
+type Neighbor = remembered_nut | forgotten_nut | landmark
+
+fn spots_of(neighbor: Neighbor, wood: Wood) -> List<Spot> {
+  nuts = wood.pantry.caches().map(it => it.spot)
+  remembered = List.filled_by(wood.memories.size, i => wood.pantry.holes[wood.hole_of(i)].spot)
+  match neighbor {
+    :remembered_nut => nuts.filter(it => remembered.has(it))
+    :forgotten_nut => nuts.filter(it => not remembered.has(it))
+    :landmark => wood.glade.landmarks.filter(it => not humps(wood).has(it)).map(it => it.seen_at())
+  }
+}
+
+test "where things are most crowded, no nut spends the brush, and each hump's middle does" {
+  set_time_limit(3m)
+  visits = List.filled_by(12, seed => winter_visits(seed)).flat_map(it => it)
+  tab = open_on(visits[0])
+  for neighbor in Neighbor.all {
+    for wood in visits.sorted_by(it => least_gap(it, spots_of(neighbor, it)))[..3] {
+      tab.store(:local, "wood", json.encode(wood))
+      for nut in wood.pantry.caches() {
+        click_at(tab, point_of(nut.spot) - at(0, 3))
+        expect saved(tab).glade.swept is none
+      }
+
+      for hump in humps(wood) {
+        tab.store(:local, "wood", json.encode(wood))
+        click_at(tab, middle_of(hump))
+        expect saved(tab).glade.swept == hump.id
+      }
+    }
+  }
 }
