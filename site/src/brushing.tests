@@ -7,6 +7,7 @@ import ./rules/glade { Landmark }
 import ./rules/spot { Spot }
 import ./rules/winter
 import ./rules/wood { Wood }
+import ./targets
 
 with test_tabs
 
@@ -48,6 +49,22 @@ test "after a look at that acorn, one tap still brushes a hump" {
   expect text_of(tab, ".meals p").starts_with("{meals} meals,")
 }
 
+test "Enter brushes nothing while no Brush label shows" {
+  wood = january_wood()
+  tab = open_on(wood)
+  tab.press_in(css("#glade"), "enter")
+  expect saved(tab) == wood
+
+  // The arrow keys are on the Toad, but the mouse has since gone to a memory.
+  for key in ["left", "left"] { tab.press(key) }
+  tab.hover(css(".memories > li:nth-child(5) .nut"))
+  tab.press("enter")
+  expect saved(tab) == wood
+  tab.hover(css("h1"))
+  tab.press("enter")
+  expect text_of(tab, ".news") == "You brush the snow off the Toad."
+}
+
 // How near the middle of a hump that can be brushed is to the nearest of these spots.
 fn least_gap(wood: Wood, spots: [Spot]) -> Int {
   gaps = humps(wood).flat_map(hump => spots.map(it => (point_of(it) - middle_of(hump)).length()))
@@ -71,12 +88,16 @@ fn winter_visits(seed: Int) -> List<Wood> {
   visits
 }
 
+fn remembered_spots(wood: Wood) -> List<Spot> {
+  List.filled_by(wood.memories.size, i => wood.pantry.holes[wood.hole_of(i)].spot)
+}
+
 // Whatever may be drawn next to a hump.
 type Neighbor = remembered_nut | forgotten_nut | landmark
 
 fn spots_of(neighbor: Neighbor, wood: Wood) -> List<Spot> {
   nuts = wood.pantry.caches().map(it => it.spot)
-  remembered = List.filled_by(wood.memories.size, i => wood.pantry.holes[wood.hole_of(i)].spot)
+  remembered = remembered_spots(wood)
   match neighbor {
     :remembered_nut => nuts.filter(it => remembered.has(it))
     :forgotten_nut => nuts.filter(it => not remembered.has(it))
@@ -91,7 +112,7 @@ test "where things are most crowded, no nut spends the brush, and each hump's mi
   for neighbor in Neighbor.all {
     for wood in visits.sorted_by(it => least_gap(it, spots_of(neighbor, it)))[..3] {
       tab.store(:local, "wood", json.encode(wood))
-      for nut in wood.pantry.caches() {
+      for nut in wood.pantry.caches().filter(it => least_gap(wood, [it.spot]) < 80) {
         click_at(tab, point_of(nut.spot) - at(0, 3))
         expect saved(tab).glade.swept is none
       }
@@ -102,5 +123,25 @@ test "where things are most crowded, no nut spends the brush, and each hump's mi
         expect saved(tab).glade.swept == hump.id
       }
     }
+  }
+}
+
+// A nut is drawn in an oval of 12 by 10, a little above its hole.
+test "in any winter visit, all of a nut stands for its own memory, and a hump's middle for the hump" {
+  set_time_limit(2m)
+  for wood in winter_visits(each(0..60)) {
+    remembered = remembered_spots(wood)
+    for nut in wood.pantry.caches() {
+      for offset in [at(0, -3), at(-12, -3), at(12, -3), at(0, -13), at(0, 7)] {
+        target = targets.find(wood, point_of(nut.spot) + offset)
+        if remembered.find(nut.spot) is some(i) {
+          expect target == :memory(wood.memories[i])
+        } else {
+          expect target is none | some(:landmark(_))
+        }
+      }
+    }
+
+    for hump in humps(wood) { expect targets.find(wood, middle_of(hump)) == :hump(hump) }
   }
 }

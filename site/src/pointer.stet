@@ -1,20 +1,14 @@
 // What the player is pointing at in the picture, and what a click there does.
 import ./art/frame { Frame }
 import ./art/jay
-import ./art/stage { Point, at, point_of, spot_under }
-import ./art/trees
+import ./art/stage { Point, at, spot_under }
 import ./game
 import ./rules/glade { Landmark }
 import ./rules/memory { Memory }
-import ./rules/winter
+import ./targets { Target }
 
 // A finger is wide, and on a phone the picture is small.
-const landmark_reach = 46.0
-const nut_reach = 24.0
 const jay_reach = 60.0
-
-// This close to a landmark's foot, it's meant even if a tree's crown is there too.
-const foot_reach = 20.0
 
 const key_step = 20.0
 const first_position = at(400, 460)
@@ -35,18 +29,17 @@ task stop_building {
 // The memory that's being pointed at in the list.
 var chosen: Memory? = none
 
-live landmark: Landmark? = landmark_at(@position)
-
-live studied: Memory? = if @chosen is some(chosen) and game.wood.memories.has(chosen) {
-  chosen
+live target: Target? = if @chosen is some(chosen) and game.wood.memories.has(chosen) {
+  :memory(chosen)
+} else if @position is some(point) {
+  targets.find(game.wood, point)
 } else {
-  memory_at(@position)
+  none
 }
 
-pub live named: Landmark? = if @studied is none { @landmark } else { none }
-
-pub live is_over_a_control =
-  @is_building or (@landmark is some(it) and winter.can_sweep(game.wood, it))
+live studied: Memory? = if @target is some(:memory(it)) { it } else { none }
+pub live named: Landmark? = if @target is some(:hump(it) | :landmark(it)) { it } else { none }
+pub live is_over_a_control = @is_building or @target is some(:hump(_))
 
 pub fn this_frame() -> Frame {
   Frame {
@@ -76,7 +69,7 @@ pub fn press(event: KeyEvent) {
     "ArrowUp" => nudge(here - at(0, key_step))
     "ArrowDown" => nudge(here + at(0, key_step))
     // The key that pressed Build a cairn may still be down.
-    "Enter" | " " => if not event.repeat { click(here) }
+    "Enter" | " " => if not event.repeat { act_at(here) }
     "Escape" => @is_building = false
     else => return
   }
@@ -96,48 +89,19 @@ pub fn toggle_building() {
 
 pub fn study(memory: Memory?) { @chosen = memory }
 
+// A finger clicks without having pointed first.
 pub fn click(point: Point) {
-  @position = point
+  move_to(point)
+  act_at(point)
+}
+
+fn act_at(point: Point) {
   if @is_building {
     game.build_cairn(spot_under(point) else return)
   } else if jay.of(this_frame()) is some(bird)
       and (bird.feet - at(0, 20) - point).length() < jay_reach {
     game.whistle()
-  } else if @landmark is some(landmark) and winter.can_sweep(game.wood, landmark) {
-    game.sweep(landmark.id)
+  } else if @target is some(:hump(hump)) {
+    game.sweep(hump.id)
   }
-}
-
-fn landmark_at(pointed: Point?) -> Landmark? {
-  point = try pointed
-  nearest = try game.wood.glade.landmarks.min_by(it => gap(it, point).to_int_clamped())
-  is_near = gap(nearest, point) <= landmark_reach
-  if gap(nearest, point) <= foot_reach or (is_near and winter.can_sweep(game.wood, nearest)) {
-    return nearest
-  }
-
-  crowns = game.wood.glade.landmarks.filter(it => is_in_crown(point, it))
-  if crowns.max_by(it => it.spot.y) is some(foremost) { return foremost }
-  if is_near { nearest } else { none }
-}
-
-fn is_in_crown(point: Point, place: Landmark) -> Bool {
-  :tree(tree) = place.form else return false
-  foot = point_of(place.spot)
-  trees.is_in_crown(tree, (point - foot) / stage.scale_at(foot))
-}
-
-fn gap(place: Landmark, point: Point) -> F64 {
-  (point_of(place.seen_at()) - at(0, 12) - point).length()
-}
-
-// The memory of the hole that's under the pointer, if she still has one.
-fn memory_at(pointed: Point?) -> Memory? {
-  point = try pointed
-  hole =
-    try game.wood.pantry.holes.first_where(it => (point_of(it.spot) - point).length() <= nut_reach)
-  game.wood.memories.first_where(memory => memory.clues.all(clue => {
-    game.wood.glade.find(clue.landmark) is some(from)
-      and from.spot.squared_distance(hole.spot) == clue.squared_distance
-  }))
 }

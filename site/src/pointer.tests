@@ -1,4 +1,5 @@
 import test_tabs { BrowserTab, wait }
+import ./art/stage { point_of }
 import ./helpers { click_at, color_at, ledger, open_on, played, saved, text_of }
 import ./rules/spot { Spot }
 import ./rules/wood { Wood }
