@@ -5,6 +5,8 @@ import ./art/jay
 import ./art/stage { at }
 import ./helpers { click_at, open_on, played, saved, tap_at, text_of }
 import ./rules/wood { Wood }
+import ./rules/year
+import ./words
 
 with test_tabs
 
@@ -51,4 +53,45 @@ test "a short window shows the picture along with the foods, and scrolls to the 
     box = tab.bounding_box(panel)
     expect box.y >= -1.0 and box.height >= 150.0 and box.y + 150.0 <= F64(height)
   }
+}
+
+// The moment of a well-fed wood's first twelve years, among those wanted, that has the most to say.
+fn wordiest(is_wanted: fn(Wood) -> Bool) -> Wood {
+  var found = Wood(0), most = 0
+  _ = played(0, it => {
+    size = words.news(it).size + words.hint(it).size
+    if is_wanted(it) and size > most { (found, most) = (it, size) }
+    it.year > 12
+  })
+
+  found
+}
+
+// Each has its own set of buttons.
+type Occasion = autumn_turn | under_way | winter_turn | visit_over
+
+test "every short window has room for every set of buttons, under the longest news" {
+  set_time_limit(3m)
+  occasion = each(Occasion.all)
+  tab = open_on(wordiest(it => match occasion {
+    :autumn_turn => it.awaits_player(:autumn)
+    :under_way => year.is_busy(it)
+    :winter_turn => it.awaits_player(:winter)
+    :visit_over => it.move.activity == :resting
+  }))
+
+  tab.press("p")
+  for width in [667, 740, 844, 992, 993, 1151, 1152, 1280] {
+    for height in [375, 430, 510, 590] { expect_all_in_view(tab, width, height) }
+  }
+}
+
+test "an upright phone and a large window have the picture, the news and the buttons in a column" {
+  (width, height, wide) = each((390, 844, 374.0), (375, 553, 359.0), (1280, 800, 888.0))
+  tab = open_on(Wood(3))
+  tab.resize(width, height)
+  [picture, news, buttons] =
+    tab.bounding_boxes(css("#glade, .narration, .controls")) else panic("one is missing")
+  expect picture.width == wide and news.width == wide and buttons.width == wide
+  expect picture.y < news.y < buttons.y
 }
