@@ -245,3 +245,36 @@ dialog.help { width: 38rem; max-width: calc(100vw - 2rem) }
   .pocket { width: 100%; gap: 0.3rem }
   .controls .food { flex: 1; flex-direction: column; gap: 0; height: auto; padding: 0.3rem 0; font-size: 0.75rem }
 }
+
+/* In a short window the buttons stand beside the picture, so that only the news is under it. */
+@media (max-height: 40rem) and (orientation: landscape) {
+  main {
+    --picture: max(350px, (100dvh - 5.75rem) * 1000 / 620);
+    --window: minmax(0, calc(var(--picture) + 21rem));
+    grid-template-columns: var(--window);
+    padding-inline: 0.5rem;
+  }
+
+  .window { display: grid; grid-template: "picture controls" "news news" / minmax(0, var(--picture)) minmax(16rem, 1fr) }
+  #glade, .plaque:not(:empty) { grid-area: picture }
+  .narration { grid-area: news; min-height: 4rem; padding: 0.4rem 0.75rem }
+  .news { font-size: 1rem }
+  .hint, .forecast { font-size: 0.8rem }
+  .controls { grid-area: controls; align-content: end; padding: 0.5rem 0.5rem 0 }
+  .controls > button { flex: 1 0 auto }
+  .calls { flex-basis: 100%; flex-wrap: wrap }
+  .calls button { flex: 1 0 auto; max-width: none; font-size: 0.9rem }
+  .pocket { display: grid; grid-template-columns: 1fr 1fr auto; width: 100% }
+  .pocket .icon { grid-area: 1 / 3 / 3 }
+  .controls .food { padding-inline: 0.1rem 0.3rem; font-size: 0.78rem }
+
+  @media (min-width: 72rem) {
+    main { grid-template-columns: var(--window) 21.5rem }
+    aside { min-height: 28rem }
+  }
+
+  @media not (min-width: 72rem) {
+    aside { contain: none }
+    .notebook { flex: none; max-height: 28rem }
+  }
+}
