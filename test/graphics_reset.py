@@ -71,6 +71,10 @@ class Tab:
         reply = self.call("Runtime.evaluate", expression=code, awaitPromise=True, returnByValue=True)
         return reply["result"].get("value")
 
+    def load(self):
+        self.call("Page.navigate", url=self.address)
+        self.run("until(() => window.glade).then(() => frames(5))")
+
     def lose_graphics(self):
         self.run("void (window.loss = new Promise(done => glade.oncontextlost = () => done()))")
         self.call("Browser.crashGpuProcess")
@@ -98,11 +102,11 @@ def open_on(save):
         deadline.start()
         try:
             tab = Tab(process)
-            store = f"localStorage.wood = {json.dumps((SAVES / save).read_text())}"
+            store = f"localStorage.wood ??= {json.dumps((SAVES / save).read_text())}"
             tab.call("Page.enable")
             tab.call("Page.addScriptToEvaluateOnNewDocument", source=f"{store}\n{IN_THE_PAGE}")
-            tab.call("Page.navigate", url=f"http://127.0.0.1:{server.server_port}/")
-            tab.run("until(() => window.glade).then(() => frames(5))")
+            tab.address = f"http://127.0.0.1:{server.server_port}/"
+            tab.load()
             yield tab
         finally:
             process.terminate()
@@ -128,6 +132,18 @@ def expect_to_survive_two_resets(tab, name):
         assert tab.run("localStorage.wood") == save, f"{name}, the save has changed"
 
 
+def expect_as_if_reloaded(save, labels):
+    """Whatever is pressed while the graphics are gone, every canvas comes back as a new one would."""
+    with open_on(save) as tab:
+        tab.lose_graphics()
+        for label in labels:
+            tab.run(f"press({json.dumps(label)})")
+        tab.wait_for_recovery()
+        recovered = tab.run("look()")
+        tab.load()
+        expect_alike(tab.run("look()"), recovered, f"In {save}, after {labels}")
+
+
 def main():
     if not CHROMIUM:
         pathlib.Path(os.environ["SKIP_FILE"]).write_text("Chromium isn't on the PATH")
@@ -141,6 +157,12 @@ def main():
     with open_on("lurking.json") as tab:
         tab.run("press('Pause').then(() => frames(5))")
         expect_to_survive_two_resets(tab, "While paused")
+
+    # These need sprites and canvases that are old, new or both.
+    expect_as_if_reloaded("february.json", [])
+    expect_as_if_reloaded("october.json", ["Field notes", "Her memory"])
+    expect_as_if_reloaded("under_way.json", ["Skip ahead"])
+    expect_as_if_reloaded("lurking.json", ["Skip ahead", "Come back in November", "Skip ahead"])
 
 
 main()
