@@ -45,7 +45,9 @@ pub fn played(seed: Int, is_there: fn(Wood) -> Bool) -> Wood {
 }
 
 // Five landmarks can be brushed, and there's an acorn just behind the Hedgehog.
-pub fn january_wood() -> Wood { played(3, it => it.month == :january and it.awaits_player(:winter)) }
+pub fn january_wood() -> Wood {
+  played(3, it => it.month == :january and it.awaits_player(:winter))
+}
 
 pub fn text_of(tab: BrowserTab, selector: Str) -> Text { tab.texts(css(selector)).join("|") }
 
@@ -83,7 +85,8 @@ pub fn tap_at(tab: BrowserTab, point: Point) {
 pub fn shows_rings(tab: BrowserTab, wood: Wood, memory: Memory) -> Bool {
   wait(400ms)
   ring = memory.rings(wood.glade.sightings()).first() else panic("it has no ring to show")
-  places = List.filled_by(12, i => heading(tau * F64(i) / 12.0) * ring.radius)
+  places = List
+    .filled_by(12, i => heading(tau * F64(i) / 12.0) * ring.radius)
     .map(it => point_of(ring.center) + at(it.x, it.y * stage.slant))
     .filter(it => 0.0 < it.x < stage.width and stage.horizon < it.y < stage.height)
   places.count(it => color_at(tab, it).g < 150) * 2 > places.size

@@ -46,7 +46,9 @@ fn nut_at(wood: Wood, point: Point) -> Nut? {
   }
 
   for cache in wood.pantry.caches() {
-    if not nuts.any(it => it.spot == cache.spot) { nuts.push(Nut { spot: cache.spot, memory: none }) }
+    if not nuts.any(it => it.spot == cache.spot) {
+      nuts.push(Nut { spot: cache.spot, memory: none })
+    }
   }
 
   nuts.retain(it => to_nut(it.spot, point) <= nut_reach)
