@@ -122,8 +122,14 @@ pub view FoodIcon(food: Food) {
     width="72"
     height="72"
     aria-hidden="true"
-    on.mount={paint_icon(element, food)}
+    on.mount={keep_painted(element, food)}
   ></canvas>
+}
+
+// The browser blanks a canvas when it resets its graphics.
+fn keep_painted(canvas: HTMLCanvasElement, food: Food) {
+  paint_icon(canvas, food)
+  canvas.on_contextrestored(_ => paint_icon(canvas, food))
 }
 
 fn paint_icon(canvas: HTMLCanvasElement, food: Food) {

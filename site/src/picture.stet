@@ -42,6 +42,8 @@ fn animate(canvas: HTMLCanvasElement) {
     if scenery.month != frame.wood.month {
       last_month = snapshot(canvas)
       scenery = Scenery(frame.wood.month)
+    } else if scenery.is_wiped() {
+      scenery = Scenery(frame.wood.month)
     }
 
     pen.place(at(0, 0), scale: fit(canvas), () => {

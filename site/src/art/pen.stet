@@ -143,6 +143,12 @@ pub fn Sprite.new(corner: Point, size: Point, draw: fn(Pen)) -> Sprite {
   Sprite { canvas, corner, size }
 }
 
+// When the browser resets its graphics, it blanks each canvas and undoes its scale. So this relies
+// on a sprite's sharpness not being 1.
+pub fn Sprite.is_wiped(self) -> Bool {
+  @canvas.get_context("2d") is some(context) and context.get_transform().is_identity
+}
+
 pub fn Pen.stamp(self, sprite: Sprite) {
   @context.draw_image(sprite.canvas, sprite.corner.x, sprite.corner.y, sprite.size.x, sprite.size.y)
 }

@@ -23,6 +23,10 @@ pub fn Scenery.new(month: Month) -> Scenery {
   Scenery { month, backdrop: backdrop.paint(month), oak: home_oak.paint(month) }
 }
 
+pub fn Scenery.is_wiped(self) -> Bool {
+  @backdrop.is_wiped() or @oak.is_wiped() or @trees.any((_, sprite) => sprite.is_wiped())
+}
+
 fn Scenery.sprite(edit self, kind: NutKind, id: Int) -> Sprite {
   if @trees.get((kind, id)) is some(sprite) { return sprite }
   sprite = trees.paint(kind, id, @month)
