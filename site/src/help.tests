@@ -1,4 +1,4 @@
-import test_tabs { becomes_true, css, wait }
+import test_tabs { BrowserTab, becomes_true, css, wait }
 import ./helpers { ledger, open_on, played, saved, text_of }
 import ./rules/wood { Wood }
 
@@ -16,6 +16,25 @@ test "P holds a jay where it is, and W warns her of it" {
   wait(10s)
   tab.press("w")
   expect saved(tab).sees_jay()
+}
+
+fn hold(tab: BrowserTab, key: Str, repeats: Int) {
+  tab.key_down(key)
+  for _ in 0..repeats { tab.key_repeat(key) }
+  tab.key_up(key)
+}
+
+test "a held P pauses once, and held again it resumes once" {
+  repeats = each(1, 2, 3)
+  wood = played(1, it => it.is_spied_on())
+  tab = open_on(wood)
+  hold(tab, "p", repeats)
+  wait(5s)
+  expect saved(tab) == wood
+  tab.click("Whistle")
+  expect saved(tab).sees_jay()
+  hold(tab, "p", repeats)
+  expect becomes_true(5s, () => saved(tab).steps > wood.steps)
 }
 
 test "the wood waits while the guide is open" {
