@@ -37,6 +37,26 @@ test "a held P pauses once, and held again it resumes once" {
   expect becomes_true(5s, () => saved(tab).steps > wood.steps)
 }
 
+// Pause, Hurry and Build a cairn are switches. This tries each shortcut, and each switch's own
+// keys.
+test "no key flips a switch by repeating" {
+  set_time_limit(2m)
+  tab = open_on(each(Wood(1), played(1, it => it.is_spied_on())))
+  var presses: List<(Text, Text)> = commands.map(it => (css("#glade"), "{it.keys}"))
+  for switch in tab.texts(css("[aria-pressed]")) {
+    presses.extend([(switch, "enter"), (switch, "space")])
+  }
+
+  for (focus, key) in presses {
+    tab.focus(focus)
+    tab.key_down(key)
+    switched_on = text_of(tab, "[aria-pressed=true]")
+    tab.key_repeat(key)
+    expect text_of(tab, "[aria-pressed=true]") == switched_on
+    tab.key_up(key)
+  }
+}
+
 test "the wood waits while the guide is open" {
   tab = open_on(played(1, it => it.move.activity == :fetching))
   tab.click("Guide")
