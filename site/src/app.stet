@@ -30,8 +30,12 @@ fn read(what: Reading?) {
   game.hold(what is not none)
 }
 
+fn press(event: KeyEvent) {
+  if @keys.press(event, help.commands) is some(shortcut) { help.run(shortcut, event.repeat) }
+}
+
 view Page() {
-  <main on.keydown={if @keys.press(event, help.commands) is some(shortcut) { help.run(shortcut) }}>
+  <main on.keydown={press(event)}>
     <header>
       <h1>"The Squirrel’s Pantry"</h1>
       <Calendar/>

@@ -16,12 +16,12 @@ pub const commands = [
   Command { id: Shortcut.pause, label: "Pause", keys: "p" },
 ]
 
-pub fn run(shortcut: Shortcut) {
+pub fn run(shortcut: Shortcut, is_repeat: Bool) {
   match shortcut {
     :offer(food) => game.offer(food)
     :whistle => game.whistle()
     :clap => game.clap()
-    :pause => game.toggle_pause()
+    :pause => if not is_repeat { game.toggle_pause() }
   }
 }
 
