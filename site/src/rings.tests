@@ -1,5 +1,6 @@
 // The rings on show are those of the memory that's pointed at, or else of the one on her mind.
-import test_tabs { css, wait }
+import random
+import test_tabs { BrowserTab, css, wait }
 import ./art/stage { at, point_of }
 import ./helpers { january_wood, open_on, point_at, shows_rings, text_of }
 
@@ -22,4 +23,76 @@ test "a memory's ring goes when Field notes opens under the mouse" {
   tab.click("Watch her search")
   wait(1400ms)
   expect shows_rings(tab, wood, wood.memories[0]) and not shows_rings(tab, wood, wood.memories[4])
+}
+
+// The mouse points at one memory in the list and at another's nut, and the focus at a third.
+const hovered = 4
+const buried = 8
+const focused = 3
+const acorn = at(145, 492)
+
+type Step = hover_row | hover_nut | mouse_away | focus_row | focus_away | visit_notes | visit_guide
+
+fn take_step(tab: BrowserTab, step: Step) {
+  match step {
+    :hover_row => tab.hover(row(hovered))
+    :hover_nut => point_at(tab, acorn)
+    :mouse_away => tab.hover(css(".ledger"))
+    :focus_row => tab.focus(row(focused))
+    :focus_away => tab.focus("Guide")
+    :visit_notes => {
+      tab.press_in("Her memory", "right")
+      tab.hover(css(".ledger"))
+      tab.press("left")
+    }
+    :visit_guide => {
+      tab.press_in("Guide", "enter")
+      tab.hover(css(".goal"))
+      tab.press("escape")
+      tab.hover(css(".ledger"))
+    }
+  }
+}
+
+// The memories that are pointed at after a step, with the latest last.
+fn pointed_after(step: Step, before: [Int]) -> List<Int> {
+  (by_focus, by_mouse) = (before.filter(it => it == focused), before.filter(it => it != focused))
+  match step {
+    :hover_row => by_focus + [hovered]
+    :hover_nut => by_focus + [buried]
+    :mouse_away => by_focus
+    :focus_row => by_mouse + [focused]
+    :focus_away => by_mouse
+    :visit_notes | :visit_guide => []
+  }
+}
+
+test "after any steps, the rings are those of the latest memory that's still pointed at" {
+  set_time_limit(3m)
+  wood = january_wood()
+  tab = open_on(wood)
+  var rng = random.new(1), pointed = List<Int>()
+  for _ in 0..60 {
+    step = Step.all[rng.below(Step.all.size)]
+
+    // To point where one already does is no step at all.
+    after = pointed_after(step, pointed)
+    if after.sorted() == pointed.sorted() { continue }
+    take_step(tab, step)
+    pointed = after
+    shown = [hovered, buried, focused].filter(it => shows_rings(tab, wood, wood.memories[it]))
+    expect (step, shown) == (step, pointed[max(pointed.size - 1, 0)..])
+  }
+}
+
+test "a nut's rings come and go as the page scrolls under a mouse that's still" {
+  wood = january_wood()
+  tab = open_on(wood)
+  tab.resize(900, 660)
+  point_at(tab, acorn)
+  expect shows_rings(tab, wood, wood.memories[buried])
+  tab.press("down")
+  expect not shows_rings(tab, wood, wood.memories[buried])
+  tab.press("up")
+  expect shows_rings(tab, wood, wood.memories[buried])
 }
