@@ -26,14 +26,29 @@ pub view Memories() {
 }
 
 view Remembered(memory: Memory, is_due: Bool) {
+  var is_hovered = false
+  var is_focused = false
+
+  task show_rings {
+    run while @is_hovered or @is_focused
+
+    await pointer.study(memory)
+  }
+
+  // A click gives the row the focus too, which mustn't keep its rings once the mouse has gone.
+  fn leave() {
+    @is_hovered = false
+    @is_focused = false
+  }
+
   <li
     tabindex="0"
     aria-label={memory.kind.label}
     class.due={is_due}
-    on.pointerenter={pointer.study(copy memory)}
-    on.pointerleave={pointer.study(none)}
-    on.focus={pointer.study(copy memory)}
-    on.blur={pointer.study(none)}
+    on.pointerenter={@is_hovered = true}
+    on.pointerleave={leave()}
+    on.focus={@is_focused = true}
+    on.blur={@is_focused = false}
   >
     <div class="nut">
       <FoodIcon food={:nut(memory.kind)}/>

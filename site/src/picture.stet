@@ -1,5 +1,6 @@
 // The canvas.
 import browser
+import page
 import ./art/frame { Getaway }
 import ./art/jay
 import ./art/pen { Pen, Sprite }
@@ -10,6 +11,23 @@ import ./game
 import ./pointer
 
 pub view Picture() {
+  // Where in the window the mouse is, while it's over the picture.
+  var mouse: Point? = none
+
+  task follow_scrolling {
+    loop {
+      await Window.wait_for(["scroll", "resize"])
+      if @mouse is some(mouse) and page.rect("#glade") is some(box) {
+        pointer.drift_to((mouse - at(box.x, box.y)) * (stage.width / box.width))
+      }
+    }
+  }
+
+  fn hover(event: PointerEvent?) {
+    @mouse = event.map(it => at(it.client_x, it.client_y))
+    pointer.move_to(event.map(on_stage))
+  }
+
   <canvas
     id="glade"
     width="1000"
@@ -18,8 +36,8 @@ pub view Picture() {
     tabindex="0"
     aria-label="The glade. Point with the arrow keys, and click with Enter."
     class.pointing={pointer.is_over_a_control}
-    on.pointermove={pointer.move_to(on_stage(event))}
-    on.pointerleave={pointer.move_to(none)}
+    on.pointermove={hover(event)}
+    on.pointerleave={hover(none)}
     on.keydown={pointer.press(event)}
     on.blur={pointer.move_to(none)}
     on.click={pointer.click(on_stage(event))}

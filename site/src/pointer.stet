@@ -1,4 +1,4 @@
-// What the player is pointing at in the picture, and what a click there does.
+// What the player is pointing at, and what a click in the picture does.
 import ./art/frame { Frame }
 import ./art/jay
 import ./art/stage { Point, at, spot_under }
@@ -26,15 +26,17 @@ task stop_building {
   @is_building = false
 }
 
-// The memory that's being pointed at in the list.
-var chosen: Memory? = none
+// The memories that the mouse and the focus are on in the list, with the latest last.
+var chosen: List<Memory> = []
+var is_picture_latest = false
 
-live target: Target? = if @chosen is some(chosen) and game.wood.memories.has(chosen) {
-  :memory(chosen)
-} else if @position is some(point) {
-  targets.find(game.wood, point)
+live in_list: Target? = @chosen.last().map(it => Target.memory(it))
+live in_picture: Target? = if @position is some(it) { targets.find(game.wood, it) } else { none }
+
+live target: Target? = if @is_picture_latest {
+  @in_picture else @in_list
 } else {
-  none
+  @in_list else @in_picture
 }
 
 live studied: Memory? = if @target is some(:memory(it)) { it } else { none }
@@ -58,6 +60,12 @@ pub fn this_frame() -> Frame {
 pub fn move_to(point: Point?) {
   @position = point
   @is_moved_by_keys = false
+  @is_picture_latest = true
+}
+
+// The picture has moved, and the mouse hasn't.
+pub fn drift_to(point: Point) {
+  if @position is not none and not @is_moved_by_keys { @position = point }
 }
 
 // The arrow keys stand in for the pointer, and Enter for a click.
@@ -80,6 +88,7 @@ pub fn press(event: KeyEvent) {
 fn nudge(to: Point) {
   @position = at(to.x.clamp(0, stage.width), to.y.clamp(0, stage.height))
   @is_moved_by_keys = true
+  @is_picture_latest = true
 }
 
 pub fn toggle_building() {
@@ -87,7 +96,14 @@ pub fn toggle_building() {
   if @is_building { Window.focus("glade") }
 }
 
-pub fn study(memory: Memory?) { @chosen = memory }
+// Points at a memory until the caller's task is stopped. So a row that's removed, and hears neither
+// the mouse nor the focus leave, can't leave its rings behind.
+pub fn study(memory: Memory) {
+  @chosen.push(memory)
+  @is_picture_latest = false
+  on_exit(() => @chosen.retain(it => it != memory))
+  await until false
+}
 
 // A finger clicks without having pointed first.
 pub fn click(point: Point) {

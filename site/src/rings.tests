@@ -1,8 +1,8 @@
 // The rings on show are those of the memory that's pointed at, or else of the one on her mind.
 import random
-import test_tabs { BrowserTab, css, wait }
+import test_tabs { BrowserTab, becomes_true, css, wait }
 import ./art/stage { at, point_of }
-import ./helpers { january_wood, open_on, point_at, shows_rings, text_of }
+import ./helpers { january_wood, open_on, point_at, shows_rings, tap_at, text_of }
 
 with test_tabs
 
@@ -95,4 +95,29 @@ test "a nut's rings come and go as the page scrolls under a mouse that's still" 
   expect not shows_rings(tab, wood, wood.memories[buried])
   tab.press("up")
   expect shows_rings(tab, wood, wood.memories[buried])
+}
+
+test "a tap keeps a memory's rings until the next tap, and a click only until the mouse leaves" {
+  wood = january_wood()
+  tab = open_on(wood)
+  tab.click(row(hovered))
+  tab.hover(css(".ledger"))
+  expect not shows_rings(tab, wood, wood.memories[hovered])
+  tab.tap(css(".memories > li:nth-child({focused + 1}) .nut"))
+  expect shows_rings(tab, wood, wood.memories[focused])
+  tap_at(tab, acorn)
+  expect shows_rings(tab, wood, wood.memories[buried])
+  expect not shows_rings(tab, wood, wood.memories[focused])
+  tab.tap("Watch her search")
+  wait(1400ms)
+  expect shows_rings(tab, wood, wood.memories[0])
+}
+
+test "the rings of a memory that has the focus go when she's done with it" {
+  wood = january_wood()
+  tab = open_on(wood)
+  tab.click("Watch her search")
+  tab.focus(row(0))
+  expect becomes_true(20s, () => tab.count(css(".memories > li")) == 9)
+  expect not shows_rings(tab, wood, wood.memories[0])
 }
