@@ -2,7 +2,8 @@
 import random
 import test_tabs { BrowserTab, becomes_true, css, wait }
 import ./art/stage { at, point_of }
-import ./helpers { january_wood, open_on, point_at, shows_rings, tap_at, text_of }
+import ./helpers { january_wood, open_on, played, point_at, shows_rings, tap_at, text_of }
+import ./rules/wood { Wood }
 
 with test_tabs
 
@@ -120,4 +121,11 @@ test "the rings of a memory that has the focus go when she's done with it" {
   tab.focus(row(0))
   expect becomes_true(20s, () => tab.count(css(".memories > li")) == 9)
   expect not shows_rings(tab, wood, wood.memories[0])
+}
+
+test "pointing works in an edited April save whose memories have outlasted their holes" {
+  wood = Wood { ..played(3, it => it.month == :april), memories: january_wood().memories }
+  tab = open_on(wood)
+  point_at(tab, point_of(wood.glade.trees()[0].spot))
+  expect text_of(tab, ".plaque b") == "The crooked oak"
 }

@@ -40,6 +40,8 @@ pub fn find(wood: Wood, point: Point) -> Target? {
 data Nut { spot: Spot, memory: Memory? }
 
 fn nut_at(wood: Wood, point: Point) -> Nut? {
+  // The holes are gone by April, whatever memories a save has.
+  if wood.month == :april { return none }
   var nuts = List<Nut>()
   for i, memory in wood.memories {
     nuts.push(Nut { spot: wood.pantry.holes[wood.hole_of(i)].spot, memory })
