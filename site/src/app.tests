@@ -1,9 +1,10 @@
 import test_tabs { becomes_true, css, open_tab, wait }
 import ./art/stage { at }
-import ./helpers { color_at, ledger, open_on, played, saved, text_of }
+import ./helpers { color_at, ledger, open_on, saved, text_of }
 import ./rules/autumn
 import ./rules/calendar { Month }
-import ./rules/players { bare_wood }
+import ./rules/players { played }
+import ./rules/scenes { bare_wood }
 import ./rules/winter
 import ./rules/wood { Wood }
 import ./rules/year

@@ -2,8 +2,9 @@
 import json
 import test_tabs { BrowserTab, css }
 import ./art/stage { Point, at, point_of }
-import ./helpers { click_at, january_wood, open_on, played, saved, shows_rings, tap_at, text_of }
+import ./helpers { click_at, january_wood, open_on, saved, shows_rings, tap_at, text_of }
 import ./rules/glade { Landmark }
+import ./rules/players { played }
 import ./rules/spot { Spot }
 import ./rules/winter
 import ./rules/wood { Wood }

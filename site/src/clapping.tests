@@ -2,10 +2,11 @@ import test_tabs { BrowserTab, becomes_true, css, open_tab, wait }
 import ./art/frame { Frame, Getaway }
 import ./art/jay
 import ./art/stage { Point, at }
-import ./helpers { color_at, ledger, open_on, played, saved, text_of }
-import ./rules/autumn
+import ./helpers { color_at, ledger, open_on, saved, text_of }
 import ./rules/food { NutKind }
 import ./rules/pantry { Cache }
+import ./rules/players { Player, played }
+import ./rules/scenes { first_wood }
 import ./rules/wood { Wood }
 import ./rules/year
 import ./rules/spot { Spot }
@@ -17,17 +18,14 @@ const clap_line = "You clap, and the jay flies off."
 // The first September in which the first jay comes to this, and another is still to land even if
 // that one is clapped away.
 fn first_jay(is_there: fn(Wood) -> Bool) -> Wood {
-  for seed in 0..500 {
-    wood = played(seed, it => it.month != :september or is_there(it))
-    if wood.month != :september or landings(wood) != 1 { continue }
-    var clapped = copy wood, ignored = copy wood
-    autumn.clap(edit clapped)
-    year.finish_visit(edit clapped)
-    year.finish_visit(edit ignored)
-    if landings(clapped) > 1 and landings(ignored) > 1 { return wood }
-  }
-
-  panic("it never happened")
+  first_wood(
+    seed => played(seed, it => it.month != :september or is_there(it)),
+    wood => {
+      wood.month == :september
+        and landings(wood) == 1
+        and [true, false].all(claps => landings(Player { claps }.visit(wood)) > 1)
+    },
+  )
 }
 
 fn landings(wood: Wood) -> Int { wood.journal.count(event => event is :jay_landed(_)) }

@@ -2,15 +2,14 @@ import test_tabs { css, wait }
 import ./art/frame { Frame }
 import ./art/kits
 import ./art/stage { at, point_of }
-import ./helpers { color_at, ledger, open_on, point_at, saved, text_of }
-import ./rules/autumn
+import ./helpers { color_at, ledger, open_on, saved, text_of }
 import ./rules/food { Food, NutKind }
 import ./rules/glade { Tree }
 import ./rules/pantry { Pantry }
+import ./rules/players { Player }
+import ./rules/scenes { first_wood }
 import ./rules/spot { Spot }
-import ./rules/winter
 import ./rules/wood { Generation, Move, porch }
-import ./rules/year
 
 with test_tabs
 
@@ -117,27 +116,20 @@ fn living_off(trees: Int, gift: [Food], seed: Int, claps: Bool = false) -> Wood 
     wood.glade.add("tree {i}", Spot { x: 90 + 100 * i, y: 330 + 270 * (i % 2) }, :tree(tree))
   }
 
-  loop {
-    _ = autumn.leave(edit wood, if wood.month == :november { gift } else { [] })
-    if claps { autumn.clap(edit wood) }
-    autumn.whistle(edit wood)
-    winter.watch(edit wood)
-    year.advance(edit wood)
-    if wood.month == :february and wood.move.activity == :resting { return wood }
+  helper = Player { whistles: true, claps }
+  wood = helper.play_through(wood, :october)
+  wood = Player { ..helper, gift }.visit(wood)
 
-    // A lone mushroom gets the breeziest twig, so it takes some help to make it go moldy.
-    wood.twigs.spoil_damp()
-    year.next_month(edit wood)
-  }
+  // A lone mushroom gets the breeziest twig, so it takes some help to make it go moldy.
+  wood.twigs.spoil_damp()
+  helper.play_through(wood, :february)
 }
 
 test "with no food left, 11 meals make a wild year, but not 10, nor 12 and a moldy mushroom" {
   set_time_limit(2m)
   (meals, mushrooms, is_wild) = each((11, 0, true), (10, 0, false), (12, 1, false))
   gift = List.filled(mushrooms, Food.mushroom)
-  var seed = 0
-  while living_off(meals, gift, seed).meals() != meals { seed += 1 }
-  wood = living_off(meals, gift, seed)
+  wood = first_wood(seed => living_off(meals, gift, seed), it => it.meals() == meals)
   expect wood.twigs.count(:moldy) == mushrooms
   tab = open_on(wood)
   tab.click("Come back in April")
@@ -153,14 +145,13 @@ test "with no food left, 11 meals make a wild year, but not 10, nor 12 and a mol
 
 test "a year of 11 meals is wild with a clap in each autumn month" {
   set_time_limit(2m)
-  for seed in 0..200 {
-    wood = living_off(11, [], seed, claps: true)
-    if wood.meals() != 11 or wood.journal.count(event => event == :clapped) != 3 { continue }
-    tab = open_on(wood)
-    tab.click("Come back in April")
-    expect text_of(tab, ".news").starts_with("A wild year! Myrtle has 4 kits")
-    return
-  }
+  tab = open_on(
+    first_wood(
+      seed => living_off(11, [], seed, claps: true),
+      wood => wood.meals() == 11 and wood.journal.count(event => event == :clapped) == 3,
+    )
+  )
 
-  panic("no such year was played")
+  tab.click("Come back in April")
+  expect text_of(tab, ".news").starts_with("A wild year! Myrtle has 4 kits")
 }

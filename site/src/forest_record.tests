@@ -1,12 +1,13 @@
 import test_tabs { css }
 import ./art/stage { at, point_of }
 import ./helpers { open_on, point_at, text_of }
-import ./rules/players { left_alone, orphaned_acorn, six_oaks }
+import ./rules/players { onlooker }
+import ./rules/scenes { orphaned_acorn, six_oaks }
 
 with test_tabs
 
 test "the record lists a fallen tree, and names it as its child's parent" {
-  tab = open_on(left_alone(orphaned_acorn(), :april))
+  tab = open_on(onlooker.play_through(orphaned_acorn(), :april))
   tab.click("Forest")
   expect tab.texts(css("tbody :is(td, th)")).chunks(5).map(row => row.join("|")) == [
     "the lone pine|–|–|1|–",
@@ -21,7 +22,7 @@ test "until the child of the only oak is grown, the page says that no acorn will
   no_nut = "No nut will come: no oak is ripe."
   (year, forecast) = each((2, no_nut), (3, no_nut), (4, "1 nut will come: 1 ripe oak, 1 picker."))
   var wood = orphaned_acorn()
-  while wood.year < year { wood = left_alone(wood, :september) }
+  while wood.year < year { wood = onlooker.play_through(wood, :september) }
   tab = open_on(wood)
   for label in ["Come back in October", "Skip ahead"] { tab.click(label) }
   expect text_of(tab, ".forecast") == forecast

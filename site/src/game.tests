@@ -2,7 +2,8 @@
 import json
 import test_tabs { BrowserTab, becomes_true, css, wait }
 import ./art/stage { at }
-import ./helpers { click_at, open_on, played, saved, text_of }
+import ./helpers { click_at, open_on, saved, text_of }
+import ./rules/players { played }
 
 with test_tabs
 

@@ -8,7 +8,7 @@ import ./helpers { color_at, ledger, open_on, saved, text_of }
 import ./rules/autumn
 import ./rules/food { Food }
 import ./rules/glade
-import ./rules/players { six_oaks }
+import ./rules/scenes { six_oaks }
 import ./rules/wood { Wood }
 import ./rules/year
 

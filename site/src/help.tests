@@ -1,5 +1,6 @@
 import test_tabs { BrowserTab, becomes_true, css, wait }
-import ./helpers { ledger, open_on, played, saved, text_of }
+import ./helpers { ledger, open_on, saved, text_of }
+import ./rules/players { played }
 import ./rules/wood { Wood }
 
 with test_tabs

@@ -3,12 +3,9 @@ import json
 import math { tau }
 import test_tabs { BrowserTab, TestColor, css, open_blank_tab, wait }
 import ./art/stage { Point, at, heading, point_of }
-import ./rules/autumn
-import ./rules/food { Food }
 import ./rules/memory { Memory }
-import ./rules/winter
+import ./rules/players { played }
 import ./rules/wood { Wood }
-import ./rules/year
 
 // Opens the page on a saved game. Few frames make for quick tests.
 pub fn open_on(wood: Wood) -> BrowserTab {
@@ -22,26 +19,6 @@ pub fn open_on(wood: Wood) -> BrowserTab {
 
 pub fn saved(tab: BrowserTab) -> Wood {
   json.try_decode<Wood>(tab.stored(:local, "wood") else "") else panic("no game is saved")
-}
-
-const handful: List<Food> = [
-  :nut(:acorn), :nut(:hazelnut), :nut(:pine_nut), :nut(:acorn), :mushroom,
-]
-
-// A game in which a handful is left on each autumn visit, played until `is_there` holds.
-pub fn played(seed: Int, is_there: fn(Wood) -> Bool) -> Wood {
-  var wood = Wood(seed)
-  while not is_there(wood) {
-    if year.is_busy(wood) {
-      year.advance(edit wood)
-    } else if wood.move.activity == :resting {
-      year.next_month(edit wood)
-    } else if not autumn.leave(edit wood, handful) {
-      winter.watch(edit wood)
-    }
-  }
-
-  wood
 }
 
 // Five landmarks can be brushed, and there's an acorn just behind the Hedgehog.

@@ -1,9 +1,10 @@
 // A short window still has room for all that the player has to see at once.
-import test_tabs { BrowserTab, css, wait }
+import test_tabs { BrowserTab, css }
 import ./art/frame { Frame }
 import ./art/jay
 import ./art/stage { at }
-import ./helpers { click_at, open_on, played, saved, tap_at, text_of }
+import ./helpers { click_at, open_on, saved, tap_at, text_of }
+import ./rules/players { played }
 import ./rules/wood { Wood }
 import ./rules/year
 import ./words

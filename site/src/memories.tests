@@ -1,9 +1,8 @@
 import test_tabs { css, wait }
 import ./art/stage { at, point_of }
 import ./helpers { click_at, color_at, ledger, open_on, point_at, text_of }
-import ./rules/food { NutKind }
 import ./rules/glade { Glade }
-import ./rules/memory
+import ./rules/scenes { bury }
 import ./rules/spot { Spot }
 import ./rules/wood { Wood }
 
@@ -23,13 +22,6 @@ fn snowed_in() -> Wood {
   bury(edit wood, :acorn, hole)
   wood.glade.snow_on(2)
   wood
-}
-
-// She buries it before the snow comes.
-fn bury(edit wood: Wood, kind: NutKind, spot: Spot) {
-  wood.pantry.receive(kind, 1)
-  _ = wood.pantry.dig_hole(spot, false)
-  wood.memories.push(memory.memorize(kind, spot, Glade { ..wood.glade, snow: 0 }.sightings()))
 }
 
 test "the list gives each distance in hops, and says which clues are spoiled" {

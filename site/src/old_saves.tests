@@ -2,7 +2,7 @@
 // lurking.json, which is from the last without claps.
 import test_tabs { BrowserTab, css }
 import ./helpers { ledger, open_on, saved, text_of }
-import ./rules/players { left_alone }
+import ./rules/players { onlooker }
 import ./rules/wood { Generation, Wood }
 import ./rules/pantry
 
@@ -28,16 +28,16 @@ test "a save that's waiting in October of year 6 has its three oldest oaks picke
   expect text_of(tab, ".forecast") == "3 nuts will come: 4 ripe oaks, 3 pickers."
   tab.click("Leave nothing")
   expect picked_from(saved(tab)) == ["the crooked oak", "Bramble’s oak", "Sorrel’s oak"]
-  spring = left_alone(saved(tab), :april)
+  spring = onlooker.play_through(saved(tab), :april)
   expect not picked_from(spring).any(name => name.ends_with("hazel"))
-  expect picked_from(left_alone(spring, :september)).any(name => name.ends_with("hazel"))
+  expect picked_from(onlooker.play_through(spring, :september)).any(name => name.ends_with("hazel"))
 }
 
 test "a visit that's under way gets no picking, and the next one does" {
   tab = open_old(under_way)
   tab.click("Skip ahead")
   expect text_of(tab, ".ledger small") == "4 given, 0 picked"
-  expect picked_from(left_alone(saved(tab), :october)) == ["the crooked oak"]
+  expect picked_from(onlooker.play_through(saved(tab), :october)) == ["the crooked oak"]
 }
 
 test "an old save's trees are your gifts, and one that's still lying there is listed as fallen" {

@@ -4,8 +4,9 @@ import ./art/harvest
 import ./art/jay
 import ./art/kits
 import ./art/stage { at, point_of }
-import ./helpers { color_at, ledger, open_on, played, text_of }
+import ./helpers { color_at, ledger, open_on, text_of }
 import ./rules/glade { Landmark, Tree }
+import ./rules/players { played }
 import ./rules/spot { Spot }
 import ./rules/wood { Wood }
 

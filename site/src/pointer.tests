@@ -1,20 +1,12 @@
 import test_tabs { BrowserTab, wait }
 import ./art/stage { point_of }
-import ./helpers { click_at, color_at, ledger, open_on, played, saved, text_of }
+import ./helpers { click_at, ledger, open_on, saved, text_of }
+import ./rules/players { handful, played }
+import ./rules/scenes { spied_on }
 import ./rules/spot { Spot }
 import ./rules/wood { Wood }
 
 with test_tabs
-
-// She has begun to dig her first hole, and hasn't seen the jay.
-fn spied_on() -> Wood {
-  for seed in 0..100 {
-    wood = played(seed, it => it.move.activity == :digging)
-    if wood.is_spied_on() { return wood }
-  }
-
-  panic("no jay ever went unnoticed")
-}
 
 fn jay_in(wood: Wood) -> Point {
   bird =
@@ -23,7 +15,7 @@ fn jay_in(wood: Wood) -> Point {
 }
 
 test "a whistle saves the nut, however often it's pressed" {
-  tab = open_on(spied_on())
+  tab = open_on(spied_on(handful))
   expect text_of(tab, ".hint") == "Quick, whistle to warn her!"
   tab.double_click("Whistle")
   expect text_of(tab, ".news")
@@ -37,7 +29,7 @@ test "a whistle saves the nut, however often it's pressed" {
 }
 
 test "without a whistle, the nut is buried and then stolen" {
-  tab = open_on(spied_on())
+  tab = open_on(spied_on(handful))
   wait(3s)
   expect ledger(tab) == "4 1 0 0 0"
   expect text_of(tab, ".hint") == "It’s too late to whistle, but you can still clap the jay away."
@@ -48,7 +40,7 @@ test "without a whistle, the nut is buried and then stolen" {
 }
 
 test "a click on the jay is a whistle, and a click elsewhere isn't" {
-  wood = spied_on()
+  wood = spied_on(handful)
   tab = open_on(wood)
   click_at(tab, at(20, 600))
   expect saved(tab).is_spied_on()
@@ -57,7 +49,7 @@ test "a click on the jay is a whistle, and a click elsewhere isn't" {
 }
 
 test "Hurry leaves as much time to whistle as usual" {
-  tab = open_on(spied_on())
+  tab = open_on(spied_on(handful))
   tab.click("Hurry")
   wait(2s)
   expect saved(tab).is_spied_on()

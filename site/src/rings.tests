@@ -2,7 +2,8 @@
 import random
 import test_tabs { BrowserTab, becomes_true, css, wait }
 import ./art/stage { at, point_of }
-import ./helpers { january_wood, open_on, played, point_at, shows_rings, tap_at, text_of }
+import ./helpers { january_wood, open_on, point_at, shows_rings, tap_at, text_of }
+import ./rules/players { played }
 import ./rules/wood { Wood }
 
 with test_tabs

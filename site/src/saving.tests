@@ -1,8 +1,9 @@
 import json
 import random
-import test_tabs { css, role, wait }
-import ./helpers { ledger, open_on, played, saved, text_of }
+import test_tabs { role, wait }
+import ./helpers { ledger, open_on, saved, text_of }
 import ./rules/damage { damaged_save, two_years }
+import ./rules/players { played }
 import ./rules/saves
 
 with test_tabs

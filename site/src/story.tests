@@ -1,6 +1,7 @@
 import test_tabs
 import ./helpers { open_on, text_of }
-import ./rules/players { left_alone, orphaned_acorn }
+import ./rules/players { onlooker }
+import ./rules/scenes { orphaned_acorn }
 
 with test_tabs
 
@@ -18,7 +19,7 @@ test "April's panel opens by itself, and tells the meals, the kits, the fall and
 }
 
 test "the next year's story doesn't tell them again" {
-  tab = open_on(left_alone(left_alone(orphaned_acorn(), :april), :april))
+  tab = open_on(onlooker.play_through(onlooker.play_through(orphaned_acorn(), :april), :april))
   expect text_of(tab, ".story .fell") == "No tree fell."
   expect not text_of(tab, ".story").contains("Bramble")
 }

@@ -1,24 +1,12 @@
 import ./pantry { Tally, tally }
-import ./players { bare_wood }
+import ./players { Player }
+import ./scenes { bare_wood, spied_on }
 import ./year { advance, finish_visit, is_busy, next_month }
-import ./winter
 
 const acorns: List<Food> = List.filled(5, :nut(:acorn))
 
-// The first wood, counting up from seed 0, in which a jay follows one acorn and she misses it.
-fn spied_on() -> Wood {
-  for seed in 0..100 {
-    var wood = Wood(seed)
-    _ = leave(edit wood, [:nut(:acorn)])
-    while is_busy(wood) and wood.move.activity != :digging { advance(edit wood) }
-    if wood.is_spied_on() { return wood }
-  }
-
-  panic("no jay ever went unnoticed")
-}
-
 test "a jay that she never notices steals the nut, and she still remembers the place" {
-  var wood = spied_on()
+  var wood = spied_on([:nut(:acorn)])
   finish_visit(edit wood)
   expect tally(wood.pantry.nuts)
     == Tally { carried: 0, buried: 1, eaten: 0, stolen: 1, sprouted: 0 }
@@ -26,7 +14,7 @@ test "a jay that she never notices steals the nut, and she still remembers the p
 }
 
 test "a whistle at the last moment makes the hole a decoy, and the nut goes elsewhere" {
-  var wood = spied_on()
+  var wood = spied_on([:nut(:acorn)])
   watched = wood.move.to
   whistle(edit wood)
   finish_visit(edit wood)
@@ -38,7 +26,7 @@ test "a whistle at the last moment makes the hole a decoy, and the nut goes else
 }
 
 test "a whistle is too late once the nut is in the ground" {
-  var wood = spied_on()
+  var wood = spied_on([:nut(:acorn)])
   advance(edit wood)
   whistle(edit wood)
   finish_visit(edit wood)
@@ -46,19 +34,13 @@ test "a whistle is too late once the nut is in the ground" {
 }
 
 test "a player who always whistles never loses a nut" (seed: Int) {
-  var wood = Wood(seed)
-  expect leave(edit wood, acorns)
-  while is_busy(wood) {
-    whistle(edit wood)
-    advance(edit wood)
-  }
-
+  wood = Player { gift: acorns, whistles: true }.visit(Wood(seed))
   expect wood.pantry.caches().size == 6
 }
 
 test "a clap saves the nut as she digs, as she covers it and as the jay raids, but no later" {
   steps = each(0..=3)
-  var wood = spied_on()
+  var wood = spied_on([:nut(:acorn)])
   watched = wood.move.to
   for _ in 0..steps { advance(edit wood) }
   before = copy wood
@@ -72,7 +54,7 @@ test "a clap saves the nut as she digs, as she covers it and as the jay raids, b
 }
 
 test "if she has seen the jay that's clapped away, she still leaves that hole empty" {
-  var wood = spied_on()
+  var wood = spied_on([:nut(:acorn)])
   watched = wood.move.to
   whistle(edit wood)
   clap(edit wood)
@@ -89,33 +71,16 @@ test "a player who never stops clapping claps once on each visit that has a jay"
   var wood = Wood(seed)
   while wood.year == 1 {
     start = wood.journal.size
-    _ = leave(edit wood, acorns)
-    while is_busy(wood) {
-      clap(edit wood)
-      advance(edit wood)
-    }
-
+    wood = Player { gift: acorns, claps: true }.visit(wood)
     visit = wood.journal[start..]
     expect visit.count(it => it == :clapped) == min(visit.count(it => it is :jay_landed(_)), 1)
-    winter.watch(edit wood)
-    finish_visit(edit wood)
     next_month(edit wood)
-    finish_visit(edit wood)
   }
 }
 
 test "an unused clap doesn't keep" {
-  var wood = Wood(1)
-  expect leave(edit wood, acorns)
-  finish_visit(edit wood)
-  next_month(edit wood)
-  finish_visit(edit wood)
-  expect leave(edit wood, acorns)
-  while is_busy(wood) {
-    clap(edit wood)
-    advance(edit wood)
-  }
-
+  september = Player { gift: acorns }.visit(Wood(1))
+  wood = Player { gift: acorns, claps: true }.visit(september)
   october = wood.journal[(wood.journal.find(:month_began(:october)) else 0)..]
   expect october.count(it => it is :jay_landed(_)) >= 2
     and wood.journal.count(it => it == :clapped) == 1

@@ -1,9 +1,10 @@
 import random
 import ./autumn
-import ./calendar { Month }
+import ./calendar
 import ./food { Food, NutKind }
 import ./glade { Tree }
-import ./players { play_on, six_oaks }
+import ./players { play_on }
+import ./scenes { six_oaks }
 import ./soundness { is_sound }
 import ./year
 

@@ -1,11 +1,12 @@
 import random
-import ./players { left_alone, orphaned_acorn, play_on }
+import ./players { onlooker, play_on }
+import ./scenes { orphaned_acorn }
 import ./wood { Generation }
 
 test "left alone for a year, the first three trees give a nut each, and she has one kit" (
   seed: Int,
 ) {
-  wood = left_alone(Wood(seed), :april)
+  wood = onlooker.play_through(Wood(seed), :april)
   expect record(wood)[..3].map(it => (it.origin, it.given)) == List.filled(3, (Origin.first, 1))
   expect wood.family == [Generation { mushrooms: 0, kits: 1, is_wild: false }]
 }
@@ -13,7 +14,7 @@ test "left alone for a year, the first three trees give a nut each, and she has 
 test "a fallen oak stays in the record, and its child first gives an acorn in year 4" {
   var wood = orphaned_acorn()
   for given in [0, 0, 1] {
-    wood = left_alone(wood, :october)
+    wood = onlooker.play_through(wood, :october)
     oaks = record(wood).filter(it => it.name.ends_with("oak"))
     expect oaks == [
       Entry { id: 9, name: "the crooked oak", origin: :first, given: 1, fell: 1 },

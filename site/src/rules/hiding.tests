@@ -1,10 +1,7 @@
-import ./autumn
 import ./glade { Glade }
 import ./memory { memorize }
-import ./players { play_on }
-import ./winter
+import ./players { Player, play_on }
 import ./wood { Wood }
-import ./year
 
 fn grid(left: Int, right: Int, step: Int) -> List<Spot> {
   var spots = List<Spot>()
@@ -41,16 +38,8 @@ test "even when a year's holes are all dug, most of the ground is free" {
 
 // The seventh autumn is over, for a player who leaves five hazelnuts each time and always whistles.
 fn crowded(seed: Int) -> Wood {
-  var wood = Wood(seed)
-  while wood.year < 7 or wood.month != :december {
-    autumn.whistle(edit wood)
-    year.advance(edit wood)
-    _ = autumn.leave(edit wood, List.filled(5, :nut(:hazelnut)))
-    winter.watch(edit wood)
-    year.next_month(edit wood)
-  }
-
-  wood
+  player = Player { gift: List.filled(5, :nut(:hazelnut)), whistles: true }
+  player.play_until(Wood(seed), it => it.year == 7 and it.month == :december)
 }
 
 test "when the roomiest spot won't do, she doesn't dig into the stump or a stone" {

@@ -1,47 +1,58 @@
-// A player for the tests of the rules, who gets through whole years.
+// Players for the tests. Most keep to their habits, and one plays at random.
 import random { Rng }
 import ./autumn
-import ./calendar { Month, squirrel_name }
-import ./food { Food, NutKind }
-import ./glade { Tree }
+import ./calendar { Month }
+import ./food { Food }
 import ./spot { Spot }
 import ./winter
-import ./wood { Generation, Wood }
+import ./wood { Wood }
 import ./year
 
-const pocket: List<Food> = [:nut(:acorn), :nut(:acorn), :nut(:hazelnut), :nut(:pine_nut), :mushroom]
+pub const handful: List<Food> = [
+  :nut(:acorn), :nut(:hazelnut), :nut(:pine_nut), :nut(:acorn), :mushroom,
+]
 
-// With nothing but the home oak to measure from, she soon runs out of ground that she can trust.
-pub fn bare_wood(seed: Int) -> Wood {
-  var wood = Wood(seed)
-  wood.glade.landmarks.truncate(1)
-  wood
-}
+// Someone who leaves the same gift on each autumn visit, and either always or never helps.
+pub data Player { gift: List<Food> = [], whistles: Bool = false, claps: Bool = false }
 
-// It's October of year 9, after a spring with this many kits. The only trees are six oaks, which
-// sprouted in years 2 to 7, and have given 3, 1, 1, 1, 0 and 0 nuts.
-pub fn six_oaks(kits: Int) -> Wood {
-  var wood = Wood {
-    ..Wood(1),
-    year: 9,
-    month: :october,
-    journal: [:month_began(:october)],
-    family: List.filled(8, Generation { mushrooms: 0, kits }),
-  }
+pub const onlooker = Player {}
+pub const feeder = Player { gift: handful }
 
-  wood.glade.landmarks.retain(it => it.form is not :tree(_))
-  for i, given in [3, 1, 1, 1, 0, 0] {
-    oak = Tree {
-      kind: :acorn,
-      age: 6 - i,
-      picked_in: List.filled_by(given, nth => 9 - given + nth),
+// `is_there` sees the wood before each step.
+pub fn Player.play_until(self, take wood: Wood, is_there: fn(Wood) -> Bool) -> Wood {
+  while not is_there(wood) {
+    if @claps { autumn.clap(edit wood) }
+    if @whistles { autumn.whistle(edit wood) }
+    if year.is_busy(wood) {
+      year.advance(edit wood)
+    } else if wood.move.activity == :resting {
+      year.next_month(edit wood)
+    } else if wood.month.season == :autumn {
+      expect autumn.leave(edit wood, @gift)
+    } else {
+      winter.watch(edit wood)
     }
-
-    wood.glade.add("{squirrel_name(2 + i)}’s oak", Spot { x: 370 + 115 * i, y: 170 }, :tree(oak))
   }
 
   wood
 }
+
+// Plays to the end of this visit, or of the next if this one is over already.
+pub fn Player.visit(self, wood: Wood) -> Wood {
+  @play_until(wood, it => it.steps > wood.steps and it.move.activity == :resting)
+}
+
+// Plays one visit or more, until one in this month is over.
+pub fn Player.play_through(self, wood: Wood, month: Month) -> Wood {
+  @play_until(@visit(wood), it => it.month == month and it.move.activity == :resting)
+}
+
+// A new wood that's left a handful on each autumn visit, played until `is_there` holds.
+pub fn played(seed: Int, is_there: fn(Wood) -> Bool) -> Wood {
+  feeder.play_until(Wood(seed), is_there)
+}
+
+const pocket: List<Food> = [:nut(:acorn), :nut(:acorn), :nut(:hazelnut), :nut(:pine_nut), :mushroom]
 
 // Does one thing at random, and mostly one that moves the year along.
 pub fn play_on(edit wood: Wood, edit rng: Rng) {
@@ -59,33 +70,9 @@ pub fn play_on(edit wood: Wood, edit rng: Rng) {
       _ = winter.sweep(edit wood, hump.id)
     }
   } else {
-    var handful = List<Food>()
-    for _ in 0..min(rng.below(12), 5) { handful.push(pocket[rng.below(pocket.size)]) }
-    _ = autumn.leave(edit wood, handful)
+    var gift = List<Food>()
+    for _ in 0..min(rng.below(12), 5) { gift.push(pocket[rng.below(pocket.size)]) }
+    _ = autumn.leave(edit wood, gift)
     winter.watch(edit wood)
   }
-}
-
-// Plays on as someone who leaves nothing and never helps, until a visit in this month is over.
-pub fn left_alone(take wood: Wood, until: Month) -> Wood {
-  loop {
-    year.next_month(edit wood)
-    year.finish_visit(edit wood)
-    _ = autumn.leave(edit wood, [])
-    winter.watch(edit wood)
-    year.finish_visit(edit wood)
-    if wood.month == until { return wood }
-  }
-}
-
-// The first February is over, in a wood where nothing was left. She has forgotten the acorn and no
-// other nut, and the gale has felled the crooked oak.
-pub fn orphaned_acorn() -> Wood {
-  for seed in 0..300 {
-    wood = left_alone(Wood(seed), :february)
-    is_forgotten = wood.pantry.caches().map(it => it.kind) == [NutKind.acorn]
-    if is_forgotten and wood.journal.has(:felled("the crooked oak")) { return wood }
-  }
-
-  panic("it never happened")
 }

@@ -2,11 +2,10 @@ import random
 import ./autumn
 import ./food { Food, NutKind }
 import ./glade { Glade, Tree }
-import ./memory
 import ./pantry { Pantry, tally }
 import ./players { play_on }
+import ./scenes { bury }
 import ./spot { Spot }
-import ./wood { Move }
 import ./year { finish_visit, next_month }
 
 const hole = Spot { x: 300, y: 300 }
@@ -18,9 +17,7 @@ fn with_an_acorn(snow: Int, pine: Spot = Spot { x: 250, y: 420 }) -> Wood {
   place.add("tall", Spot { x: 392, y: 260 }, :stone(2))
   place.add("pine", pine, :tree(Tree { kind: :pine_nut, age: 3 }))
   var wood = Wood { seed: 0, glade: place, month: :december, searches_due: 1 }
-  wood.pantry.receive(:acorn, 1)
-  _ = wood.pantry.dig_hole(hole, false)
-  wood.memories.push(memory.memorize(:acorn, hole, place.sightings()))
+  bury(edit wood, :acorn, hole)
   wood.glade.snow_on(snow)
   wood
 }
@@ -104,9 +101,7 @@ const mirror = Spot { x: 484, y: 300 }
 // As well as the acorn, she has buried a hazelnut just where she'll first dig for the acorn.
 fn with_a_hazelnut_in_the_way() -> Wood {
   var wood = with_an_acorn(0, pine: Spot { x: 392, y: 140 })
-  wood.pantry.receive(:hazelnut, 1)
-  _ = wood.pantry.dig_hole(mirror, false)
-  wood.memories.push(memory.memorize(:hazelnut, mirror, wood.glade.sightings()))
+  bury(edit wood, :hazelnut, mirror)
   wood.glade.snow_on(1)
   wood
 }

@@ -1,36 +1,11 @@
 import json
 import ./food { Food }
-import ./pantry { Tally, tally }
-import ./players { play_on }
+import ./pantry { tally }
+import ./players { feeder, play_on, played }
 import ./spot { Spot }
 
-const handful: List<Food> = [
-  :nut(:acorn), :nut(:hazelnut), :nut(:pine_nut), :nut(:acorn), :mushroom,
-]
-
-// Plays a visit as someone would who leaves a handful, and otherwise only watches.
-fn visit(edit wood: Wood) {
-  finish_visit(edit wood)
-  _ = autumn.leave(edit wood, handful)
-  winter.watch(edit wood)
-  finish_visit(edit wood)
-}
-
-fn play_until_spring(edit wood: Wood) {
-  loop {
-    next_month(edit wood)
-    visit(edit wood)
-    if wood.month == :april { return }
-  }
-}
-
 test "each forgotten nut comes up where it lay, as its own kind of tree" (seed: Int) {
-  var wood = Wood(seed)
-  while wood.month != :february {
-    next_month(edit wood)
-    visit(edit wood)
-  }
-
+  var wood = feeder.play_through(Wood(seed), :february)
   forgotten = wood.pantry.caches()
   next_month(edit wood)
   seedlings = wood.glade.landmarks.filter_map(it => match it.form {
@@ -44,13 +19,7 @@ test "each forgotten nut comes up where it lay, as its own kind of tree" (seed: 
 }
 
 test "her daughter steers by the seedlings" {
-  var wood = Wood(3)
-  play_until_spring(edit wood)
-  for _ in 0..3 {
-    next_month(edit wood)
-    visit(edit wood)
-  }
-
+  wood = feeder.play_through(played(3, it => it.year == 2), :november)
   used = wood.memories.flat_map(it => it.clues).filter_map(clue => wood.glade.find(clue.landmark))
   expect wood.squirrel() == "Sorrel" and used.any(it => it.name.starts_with("Bramble’s"))
 }
@@ -59,8 +28,7 @@ test "over thirty years the forest grows but never chokes, and no two holes are 
   set_time_limit(120s)
   var wood = Wood(each(1, 2, 3))
   while wood.family.size < 30 {
-    next_month(edit wood)
-    visit(edit wood)
+    wood = feeder.visit(wood)
     holes = wood.pantry.holes
     for i, hole in holes {
       expect not holes[..i].any(it => it.spot.is_within(30, hole.spot))
@@ -94,7 +62,7 @@ test "whatever the player does, and whenever, the books balance and the wood can
   var wood = Wood(seed), given = 0
   for _ in 0..seed.floor_mod(7) {
     given += if wood.month.season == :autumn { 4 } else { 0 }
-    visit(edit wood)
+    wood = feeder.visit(wood)
     next_month(edit wood)
   }
 
