@@ -2,17 +2,16 @@
 import json
 import test_tabs { BrowserTab, css }
 import ./art/stage { Point, at, point_of }
-import ./helpers { click_at, january_wood, open_on, saved, shows_rings, tap_at, text_of }
+import ./helpers { click_at, january_acorn, open_on, saved, shows_rings, tap_at, text_of }
 import ./rules/glade { Landmark }
 import ./rules/players { played }
+import ./rules/scenes { january_wood }
 import ./rules/spot { Spot }
 import ./rules/winter
 import ./rules/wood { Wood }
 import ./targets
 
 with test_tabs
-
-const acorn = at(145, 492)
 
 type Means = finger | mouse | keys
 
@@ -27,8 +26,8 @@ test "the acorn behind the Hedgehog shows its ring, and leaves the brush" {
   tab = open_on_a_phone()
   expect not shows_rings(tab, wood, wood.memories[8])
   match each(Means.all) {
-    :finger => tap_at(tab, acorn)
-    :mouse => click_at(tab, acorn)
+    :finger => tap_at(tab, january_acorn)
+    :mouse => click_at(tab, january_acorn)
     :keys => {
       tab.focus(css("#glade"))
       for key in List.filled(13, "left") + ["down", "down", "enter"] { tab.press(key) }
@@ -43,7 +42,7 @@ test "the acorn behind the Hedgehog shows its ring, and leaves the brush" {
 test "after a look at that acorn, one tap still brushes a hump" {
   (hump, name, meals) = each((at(355, 462), "the Toad", 8), (at(135, 536), "the Hedgehog", 7))
   tab = open_on_a_phone()
-  tap_at(tab, acorn)
+  tap_at(tab, january_acorn)
   tap_at(tab, hump)
   expect text_of(tab, ".news") == "You brush the snow off {name}."
   for label in ["Watch her search", "Skip ahead"] { tab.click(label) }

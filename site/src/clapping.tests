@@ -1,8 +1,8 @@
 import test_tabs { BrowserTab, becomes_true, css, open_tab, wait }
-import ./art/frame { Frame, Getaway }
+import ./art/frame { Getaway }
 import ./art/jay
 import ./art/stage { Point, at }
-import ./helpers { color_at, ledger, open_on, saved, text_of }
+import ./helpers { color_at, jay_in, ledger, open_on, saved, text_of }
 import ./rules/food { NutKind }
 import ./rules/pantry { Cache }
 import ./rules/players { Player, played }
@@ -189,7 +189,7 @@ test "the jay is seen to fly off from its perch or from the hole, even while pau
   set_time_limit(2m)
   var wood = covering_a_hazelnut()
   if each(false, true) { year.advance(edit wood) }
-  from = jay.of(Frame { wood, progress: 0.8, clock: 0.0, offering: [] })?.feet else panic("no jay")
+  from = jay_in(wood, progress: 0.8).feet
   tab = open_on(wood)
   wait(1400ms)
   tab.press("p")

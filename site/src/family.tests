@@ -1,8 +1,7 @@
 import test_tabs { css, wait }
-import ./art/frame { Frame }
 import ./art/kits
 import ./art/stage { at, point_of }
-import ./helpers { color_at, ledger, open_on, saved, text_of }
+import ./helpers { color_at, frame_of, ledger, open_on, saved, text_of }
 import ./rules/food { Food, NutKind }
 import ./rules/glade { Tree }
 import ./rules/pantry { Pantry }
@@ -48,7 +47,7 @@ test "in spring the buried nuts sprout where they lay, and nine meals make three
   expect color_at(tab, point_of(forgotten) - at(0.5, 4)).g < 120
   expect saved(tab).glade.trees()[3..].map(it => it.name)
     == ["Bramble’s pine", "Bramble’s 2nd pine"]
-  expect kits.of(Frame { wood: saved(tab), progress: 1.0, clock: 0.0, offering: [] }).size == 3
+  expect kits.of(frame_of(saved(tab))).size == 3
 }
 
 test "her daughter starts a new ledger, and the family's record keeps the old one" {
@@ -99,7 +98,7 @@ test "a fifth kit comes at 16 meals and a sixth at 21, and all are seen in April
   tab.click("Come back in April")
   expect text_of(tab, ".meals p") == "{meals} meals, enough for {litter} kits."
   expect text_of(tab, ".news").starts_with("Bramble has {litter} kits")
-  expect kits.of(Frame { wood: saved(tab), progress: 1.0, clock: 0.0, offering: [] }).size == litter
+  expect kits.of(frame_of(saved(tab))).size == litter
 }
 
 // February is over in year 9 of a wood with four pickers and this many grown trees. The player has

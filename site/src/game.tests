@@ -2,8 +2,9 @@
 import json
 import test_tabs { BrowserTab, becomes_true, css, wait }
 import ./art/stage { at }
-import ./helpers { click_at, open_on, saved, text_of }
+import ./helpers { click_at, hold_key, open_on, saved, text_of }
 import ./rules/players { played }
+import ./rules/scenes { Occasion, is_at }
 
 with test_tabs
 
@@ -20,23 +21,13 @@ test "when two windows end the same activity at once, the player still has time 
   expect saved(tab).sees_jay()
 }
 
-// Each kind of moment at which the page offers something.
-type Occasion = autumn_turn | spied_on | winter_turn | visit_over
-
-fn is_at(occasion: Occasion, wood: Wood) -> Bool {
-  match occasion {
-    :autumn_turn => wood.awaits_player(:autumn)
-    :spied_on => wood.is_spied_on()
-    :winter_turn => wood.glade.landmarks.any(it => winter.can_sweep(wood, it))
-    :visit_over => wood.move.activity == :resting
-  }
-}
-
 fn buttons_at(occasion: Occasion) -> List<Text> {
   match occasion {
     :autumn_turn => ["Leave nothing", "Build a cairn"]
+    :under_way => ["Skip ahead"]
     :spied_on => ["Whistle", "Clap", "Skip ahead"]
-    :winter_turn => ["Watch her search", css(".memories > li:first-child li:first-child button")]
+    :winter_turn => ["Watch her search"]
+    :brush_offered => ["Watch her search", css(".memories > li:first-child li:first-child button")]
     :visit_over => ["Come back in October"]
   }
 }
@@ -79,8 +70,6 @@ fn after_holding(tab: BrowserTab, start: Wood, button: Str, key: Str, repeats: I
   tab.store(:local, "wood", json.encode(start))
   tab.reload()
   tab.focus(button)
-  tab.key_down(key)
-  for _ in 0..repeats { tab.key_repeat(key) }
-  tab.key_up(key)
+  hold_key(tab, key, repeats)
   saved(tab)
 }

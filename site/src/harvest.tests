@@ -1,10 +1,9 @@
 import test_tabs { becomes_true, css, wait }
-import ./art/frame { Frame }
 import ./art/harvest
 import ./art/stage { at, point_of }
 import ./art/stance
 import ./art/stores
-import ./helpers { color_at, ledger, open_on, saved, text_of }
+import ./helpers { color_at, frame_of, ledger, open_on, saved, text_of }
 import ./rules/autumn
 import ./rules/food { Food }
 import ./rules/glade
@@ -45,38 +44,36 @@ test "the picture shows which oaks are ripe, until their nuts are picked" {
     == ["Rowan", "Juniper", "Tansy"].map(name => "One acorn is picked from {name}’s oak.")
 }
 
-fn at_the_end(wood: Wood) -> Frame { Frame { wood, progress: 1.0, clock: 0.0, offering: [] } }
-
 test "each picker is seen at a tree of their own, and then at the stump with its nut" {
   var wood = six_oaks(6)
   expect autumn.leave(edit wood, [:mushroom])
   oaks = wood.glade.trees().map(it => point_of(it.spot))
-  there = at_the_end(wood)
+  there = frame_of(wood)
   expect stance.of(there).ground == oaks[4] and stance.held(there) is none
   for i, oak in [1, 2, 3, 0] {
     expect (harvest.siblings(there)[i].stance.ground - oaks[oak]).length() < 1.0
   }
 
   for _ in 0..2 { year.advance(edit wood) }
-  back = at_the_end(wood)
+  back = frame_of(wood)
   acorn = some(Food.nut(:acorn))
   expect stance.held(back) == acorn and stores.on_stump(back).size == 1
   expect harvest.siblings(back).map(it => it.holding) == [acorn, acorn, acorn, acorn, none]
   expect harvest.siblings(back).all(it => (it.stance.feet - point_of(glade.stump)).length() < 90.0)
   year.advance(edit wood)
-  expect stores.on_stump(at_the_end(wood)).size == 6
+  expect stores.on_stump(frame_of(wood)).size == 6
 }
 
 test "her brothers and sisters only sit by while she digs, and are gone by December" {
   var wood = six_oaks(4)
-  seated = harvest.siblings(at_the_end(wood))
+  seated = harvest.siblings(frame_of(wood))
   expect seated.size == 3
   while wood.month != :december {
-    if not wood.is_harvesting() { expect harvest.siblings(at_the_end(wood)) == seated }
+    if not wood.is_harvesting() { expect harvest.siblings(frame_of(wood)) == seated }
     _ = autumn.leave(edit wood, [])
     year.advance(edit wood)
     year.next_month(edit wood)
   }
 
-  expect harvest.siblings(at_the_end(wood)).is_empty()
+  expect harvest.siblings(frame_of(wood)).is_empty()
 }

@@ -1,5 +1,5 @@
-import test_tabs { BrowserTab, becomes_true, css, wait }
-import ./helpers { ledger, open_on, saved, text_of }
+import test_tabs { becomes_true, css, wait }
+import ./helpers { hold_key, ledger, open_on, saved, text_of }
 import ./rules/players { played }
 import ./rules/wood { Wood }
 
@@ -19,22 +19,16 @@ test "P holds a jay where it is, and W warns her of it" {
   expect saved(tab).sees_jay()
 }
 
-fn hold(tab: BrowserTab, key: Str, repeats: Int) {
-  tab.key_down(key)
-  for _ in 0..repeats { tab.key_repeat(key) }
-  tab.key_up(key)
-}
-
 test "a held P pauses once, and held again it resumes once" {
   repeats = each(1, 2, 3)
   wood = played(1, it => it.is_spied_on())
   tab = open_on(wood)
-  hold(tab, "p", repeats)
+  hold_key(tab, "p", repeats)
   wait(5s)
   expect saved(tab) == wood
   tab.click("Whistle")
   expect saved(tab).sees_jay()
-  hold(tab, "p", repeats)
+  hold_key(tab, "p", repeats)
   expect becomes_true(5s, () => saved(tab).steps > wood.steps)
 }
 

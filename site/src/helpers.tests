@@ -2,10 +2,14 @@
 import json
 import math { tau }
 import test_tabs { BrowserTab, TestColor, css, open_blank_tab, wait }
+import ./art/frame { Frame }
+import ./art/jay { Bird }
 import ./art/stage { Point, at, heading, point_of }
 import ./rules/memory { Memory }
-import ./rules/players { played }
 import ./rules/wood { Wood }
+
+// Where the acorn behind the Hedgehog is drawn, in `scenes.january_wood`.
+pub const january_acorn = at(145, 492)
 
 // Opens the page on a saved game. Few frames make for quick tests.
 pub fn open_on(wood: Wood) -> BrowserTab {
@@ -21,15 +25,25 @@ pub fn saved(tab: BrowserTab) -> Wood {
   json.try_decode<Wood>(tab.stored(:local, "wood") else "") else panic("no game is saved")
 }
 
-// Five landmarks can be brushed, and there's an acorn just behind the Hedgehog.
-pub fn january_wood() -> Wood {
-  played(3, it => it.month == :january and it.awaits_player(:winter))
-}
-
 pub fn text_of(tab: BrowserTab, selector: Str) -> Text { tab.texts(css(selector)).join("|") }
 
 // The figures for carried, buried, eaten, stolen and sprouted.
 pub fn ledger(tab: BrowserTab) -> Text { tab.texts(css(".ledger dd")).join(" ") }
+
+pub fn hold_key(tab: BrowserTab, key: Str, repeats: Int) {
+  tab.key_down(key)
+  for _ in 0..repeats { tab.key_repeat(key) }
+  tab.key_up(key)
+}
+
+// A frame with nothing set out on the stump, and nothing pointed at.
+pub fn frame_of(wood: Wood, progress: F64 = 1.0, clock: F64 = 0.0) -> Frame {
+  Frame { wood, progress, clock, offering: [] }
+}
+
+pub fn jay_in(wood: Wood, progress: F64 = 0.5) -> Bird {
+  jay.of(frame_of(wood, progress: progress)) else panic("there's no jay")
+}
 
 fn on_screen(tab: BrowserTab, point: Point) -> Point {
   point * (tab.bounding_box(css("#glade")).width / stage.width)

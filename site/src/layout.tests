@@ -1,12 +1,10 @@
 // A short window still has room for all that the player has to see at once.
 import test_tabs { BrowserTab, css }
-import ./art/frame { Frame }
-import ./art/jay
 import ./art/stage { at }
-import ./helpers { click_at, open_on, saved, tap_at, text_of }
+import ./helpers { click_at, jay_in, open_on, saved, tap_at, text_of }
 import ./rules/players { played }
+import ./rules/scenes { Occasion, is_at }
 import ./rules/wood { Wood }
-import ./rules/year
 import ./words
 
 with test_tabs
@@ -34,7 +32,7 @@ test "a short window shows the jay on the Pillow along with Whistle, and a press
   tab.press("p")
   expect text_of(tab, ".news").starts_with("A jay lands on the Pillow.")
   expect_all_in_view(tab, width, height)
-  bird = jay.of(Frame { wood, progress: 0.5, clock: 0.0, offering: [] }) else panic("no jay")
+  bird = jay_in(wood)
   if width < 1000 {
     tap_at(tab, bird.feet - at(0, 18))
   } else {
@@ -68,19 +66,10 @@ fn wordiest(is_wanted: fn(Wood) -> Bool) -> Wood {
   found
 }
 
-// Each has its own set of buttons.
-type Occasion = autumn_turn | under_way | winter_turn | visit_over
-
 test "every short window has room for every set of buttons, under the longest news" {
   set_time_limit(3m)
   occasion = each(Occasion.all)
-  tab = open_on(wordiest(it => match occasion {
-    :autumn_turn => it.awaits_player(:autumn)
-    :under_way => year.is_busy(it)
-    :winter_turn => it.awaits_player(:winter)
-    :visit_over => it.move.activity == :resting
-  }))
-
+  tab = open_on(wordiest(it => is_at(occasion, it)))
   tab.press("p")
   for width in [667, 740, 844, 992, 993, 1151, 1152, 1280] {
     for height in [375, 430, 510, 590] { expect_all_in_view(tab, width, height) }

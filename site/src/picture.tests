@@ -1,10 +1,8 @@
 import test_tabs { BrowserTab, wait }
-import ./art/frame { Frame }
 import ./art/harvest
-import ./art/jay
 import ./art/kits
 import ./art/stage { at, point_of }
-import ./helpers { color_at, ledger, open_on, text_of }
+import ./helpers { color_at, frame_of, jay_in, ledger, open_on, text_of }
 import ./rules/glade { Landmark, Tree }
 import ./rules/players { played }
 import ./rules/spot { Spot }
@@ -96,16 +94,15 @@ test "forty trees hide neither her, her brothers and sisters, the jay nor a hole
   }))
 
   tab = open_on(wood)
-  frame = Frame { wood, progress: 0.2, clock: 0.0, offering: [] }
   her = point_of(wood.move.to)
   expect is_fur(tab, her + at(if wood.move.faces_left { 32.0 } else { -32.0 }, -18))
-  siblings = harvest.siblings(frame).map(it => it.stance)
+  siblings = harvest.siblings(frame_of(wood, progress: 0.2)).map(it => it.stance)
   expect siblings.size >= 2
   for it in siblings {
     expect is_fur(tab, it.feet + at(if it.faces_left { 15.0 } else { -15.0 }, -10))
   }
 
-  bird = jay.of(frame) else panic("there's no jay")
+  bird = jay_in(wood, progress: 0.2)
   expect color_at(tab, bird.feet + at(if bird.faces_left { -8.0 } else { 8.0 }, -18)).r > 180
   holes = wood.pantry.holes.map(it => point_of(it.spot)).filter(it => (it - her).length() > 100.0)
   expect holes.size >= 5
@@ -121,10 +118,10 @@ test "forty trees don't hide her kits" {
 
   // They chase each other round this ring, so each passes a point that's tried here.
   ring = List.filled_by(70, i => {
-    kits.of(Frame { wood, progress: 1.0, clock: F64(i) * 0.15, offering: [] })[0].feet - at(0, 11)
+    kits.of(frame_of(wood, clock: F64(i) * 0.15))[0].feet - at(0, 11)
   })
 
   seen = ring.filter(point => is_fur(tab, point))
-  litter = kits.of(Frame { wood, progress: 1.0, clock: 0.3, offering: [] })
+  litter = kits.of(frame_of(wood, clock: 0.3))
   expect litter.size >= 3 and litter.all(kit => seen.any(it => (it - kit.feet).length() < 45.0))
 }

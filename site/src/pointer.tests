@@ -1,18 +1,12 @@
 import test_tabs { BrowserTab, wait }
 import ./art/stage { point_of }
-import ./helpers { click_at, ledger, open_on, saved, text_of }
+import ./helpers { click_at, hold_key, jay_in, ledger, open_on, saved, text_of }
 import ./rules/players { handful, played }
 import ./rules/scenes { spied_on }
 import ./rules/spot { Spot }
 import ./rules/wood { Wood }
 
 with test_tabs
-
-fn jay_in(wood: Wood) -> Point {
-  bird =
-    jay.of(Frame { wood, progress: 0.5, clock: 0.0, offering: [] }) else panic("there's no jay")
-  bird.feet - at(0, 18)
-}
 
 test "a whistle saves the nut, however often it's pressed" {
   tab = open_on(spied_on(handful))
@@ -44,7 +38,7 @@ test "a click on the jay is a whistle, and a click elsewhere isn't" {
   tab = open_on(wood)
   click_at(tab, at(20, 600))
   expect saved(tab).is_spied_on()
-  click_at(tab, jay_in(wood))
+  click_at(tab, jay_in(wood).feet - at(0, 18))
   expect saved(tab).sees_jay()
 }
 
@@ -87,9 +81,7 @@ test "a cairn can be built from the keyboard, and Escape calls it off" {
 test "holding Enter on Build a cairn doesn't build it before the player has chosen a place" {
   tab = open_on(Wood(1))
   tab.focus("Build a cairn")
-  tab.key_down("enter")
-  tab.key_repeat("enter")
-  tab.key_up("enter")
+  hold_key(tab, "enter", 1)
   expect not saved(tab).glade.has_cairn()
 }
 

@@ -2,8 +2,9 @@
 import random
 import test_tabs { BrowserTab, becomes_true, css, wait }
 import ./art/stage { at, point_of }
-import ./helpers { january_wood, open_on, point_at, shows_rings, tap_at, text_of }
+import ./helpers { january_acorn, open_on, point_at, shows_rings, tap_at, text_of }
 import ./rules/players { played }
+import ./rules/scenes { january_wood }
 import ./rules/wood { Wood }
 
 with test_tabs
@@ -31,14 +32,13 @@ test "a memory's ring goes when Field notes opens under the mouse" {
 const hovered = 4
 const buried = 8
 const focused = 3
-const acorn = at(145, 492)
 
 type Step = hover_row | hover_nut | mouse_away | focus_row | focus_away | visit_notes | visit_guide
 
 fn take_step(tab: BrowserTab, step: Step) {
   match step {
     :hover_row => tab.hover(row(hovered))
-    :hover_nut => point_at(tab, acorn)
+    :hover_nut => point_at(tab, january_acorn)
     :mouse_away => tab.hover(css(".ledger"))
     :focus_row => tab.focus(row(focused))
     :focus_away => tab.focus("Guide")
@@ -91,7 +91,7 @@ test "a nut's rings come and go as the page scrolls under a mouse that's still" 
   wood = january_wood()
   tab = open_on(wood)
   tab.resize(900, 660)
-  point_at(tab, acorn)
+  point_at(tab, january_acorn)
   expect shows_rings(tab, wood, wood.memories[buried])
   tab.press("down")
   expect not shows_rings(tab, wood, wood.memories[buried])
@@ -107,7 +107,7 @@ test "a tap keeps a memory's rings until the next tap, and a click only until th
   expect not shows_rings(tab, wood, wood.memories[hovered])
   tab.tap(css(".memories > li:nth-child({focused + 1}) .nut"))
   expect shows_rings(tab, wood, wood.memories[focused])
-  tap_at(tab, acorn)
+  tap_at(tab, january_acorn)
   expect shows_rings(tab, wood, wood.memories[buried])
   expect not shows_rings(tab, wood, wood.memories[focused])
   tab.tap("Watch her search")

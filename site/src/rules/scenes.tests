@@ -3,9 +3,11 @@ import ./calendar { squirrel_name }
 import ./food { Food, NutKind }
 import ./glade { Glade, Tree }
 import ./memory
-import ./players { Player, onlooker }
+import ./players { Player, onlooker, played }
 import ./spot { Spot }
+import ./winter
 import ./wood { Generation, Wood }
+import ./year
 
 // Tries each seed from 0 up, until `play` makes a wood that's wanted.
 pub fn first_wood(play: fn(Int) -> Wood, is_wanted: fn(Wood) -> Bool) -> Wood {
@@ -74,4 +76,23 @@ pub fn orphaned_acorn() -> Wood {
         and wood.journal.has(:felled("the crooked oak"))
     },
   )
+}
+
+// Five landmarks can be brushed, and there's an acorn just behind the Hedgehog.
+pub fn january_wood() -> Wood {
+  played(3, it => it.month == :january and it.awaits_player(:winter))
+}
+
+// Each kind of moment that has its own buttons. A wood may be at more than one.
+pub type Occasion = autumn_turn | under_way | spied_on | winter_turn | brush_offered | visit_over
+
+pub fn is_at(occasion: Occasion, wood: Wood) -> Bool {
+  match occasion {
+    :autumn_turn => wood.awaits_player(:autumn)
+    :under_way => year.is_busy(wood)
+    :spied_on => wood.is_spied_on()
+    :winter_turn => wood.awaits_player(:winter)
+    :brush_offered => wood.glade.landmarks.any(it => winter.can_sweep(wood, it))
+    :visit_over => wood.move.activity == :resting
+  }
 }
