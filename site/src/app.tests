@@ -2,7 +2,6 @@ import test_tabs { becomes_true, css, open_tab, wait }
 import ./art/stage { at }
 import ./helpers { color_at, ledger, open_on, saved, text_of }
 import ./rules/autumn
-import ./rules/calendar { Month }
 import ./rules/players { played }
 import ./rules/scenes { bare_wood }
 import ./rules/winter
@@ -86,51 +85,6 @@ test "skipping ahead while paused doesn't leave the next month frozen" {
   expect tab.is_visible("Leave acorn")
 }
 
-test "a reload in the middle of a visit loses no nut" {
-  tab = open_on(Wood(1))
-  for _ in 0..2 { tab.click("Leave pine nut") }
-  tab.click("Step back")
-  wait(2s)
-  tab.reload()
-  expect ledger(tab) == "3 0 0 0 0"
-  tab.click("Skip ahead")
-  expect ledger(tab) == "0 2 0 1 0"
-}
-
-test "two tabs share one wood, and can't both feed her on the same visit" {
-  set_time_limit(2m)
-  first = open_on(Wood(1))
-  second = open_tab("/")
-  second.set_frame_rate(5)
-  second.click("Leave acorn")
-  for _ in 0..2 { first.click("Leave pine nut") }
-  first.click("Step back")
-  wait(2s)
-  expect ledger(second) == "3 0 0 0 0" and not second.is_visible("Leave acorn")
-  first.click("Skip ahead")
-  expect ledger(first) == "0 2 0 1 0" and ledger(second) == "0 2 0 1 0"
-  second.click("Come back in October")
-  wait(2s)
-  expect second.is_visible("Leave acorn") and second.count(css(".food b")) == 0
-}
-
-test "the game goes on when the browser can't save it" {
-  set_time_limit(2m)
-  tab = open_on(Wood(1))
-  tab.set_storage_full(true)
-  for _ in 0..2 { tab.click("Leave pine nut") }
-  tab.click("Step back")
-  wait(30s)
-  expect ledger(tab) == "0 2 0 1 0"
-}
-
-test "a damaged save gives a new wood" {
-  tab = open_on(Wood(1))
-  tab.store(:local, "wood", "\{\"seed\":")
-  tab.reload()
-  expect tab.is_visible("Leave acorn")
-}
-
 test "the field notes tell what was skipped, with the latest month first" {
   tab = open_on(Wood(1))
   tab.click("Field notes")
@@ -167,27 +121,12 @@ test "a nut that she has no ground for is a meal, and the page says so" {
   expect tab.texts(css(".notes li")).has(line)
 }
 
-test "each season fits a phone" {
-  month = each(Month.september, Month.january, Month.april)
-  tab = open_on(played(1, it => it.month == month and not year.is_busy(it)))
-  tab.resize(360, 740)
-  expect not tab.overflows_horizontally(css("html"))
-  button = tab.bounding_box(css(".main"))
-  expect button.x + button.width <= 360.0 and button.y + button.height <= 740.0
-}
-
 test "clicking about at random breaks nothing" {
   set_time_limit(2m)
   tab = open_on(played(2, it => it.month == :november))
   tab.run_random_steps(60)
   expect ledger(tab).split(' ').list().sum(it => it.to_int() else 0)
     == saved(tab).nuts_of(saved(tab).year).size
-}
-
-test "every button of the first screen fits a small laptop's window" {
-  tab = open_on(Wood(1))
-  tab.resize(1366, 680)
-  expect tab.bounding_boxes(css(".controls button")).all(box => box.y + box.height <= 680.0)
 }
 
 // The proofs are about the rules, so this is what ties them to the page's buttons and its clock.

@@ -5,8 +5,8 @@ import ./art/stage { Point, at }
 import ./helpers { color_at, jay_in, ledger, open_on, saved, text_of }
 import ./rules/food { NutKind }
 import ./rules/pantry { Cache }
-import ./rules/players { Player, played }
-import ./rules/scenes { first_wood }
+import ./rules/players { played }
+import ./rules/scenes { covering_a_hazelnut, first_jay }
 import ./rules/wood { Wood }
 import ./rules/year
 import ./rules/spot { Spot }
@@ -15,29 +15,9 @@ with test_tabs
 
 const clap_line = "You clap, and the jay flies off."
 
-// The first September in which the first jay comes to this, and another is still to land even if
-// that one is clapped away.
-fn first_jay(is_there: fn(Wood) -> Bool) -> Wood {
-  first_wood(
-    seed => played(seed, it => it.month != :september or is_there(it)),
-    wood => {
-      wood.month == :september
-        and landings(wood) == 1
-        and [true, false].all(claps => landings(Player { claps }.visit(wood)) > 1)
-    },
-  )
-}
-
-fn landings(wood: Wood) -> Int { wood.journal.count(event => event is :jay_landed(_)) }
-
 fn claps(tab: BrowserTab) -> Int { saved(tab).journal.count(event => event == :clapped) }
 
 fn is_dimmed(tab: BrowserTab) -> Bool { tab.attribute("Clap", "aria-disabled") == "true" }
-
-// She never saw the jay, and is covering her second nut.
-fn covering_a_hazelnut() -> Wood {
-  first_jay(it => it.jay is :lurking(_, 1) and it.journal.last() is some(:buried(:hazelnut, _, _)))
-}
 
 fn is_kept(kind: NutKind, spot: Spot, wood: Wood) -> Bool {
   wood.pantry.caches().has(Cache { kind, spot })
@@ -165,16 +145,6 @@ test "she digs on at the same pace, however often C is pressed" {
   expect saved(tab).move.activity == :digging
   wait(1s)
   expect saved(tab).move.activity is :covering(_)
-}
-
-test "Clap is beside Whistle at every width" {
-  tab = open_on(covering_a_hazelnut())
-  for width in [320, 360, 420, 480, 800, 1366] {
-    tab.resize(width, 740)
-    (clap, whistle) = (tab.bounding_box("Clap"), tab.bounding_box("Whistle"))
-    expect clap.y == whistle.y and 0.0 < whistle.x - clap.x - clap.width < 10.0
-    expect not tab.overflows_horizontally(css("html"))
-  }
 }
 
 // Whether the bright blue of a jay's wing is over these feet.

@@ -49,11 +49,3 @@ test "pointing at a log tells when it fell" {
   expect text_of(tab, ".plaque > *")
     == "The crooked oak|One of the first three trees. It gave 1 nut, and fell in year 1."
 }
-
-test "both records keep Close in sight on a phone" {
-  tab = open_on(six_oaks(3))
-  tab.click(each("Family", "Forest"))
-  tab.resize(360, 740)
-  button = tab.bounding_box("Close")
-  expect button.x + button.width <= 360.0 and button.y + button.height <= 740.0
-}

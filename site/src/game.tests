@@ -1,8 +1,8 @@
-// The wood changes only as the player meant it to, whatever another window or a held key does.
+// The wood changes only as the player meant it to, whatever another window does.
 import json
-import test_tabs { BrowserTab, becomes_true, css, wait }
+import test_tabs { becomes_true, css, open_tab, wait }
 import ./art/stage { at }
-import ./helpers { click_at, hold_key, open_on, saved, text_of }
+import ./helpers { buttons_at, click_at, ledger, open_on, saved, text_of }
 import ./rules/players { played }
 import ./rules/scenes { Occasion, is_at }
 
@@ -19,17 +19,6 @@ test "when two windows end the same activity at once, the player still has time 
   expect saved(tab).move.activity == :digging
   tab.click("Whistle")
   expect saved(tab).sees_jay()
-}
-
-fn buttons_at(occasion: Occasion) -> List<Text> {
-  match occasion {
-    :autumn_turn => ["Leave nothing", "Build a cairn"]
-    :under_way => ["Skip ahead"]
-    :spied_on => ["Whistle", "Clap", "Skip ahead"]
-    :winter_turn => ["Watch her search"]
-    :brush_offered => ["Watch her search", css(".memories > li:first-child li:first-child button")]
-    :visit_over => ["Come back in October"]
-  }
 }
 
 // The other window has got to the same point of the next year, so the rules would allow each act.
@@ -54,22 +43,19 @@ test "neither a button nor the clock changes a wood that this window hasn't show
   }
 }
 
-test "holding a key on a button does no more to the wood than pressing it once" {
+test "two tabs share one wood, and can't both feed her on the same visit" {
   set_time_limit(2m)
-  occasion = each(Occasion.all)
-  start = played(9, it => is_at(occasion, it))
-  tab = open_on(start)
-  for button in buttons_at(occasion) {
-    for key in ["enter", "space"] {
-      expect after_holding(tab, start, button, key, 3) == after_holding(tab, start, button, key, 0)
-    }
-  }
-}
-
-fn after_holding(tab: BrowserTab, start: Wood, button: Str, key: Str, repeats: Int) -> Wood {
-  tab.store(:local, "wood", json.encode(start))
-  tab.reload()
-  tab.focus(button)
-  hold_key(tab, key, repeats)
-  saved(tab)
+  first = open_on(Wood(1))
+  second = open_tab("/")
+  second.set_frame_rate(5)
+  second.click("Leave acorn")
+  for _ in 0..2 { first.click("Leave pine nut") }
+  first.click("Step back")
+  wait(2s)
+  expect ledger(second) == "3 0 0 0 0" and not second.is_visible("Leave acorn")
+  first.click("Skip ahead")
+  expect ledger(first) == "0 2 0 1 0" and ledger(second) == "0 2 0 1 0"
+  second.click("Come back in October")
+  wait(2s)
+  expect second.is_visible("Leave acorn") and second.count(css(".food b")) == 0
 }

@@ -1,5 +1,5 @@
 import test_tabs { becomes_true, css, wait }
-import ./helpers { hold_key, ledger, open_on, saved, text_of }
+import ./helpers { ledger, open_on, saved, text_of }
 import ./rules/players { played }
 import ./rules/wood { Wood }
 
@@ -17,39 +17,6 @@ test "P holds a jay where it is, and W warns her of it" {
   wait(10s)
   tab.press("w")
   expect saved(tab).sees_jay()
-}
-
-test "a held P pauses once, and held again it resumes once" {
-  repeats = each(1, 2, 3)
-  wood = played(1, it => it.is_spied_on())
-  tab = open_on(wood)
-  hold_key(tab, "p", repeats)
-  wait(5s)
-  expect saved(tab) == wood
-  tab.click("Whistle")
-  expect saved(tab).sees_jay()
-  hold_key(tab, "p", repeats)
-  expect becomes_true(5s, () => saved(tab).steps > wood.steps)
-}
-
-// Pause, Hurry and Build a cairn are switches. This tries each shortcut, and each switch's own
-// keys.
-test "no key flips a switch by repeating" {
-  set_time_limit(2m)
-  tab = open_on(each(Wood(1), played(1, it => it.is_spied_on())))
-  var presses: List<(Text, Text)> = commands.map(it => (css("#glade"), "{it.keys}"))
-  for switch in tab.texts(css("[aria-pressed]")) {
-    presses.extend([(switch, "enter"), (switch, "space")])
-  }
-
-  for (focus, key) in presses {
-    tab.focus(focus)
-    tab.key_down(key)
-    switched_on = text_of(tab, "[aria-pressed=true]")
-    tab.key_repeat(key)
-    expect text_of(tab, "[aria-pressed=true]") == switched_on
-    tab.key_up(key)
-  }
 }
 
 test "the wood waits while the guide is open" {

@@ -6,6 +6,7 @@ import ./art/frame { Frame }
 import ./art/jay { Bird }
 import ./art/stage { Point, at, heading, point_of }
 import ./rules/memory { Memory }
+import ./rules/scenes { Occasion }
 import ./rules/wood { Wood }
 
 // Where the acorn behind the Hedgehog is drawn, in `scenes.january_wood`.
@@ -29,6 +30,17 @@ pub fn text_of(tab: BrowserTab, selector: Str) -> Text { tab.texts(css(selector)
 
 // The figures for carried, buried, eaten, stolen and sprouted.
 pub fn ledger(tab: BrowserTab) -> Text { tab.texts(css(".ledger dd")).join(" ") }
+
+pub fn buttons_at(occasion: Occasion) -> List<Text> {
+  match occasion {
+    :autumn_turn => ["Leave nothing", "Build a cairn"]
+    :under_way => ["Skip ahead"]
+    :spied_on => ["Whistle", "Clap", "Skip ahead"]
+    :winter_turn => ["Watch her search"]
+    :brush_offered => ["Watch her search", css(".memories > li:first-child li:first-child button")]
+    :visit_over => ["Come back in October"]
+  }
+}
 
 pub fn hold_key(tab: BrowserTab, key: Str, repeats: Int) {
   tab.key_down(key)

@@ -1,10 +1,12 @@
-// A short window still has room for all that the player has to see at once.
+// A window of any size has room for all that the player has to see at once.
 import test_tabs { BrowserTab, css }
 import ./art/stage { at }
 import ./helpers { click_at, jay_in, open_on, saved, tap_at, text_of }
+import ./rules/calendar { Month }
 import ./rules/players { played }
-import ./rules/scenes { Occasion, is_at }
+import ./rules/scenes { Occasion, covering_a_hazelnut, is_at, six_oaks }
 import ./rules/wood { Wood }
+import ./rules/year
 import ./words
 
 with test_tabs
@@ -84,4 +86,37 @@ test "an upright phone and a large window have the picture, the news and the but
     tab.bounding_boxes(css("#glade, .narration, .controls")) else panic("one is missing")
   expect picture.width == wide and news.width == wide and buttons.width == wide
   expect picture.y < news.y < buttons.y
+}
+
+test "each season fits a phone" {
+  month = each(Month.september, Month.january, Month.april)
+  tab = open_on(played(1, it => it.month == month and not year.is_busy(it)))
+  tab.resize(360, 740)
+  expect not tab.overflows_horizontally(css("html"))
+  button = tab.bounding_box(css(".main"))
+  expect button.x + button.width <= 360.0 and button.y + button.height <= 740.0
+}
+
+test "every button of the first screen fits a small laptop's window" {
+  tab = open_on(Wood(1))
+  tab.resize(1366, 680)
+  expect tab.bounding_boxes(css(".controls button")).all(box => box.y + box.height <= 680.0)
+}
+
+test "Clap is beside Whistle at every width" {
+  tab = open_on(covering_a_hazelnut())
+  for width in [320, 360, 420, 480, 800, 1366] {
+    tab.resize(width, 740)
+    (clap, whistle) = (tab.bounding_box("Clap"), tab.bounding_box("Whistle"))
+    expect clap.y == whistle.y and 0.0 < whistle.x - clap.x - clap.width < 10.0
+    expect not tab.overflows_horizontally(css("html"))
+  }
+}
+
+test "both records keep Close in sight on a phone" {
+  tab = open_on(six_oaks(3))
+  tab.click(each("Family", "Forest"))
+  tab.resize(360, 740)
+  button = tab.bounding_box("Close")
+  expect button.x + button.width <= 360.0 and button.y + button.height <= 740.0
 }

@@ -5,6 +5,7 @@ import ./helpers { ledger, open_on, saved, text_of }
 import ./rules/damage { damaged_save, two_years }
 import ./rules/players { played }
 import ./rules/saves
+import ./rules/wood { Wood }
 
 with test_tabs
 
@@ -74,4 +75,32 @@ test "a damaged save that's loaded can be shown" {
   }
 
   expect tab.browser_messages().is_empty()
+}
+
+test "a damaged save gives a new wood" {
+  tab = open_on(Wood(1))
+  tab.store(:local, "wood", "\{\"seed\":")
+  tab.reload()
+  expect tab.is_visible("Leave acorn")
+}
+
+test "a reload in the middle of a visit loses no nut" {
+  tab = open_on(Wood(1))
+  for _ in 0..2 { tab.click("Leave pine nut") }
+  tab.click("Step back")
+  wait(2s)
+  tab.reload()
+  expect ledger(tab) == "3 0 0 0 0"
+  tab.click("Skip ahead")
+  expect ledger(tab) == "0 2 0 1 0"
+}
+
+test "the game goes on when the browser can't save it" {
+  set_time_limit(2m)
+  tab = open_on(Wood(1))
+  tab.set_storage_full(true)
+  for _ in 0..2 { tab.click("Leave pine nut") }
+  tab.click("Step back")
+  wait(30s)
+  expect ledger(tab) == "0 2 0 1 0"
 }

@@ -83,6 +83,26 @@ pub fn january_wood() -> Wood {
   played(3, it => it.month == :january and it.awaits_player(:winter))
 }
 
+// The first September in which the first jay comes to this, and another is still to land even if
+// that one is clapped away.
+pub fn first_jay(is_there: fn(Wood) -> Bool) -> Wood {
+  first_wood(
+    seed => played(seed, it => it.month != :september or is_there(it)),
+    wood => {
+      wood.month == :september
+        and landings(wood) == 1
+        and [true, false].all(claps => landings(Player { claps }.visit(wood)) > 1)
+    },
+  )
+}
+
+fn landings(wood: Wood) -> Int { wood.journal.count(event => event is :jay_landed(_)) }
+
+// She never saw the jay, and is covering her second nut.
+pub fn covering_a_hazelnut() -> Wood {
+  first_jay(it => it.jay is :lurking(_, 1) and it.journal.last() is some(:buried(:hazelnut, _, _)))
+}
+
 // Each kind of moment that has its own buttons. A wood may be at more than one.
 pub type Occasion = autumn_turn | under_way | spied_on | winter_turn | brush_offered | visit_over
 
