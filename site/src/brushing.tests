@@ -1,8 +1,11 @@
 // Looking at a nut never spends the brush, and a tap on a hump does.
 import json
 import test_tabs { BrowserTab, css }
+import ./art/signs
 import ./art/stage { Point, at, point_of }
-import ./helpers { click_at, january_acorn, open_on, saved, shows_rings, tap_at, text_of }
+import ./helpers {
+  click_at, january_acorn, label_width, open_on, point_at, saved, shows_rings, tap_at, text_of,
+}
 import ./rules/glade { Landmark }
 import ./rules/players { played }
 import ./rules/scenes { january_wood }
@@ -47,6 +50,34 @@ test "after a look at that acorn, one tap still brushes a hump" {
   expect text_of(tab, ".news") == "You brush the snow off {name}."
   for label in ["Watch her search", "Skip ahead"] { tab.click(label) }
   expect text_of(tab, ".meals p").starts_with("{meals} meals,")
+}
+
+test "only a hump that can be brushed has the Brush label and the hand, and takes a click" {
+  set_time_limit(2m)
+  (toad, button, hedgehog) = (at(355, 462), at(877, 560), at(135, 536))
+  wood = january_wood()
+  tab = open_on(wood)
+  point_at(tab, toad)
+  invitation = label_under(tab, toad)
+  expect has_hand(tab)
+  click_at(tab, button)
+  expect not has_hand(tab) and saved(tab) == wood
+
+  // The Toad's label loses its first word.
+  click_at(tab, toad)
+  expect 0 < label_under(tab, toad) < invitation - 30
+  brushed = saved(tab)
+  click_at(tab, hedgehog)
+  expect 0 < label_under(tab, hedgehog) < invitation and not has_hand(tab) and saved(tab) == brushed
+  tab.reload()
+  click_at(tab, hedgehog)
+  expect saved(tab) == brushed and tab.count(css(".memories button")) == 0
+}
+
+fn has_hand(tab: BrowserTab) -> Bool { tab.count(css("#glade.pointing")) == 1 }
+
+fn label_under(tab: BrowserTab, hump: Point) -> Int {
+  label_width(tab, hump + at(0, 27), signs.ink)
 }
 
 test "Enter brushes nothing while no Brush label shows" {

@@ -1,4 +1,4 @@
-// The wood changes only as the player meant it to, whatever another window does.
+// The wood changes only as the player meant it to, whatever windows or dialogs are open.
 import json
 import test_tabs { becomes_true, css, open_tab, wait }
 import ./art/stage { at }
@@ -58,4 +58,29 @@ test "two tabs share one wood, and can't both feed her on the same visit" {
   second.click("Come back in October")
   wait(2s)
   expect second.is_visible("Leave acorn") and second.count(css(".food b")) == 0
+}
+
+test "the wood waits while the guide is open" {
+  tab = open_on(played(1, it => it.move.activity == :fetching))
+  tab.click("Guide")
+  wait(3s)
+  expect saved(tab).move.activity == :fetching
+  tab.press("escape")
+  wait(2s)
+  expect saved(tab).move.activity != :fetching
+}
+
+test "the wood waits while a record is open, and closing one doesn't undo Pause" {
+  watched = played(3, it => it.is_spied_on())
+  tab = open_on(watched)
+  tab.click("Forest")
+  wait(6s)
+  expect saved(tab) == watched
+  tab.click("Close")
+  expect becomes_true(5s, () => saved(tab).steps > watched.steps)
+  tab.click("Pause")
+  paused = saved(tab)
+  for label in ["Family", "Close"] { tab.click(label) }
+  wait(6s)
+  expect saved(tab) == paused
 }

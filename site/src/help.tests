@@ -19,16 +19,6 @@ test "P holds a jay where it is, and W warns her of it" {
   expect saved(tab).sees_jay()
 }
 
-test "the wood waits while the guide is open" {
-  tab = open_on(played(1, it => it.move.activity == :fetching))
-  tab.click("Guide")
-  wait(3s)
-  expect saved(tab).move.activity == :fetching
-  tab.press("escape")
-  wait(2s)
-  expect saved(tab).move.activity != :fetching
-}
-
 test "a new wood takes the old one's place only if the player is sure" {
   set_time_limit(2m)
   tab = open_on(played(1, it => it.year == 2 and it.move.activity == :digging))

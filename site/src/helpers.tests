@@ -66,6 +66,14 @@ pub fn color_at(tab: BrowserTab, point: Point) -> TestColor {
   tab.color_at(css("#glade"), pixel.x, pixel.y)
 }
 
+// How wide the label with this middle and color is drawn, which tells a longer one from a shorter.
+// It's measured just above the letters, and is 0 if there's no such label.
+pub fn label_width(tab: BrowserTab, middle: Point, color: Str) -> Int {
+  wait(400ms)
+  row = List.filled_by(40, i => color_at(tab, middle + at(4.0 * F64(i) - 80.0, -9)))
+  4 * row.count(it => "#{it.r.hex(2)}{it.g.hex(2)}{it.b.hex(2)}" == color)
+}
+
 pub fn point_at(tab: BrowserTab, point: Point) {
   pixel = on_screen(tab, point)
   tab.point_at(css("#glade"), pixel.x, pixel.y)

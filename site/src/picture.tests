@@ -1,11 +1,13 @@
-import test_tabs { BrowserTab, wait }
+import test_tabs { BrowserTab, becomes_true, wait }
 import ./art/harvest
 import ./art/kits
 import ./art/stage { at, point_of }
 import ./helpers { color_at, frame_of, jay_in, ledger, open_on, text_of }
 import ./rules/glade { Landmark, Tree }
 import ./rules/players { played }
+import ./rules/scenes { january_wood }
 import ./rules/spot { Spot }
+import ./rules/winter
 import ./rules/wood { Wood }
 
 with test_tabs
@@ -124,4 +126,23 @@ test "forty trees don't hide her kits" {
   seen = ring.filter(point => is_fur(tab, point))
   litter = kits.of(frame_of(wood, clock: 0.3))
   expect litter.size >= 3 and litter.all(kit => seen.any(it => (it - kit.feet).length() < 45.0))
+}
+
+test "with reduced motion no snow falls, but the humps that can be brushed are still ringed" {
+  set_time_limit(2m)
+  is_reduced = each(false, true)
+  wood = january_wood()
+  tab = open_on(wood)
+  tab.set_reduced_motion(is_reduced)
+  wait(400ms)
+
+  // Only a flake that's falling past is this pale in this patch of January's sky.
+  sky = List.filled_by(600, i => at(860, 60) + at(F64(i % 25), F64(i / 25)) * 3.0)
+  expect becomes_true(400ms, () => sky.any(it => color_at(tab, it).b > 225)) != is_reduced
+  humps = wood.glade.landmarks.filter(it => winter.can_sweep(wood, it))
+  expect humps.size == 5
+  for hump in humps {
+    beside = List.filled_by(12, i => point_of(hump.spot) + at(34.0 + 2.0 * F64(i), -3))
+    expect beside.map(it => color_at(tab, it)).any(it => it.r < 175 and it.b - it.r > 45)
+  }
 }

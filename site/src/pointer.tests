@@ -1,7 +1,7 @@
 import test_tabs { BrowserTab }
 import ./art/stage { point_of }
-import ./helpers { click_at, jay_in, open_on, saved, text_of }
-import ./rules/players { handful }
+import ./helpers { click_at, jay_in, label_width, open_on, saved, text_of }
+import ./rules/players { handful, played }
 import ./rules/scenes { spied_on }
 import ./rules/spot { Spot }
 import ./rules/wood { Wood }
@@ -33,6 +33,20 @@ test "a cairn goes where the player clicks, but not in the sky or on the stump" 
   [built] = cairns(tab) else panic("there should be one cairn")
   expect built.is_within(3, open_ground) and not tab.is_visible("Build a cairn")
   expect text_of(tab, ".hint") == "Choose up to five things for the stump, and then step back."
+}
+
+test "the picture says that there's no room for a cairn beside a hole, and none is built there" {
+  (by_a_hole, in_the_open) = (at(300, 580), at(800, 590))
+  (label, red) = (at(0, 22), "#a3271a")
+  tab = open_on(played(3, it => it.month == :october and it.awaits_player(:autumn)))
+  tab.click("Build a cairn")
+  expect text_of(tab, ".hint") == "Click on open ground, or use the arrow keys and Enter."
+  expect label_width(tab, by_a_hole + label, red) == 0
+  click_at(tab, by_a_hole)
+  expect label_width(tab, by_a_hole + label, red) > 60 and cairns(tab).is_empty()
+  click_at(tab, in_the_open)
+  expect cairns(tab).size == 1
+  expect text_of(tab, ".news") == "You pile up a cairn, too tall for any snow to hide."
 }
 
 test "a cairn can be built from the keyboard, and Escape calls it off" {

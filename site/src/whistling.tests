@@ -1,5 +1,5 @@
 // What becomes of a nut when a jay is watching, whether or not she notices.
-import test_tabs { wait }
+import test_tabs { becomes_true, wait }
 import ./helpers { ledger, open_on, saved, text_of }
 import ./rules/players { handful, played }
 import ./rules/scenes { spied_on }
@@ -49,4 +49,19 @@ test "when the page says that she spotted a jay by herself, she leaves that hole
   expect text_of(tab, ".news").starts_with("She pats down an empty hole")
   expect text_of(tab, ".hint") == "The jay thinks that it saw a nut go in."
   expect text_of(tab, ".buried dd") == buried
+}
+
+test "after a whistle, the news tells of the decoy, the jay's huff and the real hole, in order" {
+  tab = open_on(played(3, it => it.is_spied_on()))
+  expect text_of(tab, ".news").starts_with("A jay lands on the Pillow.")
+  tab.click("Whistle")
+  for line in [
+    "You whistle. Bramble spots the jay, and pretends that she hasn’t.",
+    "She pats down an empty hole, with the acorn still in her mouth.",
+    "The jay digs up nothing at all, and leaves in a huff.",
+    "She buries the acorn, 7 hops from the wild hazel.",
+  ] {
+    expect text_of(tab, ".news") == line
+    expect becomes_true(10s, () => text_of(tab, ".news") != line)
+  }
 }

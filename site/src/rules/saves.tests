@@ -1,6 +1,8 @@
 import random
 import ./damage { damaged_save, two_years }
 import ./players { play_on }
+import ./scenes { january_wood }
+import ./winter
 
 test "whatever comes of play is loaded as it was saved" (seed: Int) {
   set_time_limit(120s)
@@ -9,6 +11,14 @@ test "whatever comes of play is loaded as it was saved" (seed: Int) {
     expect load(json.encode(wood)) == wood
     play_on(edit wood, edit rng)
   }
+}
+
+test "a save calls a brushed landmark swept, as every save so far has" {
+  var wood = january_wood()
+  expect winter.sweep(edit wood, 1)
+  save = json.encode(wood)
+  expect save.contains(`"swept":1,`) and save.contains(`{"swept":"the Toad"}`)
+  expect load(save) == wood
 }
 
 test "a save in which she recalls a nut with no memory is refused" {
