@@ -65,7 +65,7 @@ pub view Plaque() {
   live record = forest.record(game.wood)
 
   <div class="plaque" role="status">
-    if @record.first_where(it => it.id == pointer.named?.id) is some(tree) {
+    if @record.first_where(it => it.id == pointer.target?.landmark_id()) is some(tree) {
       <b>{tree.name}</b>
       <p>{words.life_of(tree)}</p>
     }

@@ -1,14 +1,9 @@
 // What the player is pointing at, and what a click in the picture does.
 import ./art/frame { Frame }
-import ./art/jay
 import ./art/stage { Point, at, spot_under }
 import ./game
-import ./rules/glade { Landmark }
 import ./rules/memory { Memory }
 import ./targets { Target }
-
-// A finger is wide, and on a phone the picture is small.
-const jay_reach = 60.0
 
 const key_step = 20.0
 const first_position = at(400, 460)
@@ -33,14 +28,12 @@ var is_picture_latest = false
 live in_list: Target? = @chosen.last().map(it => Target.memory(it))
 live in_picture: Target? = if @position is some(it) { targets.find(game.wood, it) } else { none }
 
-live target: Target? = if @is_picture_latest {
+pub live target: Target? = if @is_picture_latest {
   @in_picture else @in_list
 } else {
   @in_list else @in_picture
 }
 
-live studied: Memory? = if @target is some(:memory(it)) { it } else { none }
-pub live named: Landmark? = if @target is some(:hump(it) | :landmark(it)) { it } else { none }
 pub live is_over_a_control = @is_building or @target is some(:hump(_))
 
 pub fn this_frame() -> Frame {
@@ -49,8 +42,7 @@ pub fn this_frame() -> Frame {
     progress: game.progress,
     clock: game.clock,
     offering: game.offering,
-    studied: @studied,
-    named: @named,
+    target: @target,
     is_calm: Window.matches_media("(prefers-reduced-motion: reduce)"),
     cursor: if @is_moved_by_keys { @position } else { none },
     planned_cairn: if @is_building { spot_under(@position else first_position) } else { none },
@@ -114,8 +106,7 @@ pub fn click(point: Point) {
 fn act_at(point: Point) {
   if @is_building {
     game.build_cairn(spot_under(point) else return)
-  } else if jay.of(this_frame()) is some(bird)
-      and (bird.feet - at(0, 20) - point).length() < jay_reach {
+  } else if targets.is_on_jay(this_frame(), point) {
     game.whistle()
   } else if @target is some(:hump(hump)) {
     game.sweep(hump.id)

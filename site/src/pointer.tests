@@ -5,6 +5,7 @@ import ./rules/players { handful, played }
 import ./rules/scenes { spied_on }
 import ./rules/spot { Spot }
 import ./rules/wood { Wood }
+import ./rules/glade
 
 with test_tabs
 

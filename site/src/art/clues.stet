@@ -16,7 +16,7 @@ pub data Thought { memory: Memory, spread: F64 = 1.0, opacity: F64 = 1.0 }
 
 // The memory that the player is studying, or else the one that's on her mind.
 pub fn of(frame: Frame) -> Thought? {
-  if frame.studied is some(memory) { return Thought { memory } }
+  if frame.target is some(:memory(memory)) { return Thought { memory } }
   memories = frame.wood.memories
   match frame.wood.move.activity {
     :covering(hole) if not frame.wood.pantry.holes[hole].is_decoy => Thought {

@@ -1,8 +1,7 @@
 import ../rules/food { Food }
-import ../rules/glade { Landmark }
-import ../rules/memory { Memory }
 import ../rules/spot { Spot }
 import ../rules/wood { Wood }
+import ../targets { Target }
 import ./stage { Point }
 
 // Where a jay was last drawn before a clap, and how long ago that was.
@@ -17,9 +16,8 @@ pub data Frame {
   clock: F64,
   // What the player has set out, but not yet left.
   offering: List<Food>,
-  // The memory or the landmark that the player is pointing at.
-  studied: Memory? = none,
-  named: Landmark? = none,
+  // What the player is pointing at.
+  target: Target? = none,
   // Where the arrow keys are pointing.
   cursor: Point? = none,
   planned_cairn: Spot? = none,

@@ -21,6 +21,8 @@ pub data Bird {
   loot: NutKind? = none,
 }
 
+pub fn Bird.middle(self) -> Point { @feet - at(0, 20) }
+
 pub fn of(frame: Frame) -> Bird? {
   wood = frame.wood
   match wood.jay {

@@ -118,8 +118,8 @@ fn invitations(pen: Pen, frame: Frame) {
     }
   }
 
-  if frame.named is some(landmark) {
-    verb = if winter.can_sweep(frame.wood, landmark) { "Brush " } else { "" }
+  if frame.target is some(:hump(landmark) | :landmark(landmark)) {
+    verb = if frame.target is some(:hump(_)) { "Brush " } else { "" }
     signs.tag(pen, point_of(landmark.seen_at()) + at(0, 22), "{verb}{landmark.name}")
   }
 }
