@@ -1,6 +1,5 @@
 // The canvas.
 import browser
-import page
 import ./art/frame { Getaway }
 import ./art/jay
 import ./art/pen { Pen, Sprite }
@@ -11,23 +10,6 @@ import ./game
 import ./pointer
 
 pub view Picture() {
-  // Where in the window the mouse is, while it's over the picture.
-  var mouse: Point? = none
-
-  task follow_scrolling {
-    loop {
-      await Window.wait_for(["scroll", "resize"])
-      if @mouse is some(mouse) and page.rect("#glade") is some(box) {
-        pointer.drift_to((mouse - at(box.x, box.y)) * (stage.width / box.width))
-      }
-    }
-  }
-
-  fn hover(event: PointerEvent?) {
-    @mouse = event.map(it => at(it.client_x, it.client_y))
-    pointer.move_to(event.map(on_stage))
-  }
-
   <canvas
     id="glade"
     width="1000"
@@ -36,16 +18,14 @@ pub view Picture() {
     tabindex="0"
     aria-label="The glade. Point with the arrow keys, and click with Enter."
     class.pointing={pointer.is_over_a_control}
-    on.pointermove={hover(event)}
-    on.pointerleave={hover(none)}
+    on.pointermove={pointer.hover(event)}
+    on.pointerleave={pointer.stop_hovering()}
     on.keydown={pointer.press(event)}
-    on.blur={pointer.move_to(none)}
-    on.click={pointer.click(on_stage(event))}
+    on.blur={pointer.leave_picture()}
+    on.click={pointer.click(event)}
     on.mount={await animate(element)}
   ></canvas>
 }
-
-fn on_stage(event: PointerEvent) -> Point { at(event.x, event.y) * (stage.width / event.width) }
 
 fn animate(canvas: HTMLCanvasElement) {
   pen = Pen { context: canvas.get_context("2d") else return }
