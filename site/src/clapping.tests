@@ -1,6 +1,5 @@
 import test_tabs { BrowserTab, becomes_true, css, open_tab, wait }
-import ./art/frame { Getaway }
-import ./art/jay
+import ./art/getaway
 import ./art/stage { Point, at }
 import ./helpers { color_at, jay_in, ledger, open_on, saved, text_of }
 import ./rules/food { NutKind }
@@ -167,7 +166,7 @@ test "the jay is seen to fly off from its perch or from the hole, even while pau
   expect has_jay(tab, from)
   tab.press("c")
   wait(600ms)
-  on_its_way = jay.fleeing(Getaway { from, seconds: 0.6 })?.feet else panic("it has gone")
+  on_its_way = getaway.bird_after(from, 0.6)?.feet else panic("it has gone")
   expect on_its_way.y < from.y - 50.0 and has_jay(tab, on_its_way) and not has_jay(tab, from)
   wait(2s)
   expect not has_jay(tab, on_its_way) and not has_jay(tab, from)

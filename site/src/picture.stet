@@ -1,11 +1,10 @@
 // The canvas.
 import browser
-import ./art/frame { Getaway }
-import ./art/jay
-import ./art/pen { Pen, Sprite }
+import ./art/getaway { Getaway }
+import ./art/pen { Pen }
 import ./art/scene
 import ./art/scenery { Scenery }
-import ./art/stage { Point, at }
+import ./art/stage { at }
 import ./game
 import ./pointer
 
@@ -29,39 +28,16 @@ pub view Picture() {
 
 fn animate(canvas: HTMLCanvasElement) {
   pen = Pen { context: canvas.get_context("2d") else return }
-  var scenery = Scenery(game.wood.month)
-  var last_month: Sprite? = none
-  var getaway: Getaway? = none
+  var scenery = Scenery(game.wood.month), getaway = Getaway.no_jay
   var now = 0.0, last_frame = 0.0
   loop {
-    var frame = pointer.this_frame()
-    getaway = jay.track(getaway, frame, (now - last_frame) / 1000.0)
-    if frame.wood.has_clapped { frame.getaway = getaway }
-    if scenery.month != frame.wood.month {
-      last_month = snapshot(canvas)
-      scenery = Scenery(frame.wood.month)
-    } else if scenery.is_wiped() {
-      scenery = Scenery(frame.wood.month)
-    }
-
-    pen.place(at(0, 0), scale: fit(canvas), () => {
-      scene.draw(pen, edit scenery, frame)
-
-      // The last picture of one month dissolves into the next.
-      if last_month is some(before) {
-        pen.faded(stage.phase(frame.settled(), 0.35, 0), () => pen.stamp(before))
-      }
-    })
-
+    frame = pointer.this_frame()
+    scenery.refresh(frame.wood.month, pen)
+    getaway.follow(frame, (now - last_frame) / 1000.0)
+    pen.place(at(0, 0), scale: fit(canvas), () => scene.draw(pen, edit scenery, frame, getaway))
     last_frame = now
     now = await Window.next_frame()
   }
-}
-
-fn snapshot(canvas: HTMLCanvasElement) -> Sprite {
-  Sprite(at(0, 0), at(stage.width, stage.height), pen => {
-    pen.context.draw_image(canvas, 0, 0, stage.width, stage.height)
-  })
 }
 
 // Gives the canvas a pixel for each of the screen's, and returns how many make one of the stage's.

@@ -1,7 +1,7 @@
 import test_tabs { BrowserTab, becomes_true, wait }
 import ./art/harvest
 import ./art/kits
-import ./art/stage { at, point_of }
+import ./art/stage { Point, at, point_of }
 import ./helpers { color_at, frame_of, jay_in, ledger, open_on, text_of }
 import ./rules/glade { Landmark, Tree }
 import ./rules/players { played }

@@ -4,10 +4,7 @@ import ../rules/wood { Wood }
 import ../targets { Target }
 import ./stage { Point }
 
-// Where a jay was last drawn before a clap, and how long ago that was.
-pub data Getaway { from: Point, seconds: F64 = 0.0 }
-
-// All that one frame of the picture depends on.
+// The game and the player at the moment that one frame of the picture shows.
 pub data Frame {
   wood: Wood,
   // How much of the squirrel's activity is done, from 0 to 1.
@@ -21,7 +18,6 @@ pub data Frame {
   // Where the arrow keys are pointing.
   cursor: Point? = none,
   planned_cairn: Spot? = none,
-  getaway: Getaway? = none,
   // Whether the player has asked their device for less motion.
   is_calm: Bool = false,
 }

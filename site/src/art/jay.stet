@@ -2,7 +2,7 @@
 import ../rules/food { NutKind }
 import ../rules/glade { Landmark }
 import ./foods
-import ./frame { Frame, Getaway }
+import ./frame { Frame }
 import ./home_oak
 import ./palette { earth }
 import ./pen { Pen }
@@ -10,8 +10,6 @@ import ./stage { Point, at, ease, phase, point_of, scale_at }
 import ./stones
 import ./stores
 import ./trees
-
-const getaway_seconds = 1.4
 
 pub data Bird {
   feet: Point,
@@ -42,22 +40,12 @@ pub fn of(frame: Frame) -> Bird? {
     }
     :leaving(hole, loot) => {
       from = point_of(wood.pantry.holes[hole].spot)
-      Bird { ..flight(from, sky_above(from), frame.progress), loot }
+      Bird { ..flying_off(from, frame.progress), loot }
     }
   }
 }
 
-// A clap takes the jay out of the wood at once, so the picture keeps its own track of where it was.
-// That goes by real seconds, so that it flies off even while the wood is paused.
-pub fn track(last: Getaway?, frame: Frame, seconds: F64) -> Getaway? {
-  if not frame.wood.has_clapped { return Getaway { from: (try of(frame)).feet } }
-  last.map(it => Getaway { ..it, seconds: it.seconds + seconds })
-}
-
-pub fn fleeing(getaway: Getaway) -> Bird? {
-  if getaway.seconds >= getaway_seconds { return none }
-  flight(getaway.from, sky_above(getaway.from), getaway.seconds / getaway_seconds)
-}
+pub fn flying_off(from: Point, part: F64) -> Bird { flight(from, sky_above(from), part) }
 
 fn flight(from: Point, to: Point, part: F64) -> Bird {
   arc = at(0, -110.0 * part * (1.0 - part))
@@ -82,6 +70,7 @@ fn seat_on(landmark: Landmark) -> Point {
 }
 
 pub fn Bird.draw(self, pen: Pen, clock: F64) {
+  pen.glow(@feet - at(0, 22), 46, "255 250 225", 0.7)
   if @peck > 0.4 { stores.spray(pen, @feet, @faces_left, earth, clock) }
   pen.place(@feet, scale: 1.2, mirrored: @faces_left, () => {
     if not @is_flying {

@@ -153,6 +153,13 @@ pub fn Pen.stamp(self, sprite: Sprite) {
   @context.draw_image(sprite.canvas, sprite.corner.x, sprite.corner.y, sprite.size.x, sprite.size.y)
 }
 
+// A copy of the whole picture, as it is now.
+pub fn Pen.snapshot(self) -> Sprite {
+  Sprite(at(0, 0), at(stage.width, stage.height), pen => {
+    pen.context.draw_image(@context.canvas, 0, 0, stage.width, stage.height)
+  })
+}
+
 pub fn roll(edit rng: Rng, low: F64, high: F64) -> F64 { low + (high - low) * rng.float() }
 
 // A point anywhere in a circle round the origin.

@@ -5,6 +5,7 @@ import ../rules/spot { Spot }
 import ../rules/winter
 import ./clues { Thought }
 import ./frame { Frame }
+import ./getaway { Getaway }
 import ./harvest { Sibling }
 import ./home_oak
 import ./jay { Bird }
@@ -24,7 +25,7 @@ type Fixture = landmark(index: Int) | stump | mushrooms
 
 type Squirrel = her | sibling(Sibling) | kit(Kit)
 
-pub fn draw(pen: Pen, edit scenery: Scenery, frame: Frame) {
+pub fn draw(pen: Pen, edit scenery: Scenery, frame: Frame, getaway: Getaway) {
   her = stance.of(frame)
   thought = clues.of(frame)
   family = squirrels(frame, her)
@@ -48,16 +49,14 @@ pub fn draw(pen: Pen, edit scenery: Scenery, frame: Frame) {
   }
 
   if jay.of(frame) is some(bird) { spy(pen, bird, her, frame) }
-  if frame.getaway is some(getaway) and jay.fleeing(getaway) is some(bird) {
-    draw_jay(pen, bird, getaway.seconds)
-  }
-
+  getaway.draw(pen)
   if frame.wood.sees_jay() { signs.bubble(pen, her.feet - at(0, 48), "!", "#c0341d") }
   if not frame.is_calm { weather.draw(pen, frame) }
   if thought is some(shown) { explain(pen, shown, her, frame) }
   invitations(pen, frame)
   if frame.planned_cairn is some(spot) { plan_cairn(pen, spot, frame) }
   if frame.cursor is some(point) { pen.hoop(point, 10, 10, 3, signs.ink) }
+  scenery.fade_out_last_month(pen, frame)
 }
 
 fn draw_fixtures(pen: Pen, edit scenery: Scenery, frame: Frame, family: [Point]) {
@@ -132,13 +131,8 @@ fn spy(pen: Pen, bird: Bird, her: Stance, frame: Frame) {
     signs.beacon(pen, eye, 36, 36, "#1f5fb5", frame.clock)
   }
 
-  draw_jay(pen, bird, frame.clock)
+  bird.draw(pen, frame.clock)
   if frame.wood.jay is :leaving(_, none) { signs.bubble(pen, eye - at(0, 22), "?", "#1f5fb5") }
-}
-
-fn draw_jay(pen: Pen, bird: Bird, clock: F64) {
-  pen.glow(bird.feet - at(0, 22), 46, "255 250 225", 0.7)
-  bird.draw(pen, clock)
 }
 
 // Each fixture comes with how far forward it stands.

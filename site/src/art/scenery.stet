@@ -13,17 +13,35 @@ import ./trees
 import ./weather
 
 pub type Scenery {
-  pub readonly month: Month,
+  month: Month,
   pub readonly backdrop: Sprite,
   oak: Sprite,
   trees: Map<(NutKind, Int), Sprite> = Map(),
+  // The last picture of the month before, which dissolves into this one.
+  last_month: Sprite?,
 }
 
-pub fn Scenery.new(month: Month) -> Scenery {
-  Scenery { month, backdrop: backdrop.paint(month), oak: home_oak.paint(month) }
+pub fn Scenery.new(month: Month, take last_month: Sprite? = none) -> Scenery {
+  Scenery { month, backdrop: backdrop.paint(month), oak: home_oak.paint(month), last_month }
 }
 
-pub fn Scenery.is_wiped(self) -> Bool {
+// Paints it afresh if the month has turned, or the browser has wiped any of it. `pen` is the
+// picture's, and has yet to draw over the last frame.
+pub fn Scenery.refresh(edit self, month: Month, pen: Pen) {
+  if month != @month {
+    self = Scenery(month, last_month: pen.snapshot())
+  } else if @is_wiped() {
+    self = Scenery(month, last_month: @last_month)
+  }
+}
+
+pub fn Scenery.fade_out_last_month(self, pen: Pen, frame: Frame) {
+  if @last_month is some(picture) {
+    pen.faded(phase(frame.settled(), 0.35, 0), () => pen.stamp(picture))
+  }
+}
+
+fn Scenery.is_wiped(self) -> Bool {
   @backdrop.is_wiped() or @oak.is_wiped() or @trees.any((_, sprite) => sprite.is_wiped())
 }
 
