@@ -59,8 +59,9 @@ pub fn this_frame() -> Frame {
 pub fn study(memory: Memory) {
   // The player has turned to the list, so its other rows count as later than the picture too.
   @aims.sort_by(aim => aim is :row(_))
-  @aims.push(:row(memory))
-  on_exit(() => @aims.retain(aim => aim != :row(memory)))
+  row = Aim.row(memory)
+  @aims.push(row)
+  on_exit(() => @aims.retain(aim => aim != row))
   await until false
 }
 
