@@ -122,17 +122,15 @@ pub view FoodIcon(food: Food) {
     width="72"
     height="72"
     aria-hidden="true"
-    on.mount={keep_painted(element, food)}
+    on.mount={await keep_painted(element, food)}
   ></canvas>
 }
 
-// The browser blanks a canvas when it resets its graphics.
 fn keep_painted(canvas: HTMLCanvasElement, food: Food) {
-  paint_icon(canvas, food)
-  canvas.on_contextrestored(_ => paint_icon(canvas, food))
-}
-
-fn paint_icon(canvas: HTMLCanvasElement, food: Food) {
   pen = Pen { context: canvas.get_context("2d") else return }
-  pen.place(at(36, 36), scale: 3.1, () => foods.draw(pen, food))
+  loop {
+    pen.place(at(36, 36), scale: 3.1, () => foods.draw(pen, food))
+    pen.mark_painted()
+    while not pen.needs_paint() { _ = await Window.next_frame() }
+  }
 }

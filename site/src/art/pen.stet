@@ -124,6 +124,13 @@ pub fn Pen.faded(self, opacity: F64, draw: fn()) {
   @context.restore()
 }
 
+// When the browser resets its graphics, it blanks each canvas in its own time, and puts back its
+// settings. So one that's painted once is marked by a setting that shows nothing: the blur of a
+// shadow that has no color.
+pub fn Pen.mark_painted(self) { @context.shadow_blur = 1 }
+
+pub fn Pen.needs_paint(self) -> Bool { @context.shadow_blur == 0.0 }
+
 // Something with many strokes, which is painted once and then stamped on each frame.
 pub data Sprite { canvas: HTMLCanvasElement, corner: Point, size: Point }
 
@@ -137,16 +144,16 @@ pub fn Sprite.new(corner: Point, size: Point, draw: fn(Pen)) -> Sprite {
   if canvas.get_context("2d") is some(context) {
     context.scale(sprite_sharpness, sprite_sharpness)
     context.translate(-corner.x, -corner.y)
-    draw(Pen { context })
+    pen = Pen { context }
+    draw(pen)
+    pen.mark_painted()
   }
 
   Sprite { canvas, corner, size }
 }
 
-// When the browser resets its graphics, it blanks each canvas and undoes its scale. So this relies
-// on a sprite's sharpness not being 1.
 pub fn Sprite.is_wiped(self) -> Bool {
-  @canvas.get_context("2d") is some(context) and context.get_transform().is_identity
+  @canvas.get_context("2d") is some(context) and (Pen { context }).needs_paint()
 }
 
 pub fn Pen.stamp(self, sprite: Sprite) {
