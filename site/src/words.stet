@@ -13,8 +13,7 @@ pub fn describe(event: Event, name: Str) -> Text {
   match event {
     :month_began(month) => "{month.label} has come."
     :left_food(0, 0) => "You leave nothing today."
-    :left_food(nuts, mushrooms) =>
-      "You leave {listed(amounts([(nuts, "nut"), (mushrooms, "mushroom")]))}, and step back."
+    :left_food(nuts, mushrooms) => "You leave {amount(nuts, mushrooms)}, and step back."
     :picked(kind, tree) => "One {kind.label} is picked from {tree}."
     :built_cairn => "You pile up a cairn, too tall for any snow to hide."
     :jay_landed(perch) => "A jay lands on {perch}. {name} hasn’t seen it!"
@@ -70,8 +69,11 @@ fn sprouting(seedlings: Int) -> Text {
 }
 
 // This leaves out whatever there are none of.
-fn amounts(counts: [(Int, Str)]) -> List<Text> {
-  counts.filter(it => it.0 > 0).map(((count, noun)) => count.with_noun(noun, "{noun}s"))
+fn amount(nuts: Int, mushrooms: Int) -> Text {
+  var parts = List<Text>()
+  if nuts > 0 { parts.push(nuts.with_noun("nut", "nuts")) }
+  if mushrooms > 0 { parts.push(mushrooms.with_noun("mushroom", "mushrooms")) }
+  listed(parts)
 }
 
 fn listed(parts: [Text]) -> Text {
@@ -102,24 +104,37 @@ fn this_visit(wood: Wood) -> [Event] {
 // The line under the picture.
 pub fn news(wood: Wood) -> Text {
   events = this_visit(wood)
-  name = wood.squirrel()
-  if wood.move.activity == :resting and wood.month != :april { return summary(events, wood) }
-  if wood.move.activity is :hanging(_) { return "She carries a mushroom up the home oak." }
-  if wood.move.activity is :nibbling(_) { return "She climbs up for a dried mushroom." }
-  latest = events.last() else return greeting(wood)
-  if wood.is_celebrating() { return "A wild year! {describe(latest, name)}" }
-  if latest is :picked(kind, _) { return harvest_news(events, kind, wood) }
-  if wood.move.activity is not :settling | :waiting or latest is :swept(_) {
-    return describe(latest, name)
+  match (wood.move.activity, wood.month.season) {
+    // April has no errands to sum up, so its one event stays in the news.
+    (:resting, :autumn) => autumn_summary(events, wood.squirrel())
+    (:resting, :winter) => winter_summary(events, wood.squirrel())
+    // A climb is slow, and isn't an event until she's down again.
+    (:hanging(_), _) => "She carries a mushroom up the home oak."
+    (:nibbling(_), _) => "She climbs up for a dried mushroom."
+    else => latest_news(events, wood)
   }
+}
 
+// That's usually the latest event alone, but those that happen all at once are told together.
+fn latest_news(events: [Event], wood: Wood) -> Text {
+  latest = events.last() else return greeting(wood)
+  name = wood.squirrel()
+  is_opening = wood.move.activity is :settling | :waiting and latest is not :swept(_)
+  match latest {
+    // This comes first, since it's true while April opens too.
+    _ if wood.is_celebrating() => "A wild year! {describe(latest, name)}"
+    :picked(kind, _) => harvest_news(events, kind, wood)
+    _ if is_opening => opening_news(events, name)
+    else => describe(latest, name)
+  }
+}
+
+// All that has happened before she sets out, with one sentence for however many trees fell.
+fn opening_news(events: [Event], name: Str) -> Text {
   fallen = events.filter_map(event => if event is :felled(tree) { some(tree) } else { none })
-  others = events.filter(event => event is not :felled(_)).map(event => describe(event, name))
-  (if fallen.is_empty() {
-    others
-  } else {
-    others + [describe(:felled(listed(fallen)), name)]
-  }).join(" ")
+  var told = events.filter(event => event is not :felled(_))
+  if not fallen.is_empty() { told.push(:felled(listed(fallen))) }
+  told.map(event => describe(event, name)).join(" ")
 }
 
 // The notes have the whole crop as soon as you step back, but it's news once the pickers get there.
@@ -145,23 +160,33 @@ fn greeting(wood: Wood) -> Text {
   }
 }
 
-fn summary(events: [Event], wood: Wood) -> Text {
-  if wood.month.season == :autumn {
-    nuts = events.count(event => event is :buried(_, _, _))
-    mushrooms = events.count(event => event is :hung(_))
-    stolen = amounts([(events.count(event => event is :robbed(_)), "nut")])
-    theft = if stolen.is_empty() { "" } else { " Jays stole {listed(stolen)}." }
-    spare = amounts([(events.count(event => event is :ate_spare(_)), "nut")])
-    meal = if spare.is_empty() { "" } else { " She ate {listed(spare)} for lack of ground." }
-    stores = listed(amounts([(nuts, "nut"), (mushrooms, "mushroom")]))
-    "{wood.squirrel()} put away {stores}.{meal}{theft}"
-  } else {
-    nuts = events.count(event => event is :found(_) | :found_other(_))
-    mushrooms = events.count(event => event == :ate_mushroom)
-    missed = amounts([(events.count(event => event is :gave_up(_) | :found_robbed(_)), "nut")])
-    loss = if missed.is_empty() { "" } else { " She looked in vain for {listed(missed)}." }
-    "{wood.squirrel()} ate {listed(amounts([(nuts, "nut"), (mushrooms, "mushroom")]))}.{loss}"
+fn autumn_summary(events: [Event], name: Str) -> Text {
+  buried = events.count(event => event is :buried(_, _, _))
+  hung = events.count(event => event is :hung(_))
+  spare = events.count(event => event is :ate_spare(_))
+  stolen = events.count(event => event is :robbed(_))
+  var summary = "{name} put away {amount(buried, hung)}."
+  if spare > 0 {
+    summary.add(" She ate {spare.with_noun("nut", "nuts")} for lack of ground.")
   }
+
+  if stolen > 0 {
+    summary.add(" Jays stole {stolen.with_noun("nut", "nuts")}.")
+  }
+
+  summary
+}
+
+fn winter_summary(events: [Event], name: Str) -> Text {
+  found = events.count(event => event is :found(_) | :found_other(_))
+  mushrooms = events.count(event => event == :ate_mushroom)
+  missed = events.count(event => event is :gave_up(_) | :found_robbed(_))
+  var summary = "{name} ate {amount(found, mushrooms)}."
+  if missed > 0 {
+    summary.add(" She looked in vain for {missed.with_noun("nut", "nuts")}.")
+  }
+
+  summary
 }
 
 // How many nuts will be picked when the player steps back.
@@ -211,28 +236,41 @@ pub fn prospects(wood: Wood) -> Text {
   if wood.month == :april { so_far } else { "{so_far} {next - meals} more for another." }
 }
 
-// What the player might do now.
+// What the player might do now. There's nothing to do while a month is still opening.
 pub fn hint(wood: Wood) -> Str {
-  match (wood.move.activity, wood.month.season) {
-    (:waiting, :autumn) => "Choose up to five things for the stump, and then step back."
-    (:settling, _) => ""
-    (_, :autumn) if wood.is_spied_on() => "Quick, whistle to warn her!"
-    (:covering(hole), _) if wood.jay is :lurking(_, _) => if wood.pantry.holes[hole].is_decoy {
-      "The jay thinks that it saw a nut go in."
-    } else if autumn.can_clap(wood) {
-      "It’s too late to whistle, but you can still clap the jay away."
-    } else {
-      "It’s too late to whistle. The jay saw where it went."
-    }
-    (:resting, :autumn) => "She remembers each nut only by its distances from three landmarks."
-    (_, :autumn) => "Keep an eye out for jays."
-    (:waiting, :winter) if wood.glade.landmarks.any(it => winter.can_sweep(wood, it)) =>
+  match wood.month.season {
+    _ if wood.move.activity == :settling => ""
+    :autumn => autumn_hint(wood)
+    :winter => winter_hint(wood)
+    :spring if wood.is_celebrating() => "You left no food at all, and the forest fed the family."
+    :spring => "Every new tree is a landmark for her young."
+  }
+}
+
+fn autumn_hint(wood: Wood) -> Str {
+  match wood.move.activity {
+    :waiting => "Choose up to five things for the stump, and then step back."
+    :carrying | :digging if wood.is_spied_on() => "Quick, whistle to warn her!"
+    :covering(hole) if wood.jay is :lurking(_, _) =>
+      lurking_hint(wood.pantry.holes[hole].is_decoy, autumn.can_clap(wood))
+    :resting => "She remembers each nut only by its distances from three landmarks."
+    else => "Keep an eye out for jays."
+  }
+}
+
+table lurking_hint(is_decoy: Bool, can_clap: Bool) -> Str {
+  true  | _     => "The jay thinks that it saw a nut go in."
+  false | true  => "It’s too late to whistle, but you can still clap the jay away."
+  false | false => "It’s too late to whistle. The jay saw where it went."
+}
+
+fn winter_hint(wood: Wood) -> Str {
+  match wood.move.activity {
+    :waiting if wood.glade.landmarks.any(it => winter.can_sweep(wood, it)) =>
       "You may brush the snow off one landmark, or leave her to it and hope for trees."
-    (:waiting, :winter) if wood.searches_due > 0 => search_hint(wood, wood.searches_due)
-    (_, :winter) if wood.is_searching() => search_hint(wood, 1)
-    (_, :winter) => "Whatever is still under the snow in spring will sprout."
-    _ if wood.is_celebrating() => "You left no food at all, and the forest fed the family."
-    (_, :spring) => "Every new tree is a landmark for her young."
+    :waiting if wood.searches_due > 0 => search_hint(wood, wood.searches_due)
+    _ if wood.is_searching() => search_hint(wood, 1)
+    else => "Whatever is still under the snow in spring will sprout."
   }
 }
 
@@ -250,5 +288,5 @@ fn search_hint(wood: Wood, count: Int) -> Str {
 }
 
 expect listed([]) == "nothing"
-expect listed(amounts([(2, "nut"), (0, "jay"), (1, "kit")])) == "2 nuts and 1 kit"
+expect amount(2, 1) == "2 nuts and 1 mushroom" and amount(0, 2) == "2 mushrooms"
 expect listed(["a", "b", "c"]) == "a, b and c"
