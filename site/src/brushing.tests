@@ -103,7 +103,7 @@ fn least_gap(wood: Wood, spots: [Spot]) -> Int {
 }
 
 fn humps(wood: Wood) -> List<Landmark> {
-  wood.glade.landmarks.filter(it => winter.can_sweep(wood, it))
+  wood.glade.landmarks.filter(it => winter.can_brush(wood, it))
 }
 
 fn middle_of(hump: Landmark) -> Point { point_of(hump.spot) - at(0, 5) }
@@ -145,13 +145,13 @@ test "where things are most crowded, no nut spends the brush, and each hump's mi
       tab.store(:local, "wood", json.encode(wood))
       for nut in wood.pantry.caches().filter(it => least_gap(wood, [it.spot]) < 80) {
         click_at(tab, point_of(nut.spot) - at(0, 3))
-        expect saved(tab).glade.swept is none
+        expect saved(tab).glade.brushed is none
       }
 
       for hump in humps(wood) {
         tab.store(:local, "wood", json.encode(wood))
         click_at(tab, middle_of(hump))
-        expect saved(tab).glade.swept == hump.id
+        expect saved(tab).glade.brushed == hump.id
       }
     }
   }

@@ -122,7 +122,7 @@ pub fn clap() {
   act(it => autumn.clap(edit it))
 }
 
-pub fn sweep(id: Int) { act(it => _ = winter.sweep(edit it, id)) }
+pub fn brush(id: Int) { act(it => _ = winter.brush(edit it, id)) }
 
 pub fn watch() {
   act(it => winter.watch(edit it))

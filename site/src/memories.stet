@@ -70,8 +70,8 @@ view ClueLine(clue: Clue, color: Literal, is_due: Bool) {
   <li class.spoiled={is_hidden or has_fallen}>
     <i style.background-color={color}></i>
     <span>"{hops(clue.distance()).with_noun("hop", "hops")} from {landmark.name}"</span>
-    if is_due and winter.can_sweep(game.wood, landmark) {
-      <button class="link" aria-label="Brush {landmark.name}" on.click={game.sweep(landmark.id)}>
+    if is_due and winter.can_brush(game.wood, landmark) {
+      <button class="link" aria-label="Brush {landmark.name}" on.click={game.brush(landmark.id)}>
         "Brush"
       </button>
     } else if is_hidden or has_fallen {

@@ -82,7 +82,7 @@ test "only the memories that she'll search for today are marked, until she's don
 
 test "the nut shows through the snow, and a cross marks its mirror image too" {
   var wood = snowed_in()
-  wood.glade.swept = 0
+  wood.glade.brushed = 0
   tab = open_on(wood)
 
   // This is the hole, reflected in the line from Low to Tall.
@@ -95,7 +95,7 @@ test "the nut shows through the snow, and a cross marks its mirror image too" {
 
 test "if she turns up another nut on the way to her own, the page says so and counts both" {
   var wood = snowed_in()
-  wood.glade.swept = 1
+  wood.glade.brushed = 1
 
   // This is the hole, reflected in the line from Flat to Tall.
   bury(edit wood, :hazelnut, Spot { x: 697, y: 339 })
@@ -130,11 +130,11 @@ test "the page says that her distances cross only when they do" {
   crossing = "She digs where her remembered distances cross."
   guessing = "When a memory has no two rings that meet, she can only guess."
   var two_rings = snowed_in(), no_rings = snowed_in(), rings_apart = snowed_in()
-  two_rings.glade.swept = 0
+  two_rings.glade.brushed = 0
   no_rings.glade.landmarks[2].form = :stone(2)
 
   // The log's middle is 322 from Low, which is too far for rings of 100 and 200 to meet.
-  rings_apart.glade.swept = 0
+  rings_apart.glade.brushed = 0
   rings_apart.glade.landmarks[2].form = :log(:acorn, 60)
   (wood, hint) = each(
     (two_rings, crossing),

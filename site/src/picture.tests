@@ -139,7 +139,7 @@ test "with reduced motion no snow falls, but the humps that can be brushed are s
   // Only a flake that's falling past is this pale in this patch of January's sky.
   sky = List.filled_by(600, i => at(860, 60) + at(F64(i % 25), F64(i / 25)) * 3.0)
   expect becomes_true(400ms, () => sky.any(it => color_at(tab, it).b > 225)) != is_reduced
-  humps = wood.glade.landmarks.filter(it => winter.can_sweep(wood, it))
+  humps = wood.glade.landmarks.filter(it => winter.can_brush(wood, it))
   expect humps.size == 5
   for hump in humps {
     beside = List.filled_by(12, i => point_of(hump.spot) + at(34.0 + 2.0 * F64(i), -3))

@@ -129,7 +129,7 @@ fn act_at(point: Point) {
   } else if targets.is_on_jay(this_frame(), point) {
     game.whistle()
   } else if @target is some(:hump(hump)) {
-    game.sweep(hump.id)
+    game.brush(hump.id)
   }
 }
 

@@ -39,7 +39,7 @@ pub fn find(wood: Wood, point: Point) -> Target? {
   centered = by_middle(wood, point, burial)
   if centered is none and burial?.memory is some(memory) { return :memory(memory) }
   landmark = try (centered else by_foot_or_crown(wood, point))
-  if not winter.can_sweep(wood, landmark) { return :landmark(landmark) }
+  if not winter.can_brush(wood, landmark) { return :landmark(landmark) }
 
   // A nut that she has forgotten has no rings, but a look at it mustn't cost the brush either.
   if centered is none and burial is not none { none } else { :hump(landmark) }
@@ -75,7 +75,7 @@ fn by_middle(wood: Wood, point: Point, rival: Burial?) -> Landmark? {
   wood.glade.landmarks
     .filter(it => {
       to_middle(it, point) <= middle_reach
-        and winter.can_sweep(wood, it)
+        and winter.can_brush(wood, it)
         and (rival is not some(burial) or to_middle(it, point) < to_burial(burial, point))
     })
     .min_by(it => to_middle(it, point))
@@ -84,7 +84,7 @@ fn by_middle(wood: Wood, point: Point, rival: Burial?) -> Landmark? {
 fn by_foot_or_crown(wood: Wood, point: Point) -> Landmark? {
   nearest = try wood.glade.landmarks.min_by(it => to_foot(it, point).to_int_clamped())
   is_near = to_foot(nearest, point) <= landmark_reach
-  if to_foot(nearest, point) <= foot_reach or (is_near and winter.can_sweep(wood, nearest)) {
+  if to_foot(nearest, point) <= foot_reach or (is_near and winter.can_brush(wood, nearest)) {
     return nearest
   }
 

@@ -31,7 +31,7 @@ pub fn describe(event: Event, name: Str) -> Text {
       "{count.with_noun("mushroom", "mushrooms")} didn’t dry in time, and went moldy."
     :snowed(hidden) => "Snow hides {hidden.with_noun("landmark", "landmarks")}."
     :felled(tree) => "A gale fells {tree}."
-    :swept(landmark) => "You brush the snow off {landmark}."
+    :brushed(landmark) => "You brush the snow off {landmark}."
     :recalled(kind, clues) => "{name} remembers {one(kind)}. {what_is_left(clues)}"
     :found(kind) => "There it is! She eats the {kind.label}."
     :found_other(kind) => "It isn’t the nut that she’s after, but she eats the {kind.label}."
@@ -119,7 +119,7 @@ pub fn news(wood: Wood) -> Text {
 fn latest_news(events: [Event], wood: Wood) -> Text {
   latest = events.last() else return greeting(wood)
   name = wood.squirrel()
-  is_opening = wood.move.activity is :settling | :waiting and latest is not :swept(_)
+  is_opening = wood.move.activity is :settling | :waiting and latest is not :brushed(_)
   match latest {
     // This comes first, since it's true while April opens too.
     _ if wood.is_celebrating() => "A wild year! {describe(latest, name)}"
@@ -266,7 +266,7 @@ table lurking_hint(is_decoy: Bool, can_clap: Bool) -> Str {
 
 fn winter_hint(wood: Wood) -> Str {
   match wood.move.activity {
-    :waiting if wood.glade.landmarks.any(it => winter.can_sweep(wood, it)) =>
+    :waiting if wood.glade.landmarks.any(it => winter.can_brush(wood, it)) =>
       "You may brush the snow off one landmark, or leave her to it and hope for trees."
     :waiting if wood.searches_due > 0 => search_hint(wood, wood.searches_due)
     _ if wood.is_searching() => search_hint(wood, 1)

@@ -112,7 +112,7 @@ fn show_off_seedlings(pen: Pen, edit scenery: Scenery, frame: Frame) {
 // Shows what can be brushed, and names what's under the pointer.
 fn invitations(pen: Pen, frame: Frame) {
   for landmark in frame.wood.glade.landmarks {
-    if winter.can_sweep(frame.wood, landmark) {
+    if winter.can_brush(frame.wood, landmark) {
       signs.beacon(pen, point_of(landmark.spot) - at(0, 3), 44, 18, "#5f7fc0", frame.clock)
     }
   }

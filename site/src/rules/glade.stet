@@ -36,11 +36,11 @@ pub data Glade {
   next_id: Int,
   snow: Int = 0,
   // The landmark that the player has brushed clear since the last snowfall.
-  swept: Int? = none,
+  brushed: Int? = none,
   fallen: List<Fallen> = [],
 }
 
-pub Glade is Json
+pub Glade is Json { brushed as "swept" }
 
 const first_landmarks: List<(Text, Int, Int, Form)> = [
   ("the Toad", 345, 395, :stone(1)),
@@ -88,7 +88,7 @@ pub fn Glade.hides(self, landmark: Landmark) -> Bool {
     :home_oak | :cairn | :log(_, _) => false
   }
 
-  is_low and @swept != landmark.id
+  is_low and @brushed != landmark.id
 }
 
 // She still knows a trunk once it has fallen, but she paces from its middle, which misleads her.
@@ -106,15 +106,7 @@ pub fn Glade.trees(self) -> List<Landmark> { @landmarks.filter(it => it.form is 
 
 pub fn Glade.snow_on(edit self, depth: Int) {
   @snow = depth
-  @swept = none
-}
-
-// The player may uncover one landmark after each snowfall.
-pub fn Glade.sweep(edit self, id: Int) -> Bool {
-  landmark = @find(id) else return false
-  if @swept is not none or not @hides(landmark) { return false }
-  @swept = id
-  true
+  @brushed = none
 }
 
 pub fn Glade.has_room_at(self, spot: Spot) -> Bool {

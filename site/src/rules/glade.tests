@@ -22,12 +22,10 @@ test "snow hides the stones that are no taller than it, and new seedlings" {
   expect hidden(glade).size == 7 and not hidden(glade).has("cairn")
 }
 
-test "one hidden landmark can be swept, until it snows again" {
+test "a brushed landmark shows until it snows again" {
   var glade = fresh()
   glade.snow_on(1)
-  expect not glade.sweep(2)  // The Loaf is showing already.
-  expect glade.sweep(1)
-  expect not glade.sweep(6)
+  glade.brushed = 1
   expect hidden(glade) == ["the Button", "the Pillow"]
   glade.snow_on(1)
   expect hidden(glade).has("the Toad")

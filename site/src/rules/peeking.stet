@@ -86,8 +86,8 @@ pub fn as_the_player_helps(take a: Wood, take b: Wood, landmark: Int?) -> ProofO
 
   if as_she_knows_it(a) != as_she_knows_it(b) { return proof_only(true) }
   if landmark is some(id) {
-    _ = winter.sweep(edit a, id)
-    _ = winter.sweep(edit b, id)
+    _ = winter.brush(edit a, id)
+    _ = winter.brush(edit b, id)
   } else {
     autumn.whistle(edit a)
     autumn.whistle(edit b)

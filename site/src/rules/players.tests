@@ -66,8 +66,8 @@ pub fn play_on(edit wood: Wood, edit rng: Rng) {
     year.next_month(edit wood)
   } else if rng.chance(0.3) {
     _ = autumn.build_cairn(edit wood, Spot { x: rng.below(1000), y: rng.below(640) })
-    if rng.choice(wood.glade.landmarks.filter(it => winter.can_sweep(wood, it))) is some(hump) {
-      _ = winter.sweep(edit wood, hump.id)
+    if rng.choice(wood.glade.landmarks.filter(it => winter.can_brush(wood, it))) is some(hump) {
+      _ = winter.brush(edit wood, hump.id)
     }
   } else {
     var gift = List<Food>()

@@ -15,7 +15,7 @@ test "whatever comes of play is loaded as it was saved" (seed: Int) {
 
 test "a save calls a brushed landmark swept, as every save so far has" {
   var wood = january_wood()
-  expect winter.sweep(edit wood, 1)
+  expect winter.brush(edit wood, 1)
   save = json.encode(wood)
   expect save.contains(`"swept":1,`) and save.contains(`{"swept":"the Toad"}`)
   expect load(save) == wood

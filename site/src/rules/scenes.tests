@@ -112,7 +112,7 @@ pub fn is_at(occasion: Occasion, wood: Wood) -> Bool {
     :under_way => year.is_busy(wood)
     :spied_on => wood.is_spied_on()
     :winter_turn => wood.awaits_player(:winter)
-    :brush_offered => wood.glade.landmarks.any(it => winter.can_sweep(wood, it))
+    :brush_offered => wood.glade.landmarks.any(it => winter.can_brush(wood, it))
     :visit_over => wood.move.activity == :resting
   }
 }

@@ -44,16 +44,17 @@ pub fn memories_due(wood: Wood) -> Int {
   wood.searches_due + (if wood.is_searching() { 1 } else { 0 })
 }
 
-// Brushing lasts for one visit, so it's offered only for a landmark that she'll need today.
-pub fn can_sweep(wood: Wood, landmark: Landmark) -> Bool {
+// The player may uncover one landmark after each snowfall. That lasts for one visit, so it's
+// offered only for a landmark that she'll need today.
+pub fn can_brush(wood: Wood, landmark: Landmark) -> Bool {
   today = wood.memories[..min(wood.searches_due, wood.memories.size)]
   wood.awaits_player(:winter)
-    and wood.glade.swept is none
+    and wood.glade.brushed is none
     and wood.glade.hides(landmark)
     and today.any(memory => memory.clues.any(clue => clue.landmark == landmark.id))
 }
 
-pub fn sweep(edit wood: Wood, id: Int) -> Bool {
+pub fn brush(edit wood: Wood, id: Int) -> Bool {
   claim if crops.add_up(old wood) { crops.add_up(wood) }
   claim wood.memories == old wood.memories
   claim if is_sound(old wood) { is_sound(wood) }
@@ -61,8 +62,9 @@ pub fn sweep(edit wood: Wood, id: Int) -> Bool {
   claim laws.lets_a_clap_stand(wood, old wood)
 
   landmark = wood.glade.find(id) else return false
-  if not can_sweep(wood, landmark) or not wood.glade.sweep(id) { return false }
-  wood.journal.push(:swept(landmark.name))
+  if not can_brush(wood, landmark) { return false }
+  wood.glade.brushed = id
+  wood.journal.push(:brushed(landmark.name))
   true
 }
 

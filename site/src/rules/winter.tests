@@ -41,14 +41,23 @@ test "when snow hides two clues, she digs twice in vain and the nut stays buried
 
 test "brushing one of those stones saves the meal" {
   var wood = with_an_acorn(2)
-  expect sweep(edit wood, 0)
+  expect brush(edit wood, 0)
   expect tally(searched(wood).pantry.nuts).eaten == 1
+}
+
+test "only a hidden landmark can be brushed, and only one after each snowfall" {
+  var wood = with_an_acorn(2)
+  expect not brush(edit wood, 2)  // The pine is showing already.
+  expect brush(edit wood, 0)
+  expect not brush(edit wood, 1)
+  wood.glade.snow_on(2)
+  expect brush(edit wood, 1)
 }
 
 test "the snow can't be brushed once she has set out" {
   var wood = with_an_acorn(2)
   watch(edit wood)
-  expect not sweep(edit wood, 0)
+  expect not brush(edit wood, 0)
 }
 
 test "a fallen tree leads her to the wrong place" {
@@ -92,7 +101,7 @@ test "early mushrooms dry and are eaten, and a late one on a still twig goes mol
 test "the brush can't be wasted on a landmark that she won't need today" {
   var wood = with_an_acorn(2)
   wood.glade.add("unused", Spot { x: 900, y: 600 }, :stone(1))
-  expect not sweep(edit wood, 3) and sweep(edit wood, 1)
+  expect not brush(edit wood, 3) and brush(edit wood, 1)
 }
 
 // The snow hides the low stone, and the other two clues send her first to the hole's mirror image.

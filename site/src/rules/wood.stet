@@ -83,7 +83,7 @@ pub type Event =
   | molded(count: Int)
   | snowed(hidden: Int)
   | felled(name: Text)
-  | swept(name: Text)
+  | brushed(name: Text)
   | recalled(kind: NutKind, clues_left: Int)
   | found(NutKind)
   | found_other(NutKind)
@@ -92,7 +92,7 @@ pub type Event =
   | ate_mushroom
   | spring_came(seedlings: Int, kits: Int)
 
-pub Event is Json
+pub Event is Json { brushed as "swept" }
 
 // How a year ended. What became of its nuts is in the pantry.
 pub data Generation { mushrooms: Int, kits: Int, is_wild: Bool = false }

@@ -49,7 +49,7 @@ type Input =
   | cairn(Spot)
   | whistle
   | clap
-  | sweep(u8)
+  | brush(u8)
   | watch
   | step(u8)
   | skip
@@ -74,7 +74,7 @@ test "whatever the player does, and whenever, the books balance and the wood can
       :cairn(spot) => _ = autumn.build_cairn(edit wood, spot)
       :whistle => autumn.whistle(edit wood)
       :clap => autumn.clap(edit wood)
-      :sweep(id) => _ = winter.sweep(edit wood, id)
+      :brush(id) => _ = winter.brush(edit wood, id)
       :watch => winter.watch(edit wood)
       :step(count) => for _ in 0..count % 8 { advance(edit wood) }
       :skip => finish_visit(edit wood)
