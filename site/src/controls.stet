@@ -1,4 +1,4 @@
-// The buttons under the picture.
+// The buttons that play the game.
 import browser
 import icons { Icon }
 import ./art/foods

@@ -2,7 +2,7 @@
 import random
 import ./palette { bark, snow, snow_shade, sunlit_bark }
 import ./pen { Pen, roll }
-import ./stage { Point, at }
+import ./stage { at }
 
 pub fn stone_height(paws: Int) -> F64 { 9.0 + 10.0 * F64(paws) }
 

@@ -7,9 +7,6 @@ import ./palette { bark, leaf_colors, leafiness, snow, sunlit_bark }
 import ./pen { Pen, Sprite, roll, scatter }
 import ./stage { Point, at, heading }
 
-// A tree is painted at this height with its foot at the origin, and scaled when it's stamped.
-pub const full_height = 170.0
-
 pub table growth(age: Int) -> F64 {
   0    => 0.23
   1    => 0.48
@@ -30,6 +27,7 @@ pub fn is_in_crown(tree: Tree, point: Point) -> Bool {
   at(offset.x / wide, offset.y / tall).length() <= 1.0
 }
 
+// A tree is painted fully grown with its foot at the origin, and scaled when it's stamped.
 pub fn paint(kind: NutKind, seed: Int, month: Month) -> Sprite {
   Sprite(at(-110, -200), at(220, 210), pen => {
     var rng = random.new(seed)

@@ -14,6 +14,13 @@ import ./wood { Event, Wood, porch }
 
 pub const stump_room = 5
 
+// A cairn can't stand this close to where she sits, or to a hole.
+const porch_clearance = 40
+const hole_clearance = 30
+
+// A jay won't perch this close to where she's going to dig.
+const perch_clearance = 110
+
 // How often she notices a jay without the player's help.
 const alertness = 0.4
 
@@ -107,8 +114,8 @@ pub fn can_build_cairn(wood: Wood, spot: Spot) -> Bool {
   wood.awaits_player(:autumn)
     and not wood.glade.has_cairn()
     and wood.glade.has_room_at(spot)
-    and not spot.is_within(40, porch)
-    and not wood.pantry.holes.any(hole => hole.spot.is_within(30, spot))
+    and not spot.is_within(porch_clearance, porch)
+    and not wood.pantry.holes.any(hole => hole.spot.is_within(hole_clearance, spot))
 }
 
 pub fn build_cairn(edit wood: Wood, spot: Spot) -> Bool {
@@ -224,7 +231,7 @@ pub fn eat_spare(edit wood: Wood) {
 fn land_jay(edit wood: Wood) {
   hole = wood.move.to
   perch = wood.glade.landmarks
-      .filter(landmark => not landmark.spot.is_within(110, hole))
+      .filter(landmark => not landmark.spot.is_within(perch_clearance, hole))
       .min_by(landmark => landmark.spot.squared_distance(hole))
     else return
   wood.jay = :watching(perch.id, false)

@@ -1,11 +1,7 @@
 // The months in which the player visits, and the squirrel who lives in each year.
 import json { Json }
 
-pub table Season | label: Str {
-  autumn         | "Autumn"
-  winter         | "Winter"
-  spring         | "Spring"
-}
+pub type Season = autumn | winter | spring
 
 pub table Month | label: Str  | season: Season {
   september     | "September" | :autumn

@@ -11,6 +11,10 @@ pub const stump = Spot { x: 520, y: 545 }
 // The middle of a fallen trunk is this far from its roots.
 pub const half_a_log = 60
 
+// There's no room for a cairn this close to the stump, or to another landmark.
+const stump_clearance = 70
+const landmark_clearance = 40
+
 // A tree of this age bears nuts, and is tall enough for a gale to fell.
 pub const grown_age = 2
 
@@ -110,7 +114,8 @@ pub fn Glade.snow_on(edit self, depth: Int) {
 }
 
 pub fn Glade.has_room_at(self, spot: Spot) -> Bool {
-  not spot.is_within(70, stump) and not @landmarks.any(it => it.spot.is_within(40, spot))
+  not spot.is_within(stump_clearance, stump)
+    and not @landmarks.any(it => it.spot.is_within(landmark_clearance, spot))
 }
 
 pub fn Glade.has_fallen(self, id: Int) -> Bool { @fallen.any(it => it.id == id) }

@@ -3,7 +3,7 @@ import json { Json }
 import random
 import ./calendar { Month, Year }
 import ./crops
-import ./food { Food, NutKind }
+import ./food { NutKind }
 import ./glade { Glade }
 import ./memory { Memory }
 import ./pantry { Find, Nut, Pantry }
