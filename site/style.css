@@ -36,7 +36,9 @@ h1 { margin: 0; font-size: 1.7rem; letter-spacing: -0.01em }
   box-shadow: 0 0 0 1px var(--rule), 0 8px 24px rgb(70 45 15 / 0.12);
 }
 
-#glade { display: block; width: 100%; aspect-ratio: 1000 / 620; outline-offset: -3px }
+/* The grid area counts only in a short window, where .window is a grid. */
+#glade { display: block; grid-area: picture; width: 100%; aspect-ratio: 1000 / 620; outline-offset: -3px }
+#glade.pointing { cursor: pointer }
 
 .plaque:not(:empty) {
   position: absolute;
@@ -159,7 +161,6 @@ p { margin: 0 }
 .memories button { gap: 0.15rem; min-height: 0; font-size: 0.78rem }
 .spoiled span { color: var(--muted-foreground); text-decoration: line-through }
 .spoiled i { opacity: 0.3 }
-#glade.pointing { cursor: pointer }
 
 .notes, .story { padding: 0 0.5rem; font-size: 0.86rem }
 :is(.notes, .story) h3 { margin: 0.5rem 0 0.2rem; font: 700 1rem var(--font-heading) }
@@ -220,10 +221,15 @@ dialog.help { width: 38rem; max-width: calc(100vw - 2rem) }
 .help .shortcuts { columns: 2 12rem; column-gap: 2rem; display: block }
 .help footer { justify-content: space-between }
 
-@media (max-width: 62rem) {
-  main { grid-template-columns: minmax(0, 1fr); padding-inline: 0.5rem }
+/* With no room beside the picture, the side panel is stacked under it and has its own height. A
+   short window runs out of room sooner, since its buttons are beside the picture too. */
+@media (max-width: 62rem), (max-height: 40rem) and (orientation: landscape) and (width < 72rem) {
   aside { contain: none }
   .notebook { flex: none; max-height: 28rem }
+}
+
+@media (max-width: 62rem) {
+  main { grid-template-columns: minmax(0, 1fr); padding-inline: 0.5rem }
   main > header nav { margin-inline-start: auto }
   .calendar { order: 1; width: 100%; justify-content: space-between }
 }
@@ -256,7 +262,7 @@ dialog.help { width: 38rem; max-width: calc(100vw - 2rem) }
   }
 
   .window { display: grid; grid-template: "picture controls" "news news" / minmax(0, var(--picture)) minmax(16rem, 1fr) }
-  #glade, .plaque:not(:empty) { grid-area: picture }
+  .plaque:not(:empty) { grid-area: picture }
   .narration { grid-area: news; min-height: 4rem; padding: 0.4rem 0.75rem }
   .news { font-size: 1rem }
   .hint, .forecast { font-size: 0.8rem }
@@ -271,10 +277,5 @@ dialog.help { width: 38rem; max-width: calc(100vw - 2rem) }
   @media (min-width: 72rem) {
     main { grid-template-columns: var(--window) 21.5rem }
     aside { min-height: 28rem }
-  }
-
-  @media not (min-width: 72rem) {
-    aside { contain: none }
-    .notebook { flex: none; max-height: 28rem }
   }
 }
