@@ -1,9 +1,7 @@
-// What the player can do in autumn, and how the squirrel and the jays answer.
-import random { Rng }
+// What the player can do in autumn. Her part is in errands.stet, and the jays' in jays.stet.
 import ./crops { Pick }
-import ./food { Food, NutKind }
-import ./glade { Glade }
-import ./hiding
+import ./errands
+import ./food { Food }
 import ./laws
 import ./memory { Memory }
 import ./notes { tell_the_truth }
@@ -17,12 +15,6 @@ pub const stump_room = 5
 // A cairn can't stand this close to where she sits, or to a hole.
 const porch_clearance = 40
 const hole_clearance = 30
-
-// A jay won't perch this close to where she's going to dig.
-const perch_clearance = 110
-
-// How often she notices a jay without the player's help.
-const alertness = 0.4
 
 pub fn can_leave(wood: Wood, offering: [Food]) -> Bool {
   wood.awaits_player(:autumn)
@@ -68,7 +60,7 @@ pub fn leave(edit wood: Wood, offering: [Food]) -> Bool {
   if picks.first() is some(hers) {
     wood.move = wood.move.then(:going_to_pick, to: hers.spot)
   } else {
-    fetch_next(edit wood)
+    errands.fetch_next(edit wood)
   }
 
   prove if is_sound(old wood) { soundness.parts_are_in_range(wood) }
@@ -179,159 +171,4 @@ pub fn clap(edit wood: Wood) {
   wood.jay = if wood.sees_jay() { :remembered } else { :away }
   wood.has_clapped = true
   wood.journal.push(:clapped)
-}
-
-fn fetch_next(edit wood: Wood) {
-  wood.move = if wood.pantry.carried().is_empty() and wood.fresh_mushrooms == 0 {
-    wood.move.then(:going_home, to: porch)
-  } else {
-    wood.move.then(:fetching, to: glade.stump)
-  }
-}
-
-// She takes the nuts first, and then the mushrooms.
-pub fn pick_up(edit wood: Wood, edit rng: Rng) {
-  claim if is_sound(old wood) and old wood.move.activity == :fetching {
-    is_sound(wood) and tell_the_truth(wood, old wood)
-  }
-
-  if wood.pantry.carried().first() is some(kind) {
-    carry_off(edit wood, kind, edit rng)
-    if wood.is_burying() and wood.jay == :away and rng.chance(kind.jay_chance) {
-      land_jay(edit wood)
-    }
-  } else {
-    twig = wood.twigs.breeziest_bare() else panic("a mushroom was left with no twig for it")
-    wood.move = wood.move.then(:taking_up(twig), to: glade.home)
-  }
-}
-
-fn carry_off(edit wood: Wood, kind: NutKind, edit rng: Rng) {
-  spot = hiding.choose_spot(kind, wood.memories + wood.decoys, wood.glade.sightings(), edit rng)
-  if spot is some(free) {
-    wood.move = wood.move.then(:carrying, to: free)
-  } else {
-    wood.journal.push(:ate_spare(kind))
-    wood.move = wood.move.then(:eating_spare)
-  }
-}
-
-pub fn eat_spare(edit wood: Wood) {
-  spec is_last = (old wood).pantry.carried().size <= 1 and old wood.fresh_mushrooms == 0
-  claim (wood.move.activity == :going_home) == is_last
-  claim if is_sound(old wood) and old wood.move.activity == :eating_spare {
-    is_sound(wood) and tell_the_truth(wood, old wood)
-  }
-
-  wood.pantry.eat()
-  fetch_next(edit wood)
-}
-
-// A jay takes the nearest perch that isn't right on top of her.
-fn land_jay(edit wood: Wood) {
-  hole = wood.move.to
-  perch = wood.glade.landmarks
-      .filter(landmark => not landmark.spot.is_within(perch_clearance, hole))
-      .min_by(landmark => landmark.spot.squared_distance(hole))
-    else return
-  wood.jay = :watching(perch.id, false)
-  wood.journal.push(:jay_landed(perch.name))
-}
-
-pub fn start_digging(edit wood: Wood, edit rng: Rng) {
-  claim if is_sound(old wood) and old wood.move.activity == :carrying {
-    is_sound(wood) and tell_the_truth(wood, old wood)
-  }
-
-  if wood.jay is :watching(perch, false) and rng.chance(alertness) {
-    wood.jay = :watching(perch, true)
-    wood.journal.push(:spotted_jay)
-  }
-
-  wood.move = wood.move.then(:digging)
-}
-
-pub fn finish_hole(edit wood: Wood) {
-  claim if is_sound(old wood) and old wood.move.activity == :digging {
-    is_sound(wood) and tell_the_truth(wood, old wood)
-  }
-
-  kind = wood.pantry.carried().first() else panic("she dug a hole with nothing to put in it")
-  place = memory.memorize(kind, wood.move.to, wood.glade.sightings())
-  hole = wood.pantry.dig_hole(wood.move.to, wood.sees_jay())
-  if wood.sees_jay() {
-    wood.decoys.push(place)
-    wood.journal.push(:faked(kind))
-  } else {
-    wood.memories.push(place)
-    wood.journal.push(burial(place, wood.glade))
-  }
-
-  if wood.jay is :watching(perch, _) { wood.jay = :lurking(perch, hole) }
-  if wood.jay == :remembered { wood.jay = :away }
-  wood.move = wood.move.then(:covering(hole))
-
-  // A new hole touches all that makes a wood sound, so the prover takes the parts in turn.
-  spec was_digging = is_sound(old wood) and old wood.move.activity == :digging
-  prove if was_digging { soundness.parts_are_in_range(wood) }
-  prove if was_digging { soundness.activity_fits(wood) }
-  prove if was_digging { soundness.jay_fits(wood) }
-  prove if was_digging { soundness.memories_fit(wood) }
-  prove if was_digging { soundness.ground_is_known(wood) }
-}
-
-fn burial(place: Memory, surroundings: Glade) -> Event {
-  clue = place.clues[0]
-  nearest = surroundings.find(clue.landmark) else panic("she measured from nowhere")
-  :buried(place.kind, nearest.name, spot.hops(clue.distance()))
-}
-
-// After a decoy she still has the nut, and takes it somewhere else.
-pub fn leave_hole(edit wood: Wood, hole: Int, edit rng: Rng) {
-  claim if is_sound(old wood) and old wood.move.activity == :covering(hole) {
-    is_sound(wood) and tell_the_truth(wood, old wood)
-  }
-
-  if wood.pantry.holes[hole].is_decoy and wood.pantry.carried().first() is some(kind) {
-    carry_off(edit wood, kind, edit rng)
-  } else {
-    fetch_next(edit wood)
-  }
-}
-
-pub fn hang(edit wood: Wood, twig: Int) {
-  claim if is_sound(old wood) and old wood.move.activity == :hanging(twig) {
-    is_sound(wood) and tell_the_truth(wood, old wood)
-  }
-
-  wood.fresh_mushrooms -= 1
-  wood.twigs.hang(twig)
-  wood.journal.push(:hung(twig))
-  fetch_next(edit wood)
-}
-
-pub fn move_jay(edit wood: Wood) {
-  claim if is_sound(old wood) { is_sound(wood) and tell_the_truth(wood, old wood) }
-  claim identical(wood, Wood {
-    ..old wood,
-    jay: wood.jay,
-    pantry: wood.pantry,
-    journal: wood.journal,
-  })
-
-  claim wood.pantry.carried() == (old wood).pantry.carried()
-  claim laws.loses_no_nut(wood, old wood)
-  claim laws.keeps_holes(wood, old wood) and wood.pantry.holes.size == old wood.pantry.holes.size
-
-  match wood.jay {
-    :away | :watching(_, _) | :remembered => {}
-    :lurking(perch, hole) => wood.jay = :raiding(perch, hole)
-    :raiding(_, hole) => {
-      loot = wood.pantry.rob(hole)
-      wood.journal.push(if loot is some(kind) { :robbed(kind) } else { :jay_fooled })
-      wood.jay = :leaving(hole, loot)
-      prove if is_sound(old wood) { soundness.memories_fit(wood) }
-    }
-    :leaving(_, _) => wood.jay = :away
-  }
 }

@@ -1,7 +1,9 @@
+import ./food { NutKind }
 import ./pantry { Tally, tally }
 import ./players { Player }
 import ./scenes { bare_wood, spied_on }
 import ./year { advance, finish_visit, is_busy, next_month }
+import ./glade
 
 const acorns: List<Food> = List.filled(5, :nut(:acorn))
 

@@ -1,7 +1,8 @@
 // Moves the wood along, one activity at a time.
 import random
-import ./autumn
+import ./errands
 import ./glade
+import ./jays
 import ./laws
 import ./notes
 import ./pantry { accounts_for }
@@ -39,7 +40,7 @@ pub fn advance(edit wood: Wood) {
   if not is_busy(wood) { return }
   wood.steps += 1
   var rng = random.stream(wood.seed, wood.steps)
-  autumn.move_jay(edit wood)
+  jays.move_on(edit wood)
   end_activity(edit wood, edit rng)
 }
 
@@ -72,13 +73,13 @@ fn end_activity(edit wood: Wood, edit rng: random.Rng) {
     :going_to_pick => wood.move = wood.move.then(:picking)
     :picking => wood.move = wood.move.then(:bringing, to: glade.stump)
     :bringing => wood.move = wood.move.then(:fetching)
-    :fetching => autumn.pick_up(edit wood, edit rng)
-    :carrying => autumn.start_digging(edit wood, edit rng)
-    :digging => autumn.finish_hole(edit wood)
-    :covering(hole) => autumn.leave_hole(edit wood, hole, edit rng)
-    :eating_spare => autumn.eat_spare(edit wood)
+    :fetching => errands.pick_up(edit wood, edit rng)
+    :carrying => errands.start_digging(edit wood, edit rng)
+    :digging => errands.finish_hole(edit wood)
+    :covering(hole) => errands.leave_hole(edit wood, hole, edit rng)
+    :eating_spare => errands.eat_spare(edit wood)
     :taking_up(twig) => wood.move = wood.move.then(:hanging(twig))
-    :hanging(twig) => autumn.hang(edit wood, twig)
+    :hanging(twig) => errands.hang(edit wood, twig)
     :recalling => winter.seek(edit wood, 0)
     :seeking(attempt) => wood.move = wood.move.then(:probing(attempt))
     :probing(attempt) => winter.finish_probe(edit wood, attempt)

@@ -3,6 +3,7 @@ import ./food { Food }
 import ./pantry { tally }
 import ./players { feeder, play_on, played }
 import ./spot { Spot }
+import ./autumn
 
 test "each forgotten nut comes up where it lay, as its own kind of tree" (seed: Int) {
   var wood = feeder.play_through(Wood(seed), :february)
