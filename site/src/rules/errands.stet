@@ -102,6 +102,8 @@ pub fn finish_hole(edit wood: Wood) {
 }
 
 fn burial(place: Memory, surroundings: Glade) -> Event {
+  claim result is :buried(kind, _, _) and kind == place.kind
+
   clue = place.clues[0]
   nearest = surroundings.find(clue.landmark) else panic("she measured from nowhere")
   :buried(place.kind, nearest.name, spot.hops(clue.distance()))

@@ -1,11 +1,31 @@
-// What one step of hers may do to the wood. Only proofs use this, and year.stet claims each law.
+// What one step of hers may do to the wood. Only proofs use this, and year.stet claims it all.
 import ./glade
 import ./pantry { Hole }
 import ./wood { Wood }
 
+// To add a law, write it below and put it in this list or the next.
+pub spec fn of_any_wood(after: Wood, before: Wood) -> Bool {
+  pantry.accounts_for(after.pantry.nuts, before.pantry.nuts)
+    and fools_the_jay(after, before)
+    and buries_unseen(after, before)
+    and keeps_holes(after, before)
+    and picks_open_ground(after, before)
+    and digs_where_she_ran(after, before)
+    and finds_by_digging(after, before)
+    and loses_no_nut(after, before)
+    and keeps_memories(after, before)
+    and lets_a_clap_stand(after, before)
+    and follows_her_memory(after, before)
+}
+
+// These hold only if the wood was sound before the step.
+pub spec fn of_a_sound_wood(after: Wood, before: Wood) -> Bool {
+  searches_in_order(after, before) and digs_fresh_ground(after, before)
+}
+
 // While she knows that a jay is watching, no nut leaves her mouth, and she doesn't forget the jay
 // until she has closed the hole as a decoy.
-pub spec fn fools_the_jay(after: Wood, before: Wood) -> Bool {
+spec fn fools_the_jay(after: Wood, before: Wood) -> Bool {
   if before.sees_jay() and before.is_burying() {
     after.pantry.nuts == before.pantry.nuts
       and (after.sees_jay()
@@ -15,7 +35,7 @@ pub spec fn fools_the_jay(after: Wood, before: Wood) -> Bool {
 
 // A nut goes into the ground only in the hole that she has just dug. Whatever she's doing, none
 // does in front of a jay that she has seen.
-pub spec fn buries_unseen(after: Wood, before: Wood) -> Bool {
+spec fn buries_unseen(after: Wood, before: Wood) -> Bool {
   every i, nut in after.pantry.nuts {
     if nut.fate is :buried(hole) and before.pantry.nuts.get(i) != nut {
       hole == before.pantry.holes.size and not before.sees_jay()
@@ -31,7 +51,7 @@ pub spec fn keeps_holes(after: Wood, before: Wood) -> Bool {
 }
 
 // She digs only where she has run to, in autumn and in winter.
-pub spec fn digs_where_she_ran(after: Wood, before: Wood) -> Bool {
+spec fn digs_where_she_ran(after: Wood, before: Wood) -> Bool {
   (if after.move.activity == :digging {
     before.move.activity == :carrying and after.move.to == before.move.to
   })
@@ -45,7 +65,7 @@ pub spec fn digs_where_she_ran(after: Wood, before: Wood) -> Bool {
 
 // A new hole is never on the ground of another, whether that's real or a decoy. The distance is
 // written out here, so that a slip in hiding.stet can't shrink it too.
-pub spec fn digs_fresh_ground(after: Wood, before: Wood) -> Bool {
+spec fn digs_fresh_ground(after: Wood, before: Wood) -> Bool {
   holes = after.pantry.holes
   every i in before.pantry.holes.size..holes.size {
     every j in 0..i { not holes[j].spot.is_within(36, holes[i].spot) }
@@ -53,7 +73,7 @@ pub spec fn digs_fresh_ground(after: Wood, before: Wood) -> Bool {
 }
 
 // She carries a nut only to open ground, and not to the stump, a stone or a trunk.
-pub spec fn picks_open_ground(after: Wood, before: Wood) -> Bool {
+spec fn picks_open_ground(after: Wood, before: Wood) -> Bool {
   if after.move.activity == :carrying {
     not after.move.to.is_within(70, glade.stump)
       and every seen in before.glade.sightings() { not after.move.to.is_within(30, seen.spot) }
@@ -61,7 +81,7 @@ pub spec fn picks_open_ground(after: Wood, before: Wood) -> Bool {
 }
 
 // She gets a nut back only by digging beside it.
-pub spec fn finds_by_digging(after: Wood, before: Wood) -> Bool {
+spec fn finds_by_digging(after: Wood, before: Wood) -> Bool {
   every i, nut in before.pantry.nuts {
     if nut.fate is :buried(_) and after.pantry.nuts.get(i)?.fate == :carried {
       before.move.activity is :probing(_) and before.pantry.lies_near(nut, before.move.to)
@@ -105,9 +125,14 @@ pub spec fn lets_a_clap_stand(after: Wood, before: Wood) -> Bool {
     }
 }
 
+// In winter she runs only to a place that her memory and the landmarks give.
+spec fn follows_her_memory(after: Wood, before: Wood) -> Bool {
+  if after.move.activity is :seeking(attempt) { before.dig_sites().get(attempt) == after.move.to }
+}
+
 // She tries the places that her memory and the landmarks give, in their order, and goes to no
 // other. Only her own nut, or its robbed hole, stops her before the last.
-pub spec fn searches_in_order(after: Wood, before: Wood) -> Bool {
+spec fn searches_in_order(after: Wood, before: Wood) -> Bool {
   next = match before.move.activity {
     :recalling => 0
     :eating_other(attempt) => attempt + 1
@@ -128,7 +153,7 @@ pub spec fn searches_in_order(after: Wood, before: Wood) -> Bool {
 
 // She gains a memory by burying a nut, and loses her oldest when she has searched for it. Nothing
 // else touches them, or the landmarks.
-pub spec fn keeps_memories(after: Wood, before: Wood) -> Bool {
+spec fn keeps_memories(after: Wood, before: Wood) -> Bool {
   after.glade == before.glade and match before.move.activity {
     :digging if not before.sees_jay() => after.memories.last() is some(memory)
       and after.memories == before.memories + [memory]

@@ -4,7 +4,7 @@ import ./errands
 import ./glade
 import ./jays
 import ./laws
-import ./notes
+import ./notes { tell_the_truth }
 import ./pantry { accounts_for }
 import ./peeking  // Nothing calls it, but it has to be imported to be proved.
 import ./soundness { is_sound }
@@ -16,26 +16,9 @@ pub fn is_busy(wood: Wood) -> Bool { wood.move.activity is not :waiting | :resti
 
 // Ends the squirrel's activity, and starts her on the next.
 pub fn advance(edit wood: Wood) {
-  // No nut appears or vanishes, and one that's eaten, stolen or sprouted stays so.
-  claim accounts_for(wood.pantry.nuts, old wood.pantry.nuts)
-  claim laws.fools_the_jay(wood, old wood)
-  claim laws.buries_unseen(wood, old wood)
-  claim laws.keeps_holes(wood, old wood)
-  claim laws.picks_open_ground(wood, old wood)
-  claim laws.digs_where_she_ran(wood, old wood)
-  claim laws.finds_by_digging(wood, old wood)
-  claim laws.loses_no_nut(wood, old wood)
-  claim laws.keeps_memories(wood, old wood)
-  claim laws.lets_a_clap_stand(wood, old wood)
-  claim if is_sound(old wood) { is_sound(wood) }
-  claim if is_sound(old wood) { laws.searches_in_order(wood, old wood) }
-  claim if is_sound(old wood) { laws.digs_fresh_ground(wood, old wood) }
-  claim if is_sound(old wood) { notes.tell_the_truth(wood, old wood) }
-
-  // In winter she runs only to a place that her memory and the landmarks give.
-  claim if wood.move.activity is :seeking(attempt) {
-    (old wood).dig_sites().get(attempt) == wood.move.to
-  }
+  claim laws.of_any_wood(wood, old wood)
+  claim if is_sound(old wood) { laws.of_a_sound_wood(wood, old wood) }
+  claim if is_sound(old wood) { is_sound(wood) and tell_the_truth(wood, old wood) }
 
   if not is_busy(wood) { return }
   wood.steps += 1
@@ -46,26 +29,12 @@ pub fn advance(edit wood: Wood) {
 
 // The laws are proved here for each activity, and `advance` adds the jay's move to that.
 fn end_activity(edit wood: Wood, edit rng: random.Rng) {
-  claim old wood.jay is not :leaving(_, _) or wood.jay == old wood.jay
-  claim accounts_for(wood.pantry.nuts, old wood.pantry.nuts)
-  claim laws.fools_the_jay(wood, old wood)
-  claim laws.buries_unseen(wood, old wood)
-  claim laws.keeps_holes(wood, old wood)
-  claim laws.picks_open_ground(wood, old wood)
-  claim laws.digs_where_she_ran(wood, old wood)
-  claim laws.finds_by_digging(wood, old wood)
-  claim laws.loses_no_nut(wood, old wood)
-  claim laws.keeps_memories(wood, old wood)
-  claim laws.lets_a_clap_stand(wood, old wood)
-  claim if is_sound(old wood) { is_sound(wood) }
-  claim if is_sound(old wood) { laws.searches_in_order(wood, old wood) }
-  claim if is_sound(old wood) { laws.digs_fresh_ground(wood, old wood) }
-  claim if is_sound(old wood) { notes.tell_the_truth(wood, old wood) }
+  claim laws.of_any_wood(wood, old wood)
+  claim if is_sound(old wood) { laws.of_a_sound_wood(wood, old wood) }
+  claim if is_sound(old wood) { is_sound(wood) and tell_the_truth(wood, old wood) }
 
-  // In winter she runs only to a place that her memory and the landmarks give.
-  claim if wood.move.activity is :seeking(attempt) {
-    (old wood).dig_sites().get(attempt) == wood.move.to
-  }
+  // What the notes have just said of a raid is still true when the step ends.
+  claim old wood.jay is not :leaving(_, _) or wood.jay == old wood.jay
 
   match wood.move.activity {
     :waiting | :resting => {}
