@@ -81,18 +81,21 @@ pub fn as_food_is_left(take a: Wood, take b: Wood, offering: [Food]) -> ProofOnl
   proof_only(look_alike(a, b))
 }
 
-pub fn as_the_player_helps(take a: Wood, take b: Wood, landmark: Int?) -> ProofOnly<Bool> {
+pub fn as_the_player_brushes(take a: Wood, take b: Wood, landmark: Int) -> ProofOnly<Bool> {
   claim result
 
   if as_she_knows_it(a) != as_she_knows_it(b) { return proof_only(true) }
-  if landmark is some(id) {
-    _ = winter.brush(edit a, id)
-    _ = winter.brush(edit b, id)
-  } else {
-    autumn.whistle(edit a)
-    autumn.whistle(edit b)
-  }
+  _ = winter.brush(edit a, landmark)
+  _ = winter.brush(edit b, landmark)
+  proof_only(look_alike(a, b))
+}
 
+pub fn as_the_player_whistles(take a: Wood, take b: Wood) -> ProofOnly<Bool> {
+  claim result
+
+  if as_she_knows_it(a) != as_she_knows_it(b) { return proof_only(true) }
+  autumn.whistle(edit a)
+  autumn.whistle(edit b)
   proof_only(look_alike(a, b))
 }
 
@@ -103,4 +106,10 @@ pub fn as_the_player_claps(take a: Wood, take b: Wood) -> ProofOnly<Bool> {
   autumn.clap(edit a)
   autumn.clap(edit b)
   proof_only(look_alike(a, b))
+}
+
+// The proofs above let her go by what she can tell of the pantry, such as how many holes she has
+// dug. The places that she'll try don't depend even on that.
+pub proof fn dig_sites_ignore_the_pantry(wood: Wood, other: Pantry) {
+  claim if wood.dig_sites() returns sites { Wood { ..wood, pantry: other }.dig_sites() == sites }
 }

@@ -134,8 +134,3 @@ pub fn next_month(edit wood: Wood) {
   if wood.month == :december { winter.begin(edit wood) }
   if wood.month.season == :winter { winter.begin_month(edit wood, edit rng) }
 }
-
-// If two woods differ only in where the nuts really are, she sets off for the same place in both.
-pub proof fn she_cannot_peek(wood: Wood, other: pantry.Pantry) {
-  claim if wood.dig_sites() returns sites { Wood { ..wood, pantry: other }.dig_sites() == sites }
-}
