@@ -3,9 +3,9 @@ import ./crops { Pick }
 import ./errands
 import ./food { Food }
 import ./laws
-import ./memory { Memory }
+import ./memory
 import ./notes { tell_the_truth }
-import ./pantry
+import ./pantry { Nut }
 import ./soundness { is_sound }
 import ./spot { Spot }
 import ./wood { Event, Wood, porch }
@@ -24,60 +24,61 @@ pub fn can_leave(wood: Wood, offering: [Food]) -> Bool {
 
 // Puts food on the stump, with the day's crop after it, and starts her off.
 pub fn leave(edit wood: Wood, offering: [Food]) -> Bool {
-  claim wood.memories == old wood.memories and wood.pantry.holes == old wood.pantry.holes
-  claim if is_sound(old wood) { is_sound(wood) }
   claim result == can_leave(old wood, offering)
+  claim if result { gains_the_days_nuts(wood, old wood, offering) }
   claim if not result { identical(wood, old wood) }
-  claim laws.lets_a_clap_stand(wood, old wood)
-
-  // The ledger gains your nuts, and then as many as were foretold, each from a ripe tree.
-  spec with_gifts = old wood.pantry.nuts
-    + food.nuts_in(offering).map(kind => pantry.Nut { kind, year: old wood.year, fate: :carried })
-  claim if result {
-    wood.pantry.nuts.size >= with_gifts.size and wood.pantry.nuts[..with_gifts.size] == with_gifts
-  }
-
-  claim if result and is_sound(old wood) {
-    wood.pantry.nuts.size == with_gifts.size + crops.expected(old wood)
-  }
-
-  claim every i in with_gifts.size..wood.pantry.nuts.size {
-    crops.is_freshly_picked(wood.pantry.nuts[i], wood, old wood)
-  }
-
   claim crops.give_once(wood.glade, old wood.glade, wood.month, wood.year)
   claim if crops.add_up(old wood) { crops.add_up(wood) }
+  claim wood.memories == old wood.memories and wood.pantry.holes == old wood.pantry.holes
+  claim laws.lets_a_clap_stand(wood, old wood)
+  claim if is_sound(old wood) { is_sound(wood) }
 
   if not can_leave(wood, offering) { return false }
-  kinds = food.nuts_in(offering)
-  for kind in kinds { wood.pantry.receive(kind, wood.year) }
-  prove wood.pantry.carried().size == (old wood).pantry.carried().size + kinds.size
-  wood.fresh_mushrooms = offering.size - kinds.size
-  wood.journal.push(:left_food(kinds.size, wood.fresh_mushrooms))
+  set_out(edit wood, offering)
   hands = crops.pickers(wood)
   picks = crops.pick(edit wood.glade, wood.month, wood.year, hands)
   bring_in(edit wood, picks)
-  if picks.first() is some(hers) {
-    wood.move = wood.move.then(:going_to_pick, to: hers.spot)
-  } else {
-    errands.fetch_next(edit wood)
-  }
+  errands.begin(edit wood, picks)
 
-  prove if is_sound(old wood) { soundness.parts_are_in_range(wood) }
-  prove if is_sound(old wood) { soundness.activity_fits(wood) }
-  prove if is_sound(old wood) { soundness.jay_fits(wood) }
-  prove every sighting in (old wood).glade.sightings() { wood.glade.sightings().has(sighting) }
-  prove every it: Memory {
-    every hole: Spot {
-      if it.is_true_of(hole, (old wood).glade.sightings()) {
-        it.is_true_of(hole, wood.glade.sightings())
-      }
-    }
-  }
+  // Picking changes the trees, but moves none of them, so her memories are as true as they were.
+  proof memory.stay_true(wood.glade.sightings(), (old wood).glade.sightings())
 
-  prove if is_sound(old wood) { soundness.memories_fit(wood) }
-  prove if is_sound(old wood) { soundness.ground_is_known(wood) }
+  // The prover takes the parts of a sound wood in turn.
+  spec was_sound = is_sound(old wood)
+  prove if was_sound { soundness.parts_are_in_range(wood) }
+  prove if was_sound { soundness.activity_fits(wood) }
+  prove if was_sound { soundness.jay_fits(wood) }
+  prove if was_sound { soundness.memories_fit(wood) }
+  prove if was_sound { soundness.ground_is_known(wood) }
   true
+}
+
+// The ledger gains your nuts, and then as many as were foretold, each from a ripe tree.
+spec fn gains_the_days_nuts(after: Wood, before: Wood, offering: [Food]) -> Bool {
+  nuts = after.pantry.nuts
+  with_gifts = before.pantry.nuts + gifts(offering, before.year)
+  nuts.size >= with_gifts.size
+    and nuts[..with_gifts.size] == with_gifts
+    and (if is_sound(before) { nuts.size == with_gifts.size + crops.expected(before) })
+    and every i in with_gifts.size..nuts.size { crops.is_freshly_picked(nuts[i], after, before) }
+}
+
+spec fn gifts(offering: [Food], year: Int) -> [Nut] {
+  food.nuts_in(offering).map(kind => Nut { kind, year, fate: :carried })
+}
+
+// Enters your food in the ledger and the notes.
+fn set_out(edit wood: Wood, offering: [Food]) {
+  claim wood.pantry.nuts == old wood.pantry.nuts + gifts(offering, wood.year)
+
+  // Each thing takes one place, so `leave` can tell that the stump isn't overfilled.
+  claim wood.pantry.carried().size + wood.fresh_mushrooms
+    == (old wood).pantry.carried().size + offering.size
+
+  kinds = food.nuts_in(offering)
+  for kind in kinds { wood.pantry.receive(kind, wood.year) }
+  wood.fresh_mushrooms = offering.size - kinds.size
+  wood.journal.push(:left_food(kinds.size, wood.fresh_mushrooms))
 }
 
 // Enters the day's crop in the ledger and the notes.
@@ -86,12 +87,8 @@ fn bring_in(edit wood: Wood, picks: [Pick]) {
   claim wood.journal == old wood.journal + picks.map(it => Event.picked(it.kind, it.tree))
   claim wood.pantry.holes == old wood.pantry.holes
   claim wood.pantry.nuts
-    == old wood.pantry.nuts + picks.map(it => pantry.Nut {
-      kind: it.kind,
-      year: wood.year,
-      fate: :carried,
-      tree: it.tree,
-    })
+    == old wood.pantry.nuts
+      + picks.map(it => Nut { kind: it.kind, year: wood.year, fate: :carried, tree: it.tree })
 
   claim wood.pantry.carried().size == (old wood).pantry.carried().size + picks.size
 

@@ -1,5 +1,6 @@
 // Her autumn errands: she fetches each thing from the stump, and buries it or hangs it up.
 import random { Rng }
+import ./crops { Pick }
 import ./food { NutKind }
 import ./glade { Glade }
 import ./hiding
@@ -13,7 +14,16 @@ import ./wood { Event, Wood, porch }
 // How often she notices a jay without the player's help.
 const alertness = 0.4
 
-pub fn fetch_next(edit wood: Wood) {
+// She goes to her own tree first, if there's any picking to do.
+pub fn begin(edit wood: Wood, picks: [Pick]) {
+  if picks.first() is some(hers) {
+    wood.move = wood.move.then(:going_to_pick, to: hers.spot)
+  } else {
+    fetch_next(edit wood)
+  }
+}
+
+fn fetch_next(edit wood: Wood) {
   wood.move = if wood.pantry.carried().is_empty() and wood.fresh_mushrooms == 0 {
     wood.move.then(:going_home, to: porch)
   } else {

@@ -34,6 +34,16 @@ pub fn Memory.is_true_of(self, hole: Spot, seen: [Sighting]) -> Bool {
   })
 }
 
+// While she still sees each landmark where she did, her true memories stay true.
+pub proof fn stay_true(now: [Sighting], before: [Sighting]) {
+  require every sighting in before { now.has(sighting) }
+  claim every memory: Memory {
+    every hole: Spot {
+      not memory.is_true_of(hole, before) or memory.is_true_of(hole, now)
+    }
+  }
+}
+
 // Whether one of its clues shows that the remembered hole is more than `room` from a spot.
 pub fn Memory.is_far_from(self, spot: Spot, room: Room, seen: [Sighting]) -> Bool {
   claim if result {
