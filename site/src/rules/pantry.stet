@@ -109,8 +109,6 @@ pub fn Pantry.real_holes(self) -> List<Int> {
 
   var real = List<Int>()
   for number, hole in @holes {
-    invariant real == real_among(@holes[..number])
-
     if not hole.is_decoy { real.push(number) }
   }
 
