@@ -17,6 +17,20 @@ test "the first screen introduces her, and says what to do" {
   expect tab.is_visible("Leave nothing")
 }
 
+test "the README's first visit goes as it says" {
+  set_time_limit(2m)
+  tab = open_on(Wood(each(0, 3, 999_999)))
+  expect text_of(tab, ".news") == "This is Bramble. She has a whole winter to get ready for."
+  expect text_of(tab, ".forecast") == "1 nut will come: 1 ripe hazel, 1 picker."
+  for label in ["Leave acorn", "Leave acorn", "Leave mushroom", "Step back"] { tab.click(label) }
+  expect text_of(tab, ".news") == "You leave 2 nuts and 1 mushroom, and step back."
+  expect text_of(tab, ".ledger small") == "2 given, 1 picked"
+  tab.click("Skip ahead")
+  expect text_of(tab, ".news").starts_with("Bramble put away 3 nuts and 1 mushroom.")
+  expect tab.count(css(".memories > li")) == 3 and tab.count(css(".memories li li")) == 9
+  expect tab.is_visible("Come back in October")
+}
+
 test "the stump holds five things, and the last can be taken back" {
   tab = open_on(Wood(1))
   for _ in 0..3 { tab.click("Leave acorn") }

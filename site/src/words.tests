@@ -1,6 +1,6 @@
 import test_tabs { becomes_true }
 import ./helpers { ledger, open_on, saved, text_of }
-import ./rules/players { played }
+import ./rules/players { Player, played }
 
 with test_tabs
 
@@ -44,4 +44,14 @@ test "the trees that one gale fells share a sentence, which follows the snow's" 
 
   expect news(Wood { ..Wood(1), month: :january, journal })
     == "Snow hides 5 landmarks. A gale fells an oak, a pine and a hazel."
+}
+
+test "the README's first visit ends as it says in any wood" (
+  seed: Int,
+  whistles: Bool,
+  claps: Bool,
+) {
+  wood = Player { gift: [:nut(:acorn), :nut(:acorn), :mushroom], whistles, claps }.visit(Wood(seed))
+  expect news(wood).starts_with("Bramble put away 3 nuts and 1 mushroom.")
+  expect wood.memories.map(it => it.clues.size) == [3, 3, 3]
 }
