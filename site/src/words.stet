@@ -119,6 +119,8 @@ pub fn news(wood: Wood) -> Text {
 fn latest_news(events: [Event], wood: Wood) -> Text {
   latest = events.last() else return greeting(wood)
   name = wood.squirrel()
+
+  // A month's weather stays in the news until the player brushes, or she sets out.
   is_opening = wood.move.activity is :settling | :waiting and latest is not :brushed(_)
   match latest {
     // This comes first, since it's true while April opens too.

@@ -27,8 +27,12 @@ pub fn leave(edit wood: Wood, offering: [Food]) -> Bool {
   claim result == can_leave(old wood, offering)
   claim if result { gains_the_days_nuts(wood, old wood, offering) }
   claim if not result { identical(wood, old wood) }
+
+  // Each tree that's picked gives one nut, and counts it.
   claim crops.give_once(wood.glade, old wood.glade, wood.month, wood.year)
   claim if crops.add_up(old wood) { crops.add_up(wood) }
+
+  // Nothing is buried or stolen yet.
   claim wood.memories == old wood.memories and wood.pantry.holes == old wood.pantry.holes
   claim laws.lets_a_clap_stand(wood, old wood)
   claim if is_sound(old wood) { is_sound(wood) }

@@ -44,6 +44,7 @@ pub data Glade {
   fallen: List<Fallen> = [],
 }
 
+// Saves keep the older word.
 pub Glade is Json { brushed as "swept" }
 
 const first_landmarks: List<(Text, Int, Int, Form)> = [

@@ -92,6 +92,7 @@ pub type Event =
   | ate_mushroom
   | spring_came(seedlings: Int, kits: Int)
 
+// Saves keep the older word.
 pub Event is Json { brushed as "swept" }
 
 // How a year ended. What became of its nuts is in the pantry.
